@@ -1,0 +1,43 @@
+// preload --listen HOST:PORT [--data DIR]
+//
+// Preloads the steadiest parts of a game before launch. README.md describes the protocol.
+// STUDIO_TOKENS holds the studio's tokens, as comma-separated name:token pairs.
+import cli
+import net
+import system
+import tasks
+import server/config
+import server/listener
+import server/saved_state
+import server/saved_state_disk
+import ./piece_files { PieceFiles }
+import ./state { database }
+import ./talk
+
+data Options is cli.Cli {
+  listen: net.Address,  // where the studio and phones connect
+  data: cli.File?,      // the folder for builds and phones' records (data by default)
+}
+
+fn main() {
+  system.private_file_modes()  // so that this machine's other users can't read an unreleased game
+  options = cli.read<Options>("preload")
+  tokens = config.tokens_from_env("STUDIO_TOKENS")
+  data: Path = options.data?.path() else "data"
+  with saved_state.Store = saved_state_disk.open_in(database, data) {
+    files = PieceFiles.open("{data}/pieces")
+    database.upkeep().run(() => serve(options.listen, tokens, files))
+  }
+}
+
+fn serve(address: net.Address, tokens: config.Tokens, files: PieceFiles) {
+  has_listened = listener.serve(
+    address.host,
+    address.port,
+    talk.options,
+    port => Console.line("listening on {address.line_with_port(port)}"),
+    connection => talk.handle_connection(edit connection, tokens, files),
+    talk.send_goodbye,
+  )
+  if not has_listened { tasks.quit(1) }
+}

@@ -1,0 +1,64 @@
+// These tests run the real main on a simulated network, disk and clock.
+import codec
+import sha256
+import server/scenarios { write_bytes }
+
+with scenarios
+
+const studio_token = "0123456789abcdef0123456789abcdef"
+
+// Starts the server, signs in the connection named "studio", and runs the scenario.
+fn with_server(scenario: fn()) {
+  settings = ["--listen", "127.0.0.1:8090", "STUDIO_TOKENS=builder:{studio_token}"]
+  scenarios.run(main, settings: settings.map(setting => setting[..]), () => {
+    sign_in_studio()
+    scenario()
+  })
+}
+
+// Sends a request on the named connection, which stays open. Returns the reply, which is empty if
+// there wasn't one.
+fn send(connection: Str, request: Str) -> Text { send_raw(connection, "{request}\n") }
+
+fn send_raw(connection: Str, text: Str) -> Text {
+  write_bytes(connection, text, 10s).bytes().utf8_lossy().trim_end()
+}
+
+fn sign_in_studio() { expect send("studio", "STUDIO {studio_token}") == "OK" }
+
+// The digest of a piece with these contents.
+fn id(contents: Str) -> Text { codec.hex(sha256.sha256(contents)) }
+
+fn put(contents: Str) -> Text {
+  send_raw("studio", "PUT {id(contents)} {contents.size}\n{contents}")
+}
+
+// ## Signing in and uploading
+
+test "an upload is accepted only if its bytes match its digest" {
+  with_server(() => {
+    expect put("forest") == "OK"
+    expect put("") == "OK"
+    expect send_raw("studio", "PUT {id("desert")} 6\ndesart") == "ERR mismatch"
+    expect put("desert") == "OK"
+  })
+}
+
+test "a stranger can't upload, and nothing after a bad first line is run" {
+  with_server(() => {
+    for (first_line, refusal) in [("STUDIO guess", "ERR denied\n"), ("", "ERR bad\n")] {
+      reply = write_bytes(refusal, "{first_line}\nPUT {id("a")} 1\na", 1s)
+      expect reply.bytes() == refusal and reply.is_closed()
+    }
+
+    expect send_raw("stranger", "PUT {id("a")} 1\na") == "ERR bad"
+  })
+}
+
+test "a malformed request closes the connection" {
+  request = each("PUT abc 1", "PUT {id("a")} -1", "PUT {id("a")} 1073741825", "x".repeat(2_000))
+  with_server(() => {
+    reply = write_bytes("studio", "{request}\n", 1s)
+    expect reply.bytes() == "ERR bad\n" and reply.is_closed()
+  })
+}

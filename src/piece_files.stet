@@ -1,0 +1,37 @@
+// The pieces' bytes, each in a file that's named after its digest.
+import codec
+import io
+import sha256 { Sha256 }
+import server/listener
+import ./pieces { Digest, PieceSize }
+import ./refusal { Refusal }
+
+const chunk_size = 64 << 10
+
+pub type PieceFiles { folder: Path }
+
+pub fn PieceFiles.open(folder: Path) -> PieceFiles {
+  io.make_folders(folder)
+  PieceFiles { folder }
+}
+
+fn PieceFiles.path_of(self, digest: Digest) -> Path { "{@folder}/{codec.hex(digest)}" }
+
+// Reads a piece from the connection, and saves it only if its bytes match the digest.
+pub fn PieceFiles.receive(
+  self,
+  edit connection: listener.Connection,
+  digest: Digest,
+  size: PieceSize,
+) {
+  io.save_with(@path_of(digest), add => {
+    var hash = Sha256.new()
+    while hash.size() < size {
+      chunk = connection.read_some(min(size - hash.size(), chunk_size))
+      hash.add(chunk)
+      add(chunk)
+    }
+
+    if hash.digest() != digest { fail Refusal.mismatch }
+  })
+}

@@ -1,0 +1,15 @@
+// A piece is one file of a game, known by the SHA-256 of its bytes.
+import codec
+
+pub const max_piece_size = 1 << 30
+
+pub type Digest = [u8; 32]
+pub type PieceSize = Int where 0 <= it <= max_piece_size
+
+pub fn parse_digest(text: Str) -> Digest? {
+  bytes = try codec.from_hex(text)
+  if bytes.size != 32 { return none }
+  var digest: Digest = [0; 32]
+  for at, byte in bytes { digest[at] = byte }
+  digest
+}
