@@ -1,10 +1,13 @@
 // What the studio has published.
 import server/store
+import ./builds { Build, BuildName }
 import ./pieces { Digest, PieceSize }
+import ./refusal { Refusal }
 
 pub type Catalog {
   // The pieces whose files are safely on disk.
   uploads: store.Table<Digest, PieceSize, store.OnDisk> = store.Table(),
+  builds: store.Table<Text, Build, store.OnDisk> = store.Table(),
 }
 
 pub Catalog is store.Tables { may edit }
@@ -13,4 +16,31 @@ pub fn Catalog.new() -> Catalog { Catalog {} }
 
 pub fn Catalog.record_upload(edit self, digest: Digest, size: PieceSize) {
   @uploads.put(digest, size)
+}
+
+// The pieces that have to be uploaded before a build can be published.
+pub data MissingPieces { digests: List<Digest> }
+
+// Makes this build the latest candidate. A repeat of an earlier request changes nothing.
+pub fn Catalog.publish(edit self, name: BuildName, build: Build) {
+  if @builds.get(name) is some(earlier) {
+    if earlier != build { fail Refusal.exists }
+    return
+  }
+
+  _ = @sizes_in(build)
+  @builds.insert(name, build)
+}
+
+fn Catalog.sizes_in(self, build: Build) -> Map<Digest, PieceSize> {
+  var sizes = Map<Digest, PieceSize>(), missing = Set<Digest>()
+  for entry in build.entries {
+    match @uploads.get(entry.digest) {
+      some(size) => sizes[entry.digest] = size
+      none => _ = missing.add(entry.digest)
+    }
+  }
+
+  if not missing.is_empty() { fail MissingPieces { digests: missing.keys() } }
+  sizes
 }

@@ -33,6 +33,23 @@ fn put(contents: Str) -> Text {
   send_raw("studio", "PUT {id(contents)} {contents.size}\n{contents}")
 }
 
+// Each of the files is a path and its contents, as in "maps/forest=trees".
+fn build_request(name: Str, files: [Str]) -> Text {
+  var request = "BUILD {name} {files.size}"
+  for file in files {
+    (path, contents) = file.cut('=')
+    request.add("\n{id(contents else "")} {path}")
+  }
+
+  request
+}
+
+// Uploads a build's files, and publishes it.
+fn publish(name: Str, files: [Str]) {
+  for file in files { expect put(file.cut('=').1 else "") == "OK" }
+  expect send("studio", build_request(name, files)) == "OK"
+}
+
 // ## Signing in and uploading
 
 test "an upload is accepted only if its bytes match its digest" {
@@ -61,4 +78,36 @@ test "a malformed request closes the connection" {
     reply = write_bytes("studio", "{request}\n", 1s)
     expect reply.bytes() == "ERR bad\n" and reply.is_closed()
   })
+}
+
+// ## Publishing
+
+test "a build is published only once all of its pieces have been uploaded" {
+  with_server(() => {
+    request = build_request("rc1", ["a=one", "b=two", "copy of b=two"])
+    expect send("studio", request) == "MISSING 2\n{id("one")}\n{id("two")}"
+    expect put("one") == "OK"
+    expect send_raw("studio", "PUT {id("two")} 3\ntoo") == "ERR mismatch"
+    expect send("studio", request) == "MISSING 1\n{id("two")}"
+    expect put("two") == "OK"
+    expect send("studio", request) == "OK"
+  })
+}
+
+test "a build can be sent again in any order, but its name can't be reused" {
+  with_server(() => {
+    publish("rc1", ["a=one", "b=two"])
+    expect send("studio", build_request("rc1", ["b=two", "a=one"])) == "OK"
+    expect send("studio", build_request("rc1", ["a=two", "b=one"])) == "ERR exists"
+  })
+}
+
+test "a build can't be empty or too large, repeat a path or leave its folder" {
+  request = each(
+    "BUILD rc1 0",
+    "BUILD rc1 50001",
+    build_request("rc1", ["a=one", "b=one", "a=two"]),
+    build_request("rc1", ["../a=one"]),
+  )
+  with_server(() => { expect send("studio", request) == "ERR bad" })
 }

@@ -4,6 +4,7 @@ pub type Refusal =
   | denied    // The token is wrong.
   | busy      // This address has tried too often.
   | mismatch  // The uploaded bytes don't have the digest that was given.
+  | exists    // A different build already has that name.
 
 // A request may be followed by a body that wasn't read, which mustn't be taken for commands.
 pub fn Refusal.closes_connection(self) -> Bool { self is :bad | :denied | :busy }

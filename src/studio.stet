@@ -1,8 +1,12 @@
 // Answers the studio's requests.
+import codec
 import server/listener
 import server/rules
+import ./builds { Build, BuildName, Entry, EntryCount }
+import ./catalog { MissingPieces }
 import ./piece_files { PieceFiles }
 import ./protocol { StudioRequest }
+import ./refusal { Refusal }
 import ./state { database }
 
 pub fn answer(edit connection: listener.Connection, files: PieceFiles, request: StudioRequest) {
@@ -13,5 +17,30 @@ pub fn answer(edit connection: listener.Connection, files: PieceFiles, request: 
       database.change(rules.no_caller(), (state, _) => state.catalog.record_upload(digest, size))
       connection.send("OK\n")
     }
+    :build(name, count) => {
+      build = read_build(edit connection, count)
+      connection.send(publish(name, build))
+    }
   }
+}
+
+fn read_build(edit connection: listener.Connection, count: EntryCount) -> Build {
+  var entries = List<Entry>()
+  for _ in 0..count {
+    line = connection.read_line(protocol.max_line_size)
+    entries.push(protocol.parse_entry(line) else fail Refusal.bad)
+  }
+
+  Build.of(entries) else fail Refusal.bad
+}
+
+fn publish(name: BuildName, build: Build) -> Text {
+  database.change(
+    rules.no_caller(),
+    (state, _) => state.catalog.publish(name, build),
+  ) catch MissingPieces { digests } {
+    return protocol.listing("MISSING", digests.map(digest => codec.hex(digest)))
+  }
+
+  "OK\n"
 }

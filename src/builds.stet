@@ -1,0 +1,36 @@
+// A build is a list of paths, and the piece that's at each one.
+import ./pieces { Digest }
+
+pub const max_build_entries = 50_000
+
+pub type EntryCount = Int where 1 <= it <= max_build_entries
+pub type BuildName = Text where is_build_name(it)
+pub type PiecePath = Text where is_piece_path(it)
+
+pub data Entry { path: PiecePath, digest: Digest }
+
+// The entries are in the order of their paths, and no path comes twice.
+pub data Build { entries: List<Entry> }
+
+// Returns none if two entries have the same path.
+pub fn Build.of(entries: [Entry]) -> Build? {
+  sorted = entries.sorted_by(entry => entry.path[..])
+  for at in 1..sorted.size {
+    if sorted[at - 1].path == sorted[at].path { return none }
+  }
+
+  Build { entries: sorted }
+}
+
+fn is_build_name(text: Str) -> Bool { 1 <= text.size <= 64 and text.bytes.all(c => c is '!'..='~') }
+
+// Phones make files at these paths, so none may lead out of the game's folder.
+fn is_piece_path(text: Str) -> Bool {
+  text.size <= 255
+    and text.chars.all(c => c != '\\' and not c.is_unsafe_to_print() and Int(c) >= 0x20)
+    and text.split('/').all(name => name != "" and name != "." and name != "..")
+}
+
+expect is_piece_path("maps/dark forest/été.bin")
+expect not is_piece_path(each("", "/etc", "a//b", "a/", "../a", "a/./b", "a\\b", "a\tb", "a\rb"))
+expect is_piece_path("a".repeat(255)) and not is_piece_path("a".repeat(256))
