@@ -1,13 +1,18 @@
 // What the studio has published.
 import server/store
 import ./builds { Build, BuildName }
+import ./forecast { Estimate, History }
 import ./pieces { Digest, PieceSize }
 import ./refusal { Refusal }
+
+// The key of a table that has one row. Unlike a plain field, that isn't copied by every change.
+const only_row = 0
 
 pub type Catalog {
   // The pieces whose files are safely on disk.
   uploads: store.Table<Digest, PieceSize, store.OnDisk> = store.Table(),
   builds: store.Table<Text, Build, store.OnDisk> = store.Table(),
+  history: store.Table<Int, History> = store.Table(),
 }
 
 pub Catalog is store.Tables { may edit }
@@ -30,6 +35,11 @@ pub fn Catalog.publish(edit self, name: BuildName, build: Build) {
 
   _ = @sizes_in(build)
   @builds.insert(name, build)
+  @history.put(only_row, (@history.get(only_row) else History()).after(build))
+}
+
+pub fn Catalog.estimates(self) -> List<Estimate> {
+  @history.read(only_row, history => history.estimates()) else []
 }
 
 fn Catalog.sizes_in(self, build: Build) -> Map<Digest, PieceSize> {

@@ -111,3 +111,13 @@ test "a build can't be empty or too large, repeat a path or leave its folder" {
   )
   with_server(() => { expect send("studio", request) == "ERR bad" })
 }
+
+test "the forecast learns from each build once, however often it's sent" {
+  with_server(() => {
+    expect send("studio", "FORECAST") == "OK 0"
+    publish("rc1", ["code=v1", "art=trees"])
+    for _ in 0..2 { publish("rc2", ["code=v2", "art=trees"]) }
+    publish("rc1", ["code=v1", "art=trees"])
+    expect send("studio", "FORECAST") == "OK 2\n66.66 art\n33.33 code"
+  })
+}

@@ -10,6 +10,7 @@ pub type Greeting = studio(token: Text)
 pub type StudioRequest =
   | put(digest: Digest, size: PieceSize)
   | build(name: BuildName, count: EntryCount)
+  | forecast
 
 pub fn parse_greeting(line: [u8]) -> Greeting? {
   match (try line.utf8()).words().list() {
@@ -22,6 +23,7 @@ pub fn parse_studio_request(line: [u8]) -> StudioRequest? {
   match (try line.utf8()).words().list() {
     ["PUT", digest, size] => :put(try parse_digest(digest), try PieceSize.of(try size.to_int()))
     ["BUILD", name, count] => :build(try BuildName.of(name), try EntryCount.of(try count.to_int()))
+    ["FORECAST"] => :forecast
     else => none
   }
 }

@@ -4,6 +4,7 @@ import server/listener
 import server/rules
 import ./builds { Build, BuildName, Entry, EntryCount }
 import ./catalog { MissingPieces }
+import ./forecast
 import ./piece_files { PieceFiles }
 import ./protocol { StudioRequest }
 import ./refusal { Refusal }
@@ -20,6 +21,11 @@ pub fn answer(edit connection: listener.Connection, files: PieceFiles, request: 
     :build(name, count) => {
       build = read_build(edit connection, count)
       connection.send(publish(name, build))
+    }
+    :forecast => {
+      estimates = database.state().catalog.estimates()
+      lines = estimates.map(it => "{forecast.percent(it.chance)} {it.path}")
+      connection.send(protocol.listing("OK", lines))
     }
   }
 }

@@ -1,0 +1,87 @@
+// Estimates each piece's chance of surviving the next build, from its own history and its folder's.
+import server/store
+import ./builds { Build, PiecePath }
+import ./pieces { Digest }
+
+const certain = 10_000
+
+pub type Chance = Int where 0 <= it <= certain  // In hundredths of a percent.
+
+// How something has fared from one build to the next. The latest comparison weighs `certain`, and
+// each earlier one a tenth less than the one after it, since a game settles as its launch nears.
+data Record { survived: Int = 0, compared: Int = 0 } where 0 <= survived <= compared <= 10 * certain
+
+fn Record.after(self, share_survived: Chance) -> Record {
+  Record { survived: @survived * 9 / 10 + share_survived, compared: @compared * 9 / 10 + certain }
+}
+
+// The share that survived, with `prior` counted as two more comparisons. So a short record says
+// about what the prior does, and a long one mostly speaks for itself.
+fn Record.estimate(self, prior: Chance) -> Chance {
+  (@survived + 2 * prior) * certain / (@compared + 2 * certain)
+}
+
+data TrackedFile { digest: Digest, record: Record }
+
+// The records of the latest build's files and folders.
+pub type History { files: Map<PiecePath, TrackedFile> = Map(), folders: Map<Text, Record> = Map() }
+
+pub History is store.Row
+
+pub fn History.new() -> History { History {} }
+
+// Compares the next build with the latest.
+pub fn History.after(self, build: Build) -> History {
+  History { files: @files_after(build), folders: @folders_after(build) }
+}
+
+fn History.files_after(self, build: Build) -> Map<PiecePath, TrackedFile> {
+  by_digest = Map.of(@files.values(), file => (file.digest, file.record))
+  Map.of(build.entries, entry => {
+    record = match (@files.get(entry.path), by_digest.get(entry.digest)) {
+      (some(earlier), _) if earlier.digest == entry.digest => earlier.record.after(certain)
+      (_, some(moved)) => moved.after(certain)
+      (some(replaced), none) => replaced.record.after(0)
+      (none, none) => Record {}
+    }
+
+    (entry.path, TrackedFile { digest: entry.digest, record })
+  })
+}
+
+// A folder's files tend to change together, so all of them make one comparison.
+fn History.folders_after(self, build: Build) -> Map<Text, Record> {
+  digests = Set.of(build.entries.map(entry => entry.digest))
+  var outcomes = Map<Text, List<Bool>>()
+  for path, file in @files {
+    outcomes.get_or_insert(folder_of(path), []).push(digests.has(file.digest))
+  }
+
+  var folders = Map<Text, Record>()
+  for entry in build.entries { folders[folder_of(entry.path)] = Record {} }
+  for folder, record in @folders {
+    if not folders.has(folder) { continue }
+    survivals = outcomes.get(folder) else panic("a folder is only tracked while it has files")
+    folders[folder] = record.after(survivals.count(it => it) * certain / survivals.size)
+  }
+
+  folders
+}
+
+fn folder_of(path: Str) -> Str { path[..path.find_last('/') else 0] }
+
+pub data Estimate { path: PiecePath, digest: Digest, chance: Chance }
+
+// Has an estimate for each file of the latest build, in the order of their paths.
+pub fn History.estimates(self) -> List<Estimate> {
+  @files.map((path, file) => {
+    folder = @folders.get(folder_of(path)) else panic("each file's folder is tracked")
+    Estimate {
+      path,
+      digest: file.digest,
+      chance: file.record.estimate(folder.estimate(certain / 2)),
+    }
+  })
+}
+
+pub fn percent(chance: Chance) -> Text { "{chance / 100}.{(chance % 100).zero_pad(2)}" }

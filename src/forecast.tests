@@ -1,0 +1,70 @@
+import sha256
+import ./builds { Entry }
+
+// Returns each path's chance after these builds. A build's files are written as "path=contents".
+fn chances(candidates: [Str]) -> Map<Text, Chance> {
+  var history = History()
+  for files in candidates {
+    entries = files.words().map(file => {
+      (path, contents) = file.cut('=')
+      Entry { path, digest: sha256.sha256(contents else "") }
+    })
+
+    history = history.after(Build.of(entries) else panic("a path comes twice"))
+  }
+
+  Map.of(history.estimates(), estimate => (Text(estimate.path), estimate.chance))
+}
+
+test "with nothing to compare, a piece has an even chance" {
+  expect chances(["a=1 maps/b=2"]).values() == [5_000, 5_000]
+}
+
+test "one comparison gives the chances that were worked out by hand" {
+  // Half of the folder survived, so its chance is (0.5 + 2 * 0.5) / 3.
+  found = chances(["f/kept=1 f/edited=2", "f/kept=1 f/edited=3 f/added=4"])
+  expect found["f/kept"] == 6_666    // (1 + 2 * 0.5) / 3
+  expect found["f/edited"] == 3_333  // (0 + 2 * 0.5) / 3
+  expect found["f/added"] == 5_000
+}
+
+test "a new piece takes its chance from its folder" {
+  found = chances(["art/a=a code/a=1", "art/a=a code/a=2", "art/a=a art/new=n code/a=3 code/new=m"])
+  expect found["art/new"] > 7_000 and found["code/new"] < 3_000
+}
+
+test "of two pieces that never changed, the one in the calmer folder is steadier" {
+  found = chances(["art/a=a art/b=b ui/a=c ui/b=1", "art/a=a art/b=b ui/a=c ui/b=2"])
+  expect found["art/a"] > found["ui/a"]
+}
+
+test "a deleted file counts against its folder" {
+  found = chances(["art/a=a ui/a=b ui/gone=c", "art/a=a ui/a=b"])
+  expect found["art/a"] > found["ui/a"]
+}
+
+test "a recent change counts for more than an old one" {
+  found = chances(["early=1 late=a", "early=2 late=a", "early=2 late=a", "early=2 late=b"])
+  expect found["early"] > found["late"]
+}
+
+test "a renamed file keeps its history" {
+  expect chances(["a=1", "a=1", "b=1"])["b"] == chances(["a=1", "a=1", "a=1"])["a"]
+}
+
+test "replacing one copy of a placeholder is a change" {
+  found = chances(["a=blank b=blank", "a=blank b=art"])
+  expect found["b"] < found["a"]
+}
+
+test "a thousand builds leave no chance at 0 or 100 percent" {
+  texts = List.filled_by(1_000, n => "art/a=a code/a={n}")
+  found = chances(texts.map(text => text[..]))
+  expect 9_800 < found["art/a"] < certain and 0 < found["code/a"] < 200
+}
+
+test "surviving a build is always better than changing in it" (record: Record, folder: Chance) {
+  expect record.after(certain).estimate(folder) > record.after(0).estimate(folder)
+}
+
+expect percent(705) == "7.05"
