@@ -7,7 +7,7 @@ pub type EntryCount = Int where 1 <= it <= max_build_entries
 pub type BuildName = Text where is_build_name(it)
 pub type PiecePath = Text where is_piece_path(it)
 
-pub data Entry { path: PiecePath, digest: Digest }
+pub data Entry { path: PiecePath, digest: Digest, is_withheld: Bool }
 
 // The entries are in the order of their paths, and no path comes twice.
 pub data Build { entries: List<Entry> }

@@ -4,6 +4,7 @@ import ./builds { Build, BuildName }
 import ./forecast { Estimate, History }
 import ./pieces { Digest, PieceSize }
 import ./refusal { Refusal }
+import ./withheld { Withheld }
 
 // The key of a table that has one row. Unlike a plain field, that isn't copied by every change.
 const only_row = 0
@@ -13,6 +14,7 @@ pub type Catalog {
   uploads: store.Table<Digest, PieceSize, store.OnDisk> = store.Table(),
   builds: store.Table<Text, Build, store.OnDisk> = store.Table(),
   history: store.Table<Int, History> = store.Table(),
+  pub readonly withheld: Withheld = Withheld(),
 }
 
 pub Catalog is store.Tables { may edit }
@@ -35,6 +37,7 @@ pub fn Catalog.publish(edit self, name: BuildName, build: Build) {
 
   _ = @sizes_in(build)
   @builds.insert(name, build)
+  @withheld.add_marks(build)
   @history.put(only_row, (@history.get(only_row) else History()).after(build))
 }
 

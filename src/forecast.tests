@@ -7,7 +7,7 @@ fn chances(candidates: [Str]) -> Map<Text, Chance> {
   for files in candidates {
     entries = files.words().map(file => {
       (path, contents) = file.cut('=')
-      Entry { path, digest: sha256.sha256(contents else "") }
+      Entry { path, digest: sha256.sha256(contents else ""), is_withheld: false }
     })
 
     history = history.after(Build.of(entries) else panic("a path comes twice"))

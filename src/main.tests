@@ -33,12 +33,14 @@ fn put(contents: Str) -> Text {
   send_raw("studio", "PUT {id(contents)} {contents.size}\n{contents}")
 }
 
-// Each of the files is a path and its contents, as in "maps/forest=trees".
+// Each of the files is a path and its contents, as in "maps/forest=trees". A "!" before
+// the path marks it as withheld.
 fn build_request(name: Str, files: [Str]) -> Text {
   var request = "BUILD {name} {files.size}"
   for file in files {
     (path, contents) = file.cut('=')
-    request.add("\n{id(contents else "")} {path}")
+    mark = if path.starts_with("!") { "withheld" } else { "open" }
+    request.add("\n{id(contents else "")} {mark} {path.trim_prefix("!")}")
   }
 
   request
@@ -102,12 +104,13 @@ test "a build can be sent again in any order, but its name can't be reused" {
   })
 }
 
-test "a build can't be empty or too large, repeat a path or leave its folder" {
+test "a build can't be empty or too large, repeat a path, leave its folder or misspell a mark" {
   request = each(
     "BUILD rc1 0",
     "BUILD rc1 50001",
     build_request("rc1", ["a=one", "b=one", "a=two"]),
     build_request("rc1", ["../a=one"]),
+    "BUILD rc1 1\n{id("one")} witheld a",
   )
   with_server(() => { expect send("studio", request) == "ERR bad" })
 }
@@ -118,6 +121,23 @@ test "the forecast learns from each build once, however often it's sent" {
     publish("rc1", ["code=v1", "art=trees"])
     for _ in 0..2 { publish("rc2", ["code=v2", "art=trees"]) }
     publish("rc1", ["code=v1", "art=trees"])
-    expect send("studio", "FORECAST") == "OK 2\n66.66 art\n33.33 code"
+    expect send("studio", "FORECAST") == "OK 2\n66.66 open art\n33.33 open code"
+  })
+}
+
+// ## Withholding
+
+fn withheld_paths() -> List<Text> {
+  send("studio", "FORECAST").lines().filter_map(line => Text(try line.cut_text(" withheld ").1))
+}
+
+test "a mark follows a piece that's copied, moved, edited or left unmarked" {
+  with_server(() => {
+    publish("rc1", ["!ending=twist", "backup=twist", "intro=hello"])
+    expect withheld_paths() == ["backup", "ending"]
+    publish("rc2", ["intro=hello", "moved=twist"])
+    expect withheld_paths() == ["moved"]
+    publish("rc3", ["backup=harmless", "early copy=new twist", "ending=new twist"])
+    expect withheld_paths() == ["early copy", "ending"]
   })
 }

@@ -30,8 +30,15 @@ pub fn parse_studio_request(line: [u8]) -> StudioRequest? {
 
 // One of the lines after BUILD. The path comes last, since it may have spaces.
 pub fn parse_entry(line: [u8]) -> Entry? {
-  (digest, path) = (try line.utf8()).cut(' ')
-  Entry { path: try PiecePath.of(try path), digest: try parse_digest(digest) }
+  (digest, rest) = (try line.utf8()).cut(' ')
+  (mark, path) = (try rest).cut(' ')
+  is_withheld = match mark {
+    "open" => false
+    "withheld" => true
+    else => return none
+  }
+
+  Entry { path: try PiecePath.of(try path), digest: try parse_digest(digest), is_withheld }
 }
 
 // A reply of several lines. The first ends with the number of those that follow.

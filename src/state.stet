@@ -10,5 +10,9 @@ pub State is store.Tables
 pub const database = saved_state.Database<State>.new()
 
 pub State is saved_state.Stored {
-  fn rules(_before: State, _after: State, edit _tx: saved_state.Tx) {}
+  // This runs after every change, and nothing is saved if a rule is broken.
+  fn rules(before: State, after: State, edit tx: saved_state.Tx) {
+    keeps_marks = after.catalog.withheld.keeps_marks_of(before.catalog.withheld)
+    tx.guard_rule("what's withheld stays withheld", keeps_marks)
+  }
 }

@@ -3,7 +3,7 @@ import codec
 import server/listener
 import server/rules
 import ./builds { Build, BuildName, Entry, EntryCount }
-import ./catalog { MissingPieces }
+import ./catalog { Catalog, MissingPieces }
 import ./forecast
 import ./piece_files { PieceFiles }
 import ./protocol { StudioRequest }
@@ -22,11 +22,7 @@ pub fn answer(edit connection: listener.Connection, files: PieceFiles, request: 
       build = read_build(edit connection, count)
       connection.send(publish(name, build))
     }
-    :forecast => {
-      estimates = database.state().catalog.estimates()
-      lines = estimates.map(it => "{forecast.percent(it.chance)} {it.path}")
-      connection.send(protocol.listing("OK", lines))
-    }
+    :forecast => connection.send(list_chances(database.state().catalog))
   }
 }
 
@@ -49,4 +45,13 @@ fn publish(name: BuildName, build: Build) -> Text {
   }
 
   "OK\n"
+}
+
+fn list_chances(catalog: Catalog) -> Text {
+  lines = catalog.estimates().map(estimate => {
+    mark = if catalog.withheld.has(estimate.digest) { "withheld" } else { "open" }
+    "{forecast.percent(estimate.chance)} {mark} {estimate.path}"
+  })
+
+  protocol.listing("OK", lines)
 }

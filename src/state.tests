@@ -1,0 +1,32 @@
+// These tests break each rule in `State.rules` on purpose, which the commands never do.
+import ./builds { Build, Entry }
+
+const intro = [u8(1); 32]
+const ending = [u8(2); 32]
+
+fn candidate() -> Build {
+  Build {
+    entries: [
+      Entry { path: "ending", digest: ending, is_withheld: true },
+      Entry { path: "intro", digest: intro, is_withheld: false },
+    ],
+  }
+}
+
+fn published() -> State {
+  var state = State {}
+  for digest in [intro, ending] { state.catalog.record_upload(digest, 10) }
+  state.catalog.publish("rc1", candidate())
+  state
+}
+
+fn broken_rule(before: State, after: State) -> Text? {
+  var tx = saved_state.fake_tx("", Moment.epoch())
+  saved_state.run_rules(before, after, edit tx)
+  "{try tx.broken_rule}"
+}
+
+test "a mark can be added, but not removed" {
+  expect broken_rule(State {}, published()) is none
+  expect broken_rule(published(), State {}) == "what's withheld stays withheld"
+}
