@@ -52,6 +52,11 @@ fn publish(name: Str, files: [Str]) {
   expect send("studio", build_request(name, files)) == "OK"
 }
 
+// Enrolls a phone on the named connection, and returns its token.
+fn enroll(phone: Str, per_night: Int) -> Text {
+  send(phone, "ENROLL {per_night} 0").strip_prefix("OK ") else panic("it wasn't enrolled")
+}
+
 // ## Signing in and uploading
 
 test "an upload is accepted only if its bytes match its digest" {
@@ -140,4 +145,30 @@ test "a mark follows a piece that's copied, moved, edited or left unmarked" {
     publish("rc3", ["backup=harmless", "early copy=new twist", "ending=new twist"])
     expect withheld_paths() == ["early copy", "ending"]
   })
+}
+
+// ## Phones
+
+test "a phone's token leads back to its own allowance" {
+  with_server(() => {
+    (ann, bo) = (enroll("ann", 100), enroll("bo", 200))
+    expect send("ann", "ALLOWANCE 150") == "OK"
+    expect send("ann again", "PHONE {ann}\nSTATUS") == "OK\nOK preloading 150"
+    expect send("bo again", "PHONE {bo}\nSTATUS") == "OK\nOK preloading 200"
+    expect send("thief", "PHONE {studio_token}\nSTATUS") == "ERR denied"
+  })
+}
+
+test "a phone can't act as the studio" {
+  request = each("FORECAST", "PUT {id("")} 0", build_request("rc1", ["a=one"]))
+  with_server(() => {
+    token = enroll("ann", 100)
+    expect send("ann", request) == "ERR bad"
+    expect send("ann again", "STUDIO {token}") == "ERR denied"
+  })
+}
+
+test "an allowance or a time zone that's out of range is refused" {
+  request = each("ENROLL -1 0", "ENROLL 1099511627777 0", "ENROLL 1 -721", "ENROLL 1 841")
+  with_server(() => { expect send("ann", request) == "ERR bad" })
 }

@@ -1,20 +1,30 @@
 // Parses requests. Each number's range is checked here, where it comes in.
+import ./allowance { NightlyBytes, UtcOffset }
 import ./builds { BuildName, Entry, EntryCount, PiecePath }
 import ./pieces { Digest, PieceSize, parse_digest }
 
 pub const max_line_size = 1_024
 
 // A connection's first request says who is calling.
-pub type Greeting = studio(token: Text)
+pub type Greeting =
+  | studio(token: Text)
+  | phone(token: Text)
+  | enroll(per_night: NightlyBytes, utc_offset: UtcOffset)
 
 pub type StudioRequest =
   | put(digest: Digest, size: PieceSize)
   | build(name: BuildName, count: EntryCount)
   | forecast
 
+pub type PhoneRequest = set_allowance(per_night: NightlyBytes) | status
+
 pub fn parse_greeting(line: [u8]) -> Greeting? {
   match (try line.utf8()).words().list() {
     ["STUDIO", token] => :studio(token)
+    ["PHONE", token] => :phone(token)
+    ["ENROLL", bytes, minutes] => {
+      :enroll(try NightlyBytes.of(try bytes.to_int()), try UtcOffset.of(try minutes.to_int()))
+    }
     else => none
   }
 }
@@ -24,6 +34,14 @@ pub fn parse_studio_request(line: [u8]) -> StudioRequest? {
     ["PUT", digest, size] => :put(try parse_digest(digest), try PieceSize.of(try size.to_int()))
     ["BUILD", name, count] => :build(try BuildName.of(name), try EntryCount.of(try count.to_int()))
     ["FORECAST"] => :forecast
+    else => none
+  }
+}
+
+pub fn parse_phone_request(line: [u8]) -> PhoneRequest? {
+  match (try line.utf8()).words().list() {
+    ["ALLOWANCE", bytes] => :set_allowance(try NightlyBytes.of(try bytes.to_int()))
+    ["STATUS"] => :status
     else => none
   }
 }

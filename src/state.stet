@@ -2,8 +2,9 @@
 import server/saved_state
 import server/store
 import ./catalog { Catalog }
+import ./fleet { Fleet }
 
-pub data State { catalog: Catalog = Catalog() }
+pub data State { catalog: Catalog = Catalog(), fleet: Fleet = Fleet() }
 
 pub State is store.Tables
 

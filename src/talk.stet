@@ -5,6 +5,8 @@ import net
 import server/auth_throttle
 import server/config
 import server/listener
+import ./fleet { PhoneId }
+import ./phone
 import ./piece_files { PieceFiles }
 import ./protocol
 import ./refusal { Refusal }
@@ -17,7 +19,7 @@ pub const options: listener.Options = listener.Options {
   memory_per_connection: 256 << 10,
 }
 
-type Caller = stranger | studio
+type Caller = stranger | studio | phone(PhoneId)
 
 pub fn handle_connection(
   edit connection: listener.Connection,
@@ -60,6 +62,10 @@ fn answer(
       request = protocol.parse_studio_request(line) else fail Refusal.bad
       studio.answer(edit connection, files, request)
     }
+    :phone(id) => {
+      request = protocol.parse_phone_request(line) else fail Refusal.bad
+      phone.answer(edit connection, id, request)
+    }
   }
 }
 
@@ -78,6 +84,8 @@ fn greet(
 
       :studio
     }
+    :phone(token) => :phone(phone.sign_in(edit connection, token))
+    :enroll(per_night, utc_offset) => :phone(phone.enroll(edit connection, per_night, utc_offset))
   }
 }
 

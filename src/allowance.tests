@@ -1,0 +1,36 @@
+import time
+
+fn at(text: Str) -> Moment { time.parse(text) else panic("that isn't a time") }
+
+test "an allowance is renewed at noon in the phone's time zone, and not at midnight" {
+  (offset, zone) = each((0, "Z"), (-720, "-12:00"), (330, "+05:30"), (840, "+14:00"))
+  evening = at("2027-01-09T22:00:00{zone}")
+  var allowance = Allowance(100, offset, evening)
+  allowance.spend(60, evening)
+  expect allowance.spend(41, evening) fails :allowance
+  expect allowance.left(at("2027-01-10T11:59:59{zone}")) == 40
+  expect allowance.left(at("2027-01-10T12:00:00{zone}")) == 100
+}
+
+test "unused nights don't add up" {
+  allowance = Allowance(100, 0, at("2027-01-09T22:00:00Z"))
+  expect allowance.left(at("2999-01-01T00:00:00Z")) == 100
+}
+
+test "a clock that goes back and forth earns nothing" {
+  (yesterday, today) = (at("2027-01-08T22:00:00Z"), at("2027-01-09T22:00:00Z"))
+  var allowance = Allowance(100, 0, yesterday)
+  allowance.spend(60, today)
+  allowance.spend(30, yesterday)
+  expect allowance.left(yesterday) == 10 and allowance.left(today) == 10
+}
+
+test "changing an allowance doesn't forget what was spent" {
+  now = at("2027-01-09T22:00:00Z")
+  var allowance = Allowance(100, 0, now)
+  allowance.spend(60, now)
+  allowance.set(10)
+  expect allowance.left(now) == 0
+  allowance.set(100)
+  expect allowance.left(now) == 40
+}

@@ -1,0 +1,53 @@
+// Answers a phone's requests.
+import codec
+import server/listener
+import server/rate
+import server/rules
+import server/store
+import ./allowance { Allowance, NightlyBytes, UtcOffset }
+import ./fleet { PhoneId }
+import ./protocol { PhoneRequest }
+import ./refusal { Refusal }
+import ./state { State, database }
+
+// This is generous because a mobile carrier puts many phones behind one address.
+const enrollments = rate.Rate { name: "enrollments", n: 600, per: 1m }
+
+pub fn enroll(
+  edit connection: listener.Connection,
+  per_night: NightlyBytes,
+  utc_offset: UtcOffset,
+) -> PhoneId {
+  // A private address is probably a proxy, which speaks for every phone.
+  is_public = connection.address()?.scope() == :public
+  if is_public and not rate.spend(enrollments, "{connection.source()}", 1) { fail Refusal.busy }
+
+  token = codec.hex(Random.bytes(16))
+  id = database.change(
+    rules.no_caller(),
+    (state, tx) => state.fleet.enroll(token, Allowance(per_night, utc_offset, tx.now)),
+  )
+  connection.send("OK {token}\n")
+  id
+}
+
+pub fn sign_in(edit connection: listener.Connection, token: Str) -> PhoneId {
+  id = store.read_state(database.state(), state => state.fleet.find(token)) else fail Refusal.denied
+  connection.send("OK\n")
+  id
+}
+
+pub fn answer(edit connection: listener.Connection, id: PhoneId, request: PhoneRequest) {
+  now = Clock.now()
+  match request {
+    :set_allowance(per_night) => {
+      database.change(rules.no_caller(), (state, _) => state.fleet.set_allowance(id, per_night))
+      connection.send("OK\n")
+    }
+    :status => connection.send(store.read_state(database.state(), state => status(state, id, now)))
+  }
+}
+
+fn status(state: State, id: PhoneId, now: Moment) -> Text {
+  "OK preloading {state.fleet.allowance(id).left(now)}\n"
+}
