@@ -3,17 +3,25 @@ import server/store
 import ./builds { Build, BuildName }
 import ./forecast { Estimate, History }
 import ./pieces { Digest, PieceSize }
+import ./ranking { Offer, Ranking }
 import ./refusal { Refusal }
 import ./withheld { Withheld }
 
 // The key of a table that has one row. Unlike a plain field, that isn't copied by every change.
 const only_row = 0
 
+// The build that phones are working toward.
+pub data Target {
+  sizes: Map<Digest, PieceSize>,  // Each of its pieces.
+  ranking: Ranking,               // Those that may be preloaded.
+}
+
 pub type Catalog {
   // The pieces whose files are safely on disk.
   uploads: store.Table<Digest, PieceSize, store.OnDisk> = store.Table(),
   builds: store.Table<Text, Build, store.OnDisk> = store.Table(),
   history: store.Table<Int, History> = store.Table(),
+  targets: store.Table<Int, Frozen<Target>> = store.Table(),
   pub readonly withheld: Withheld = Withheld(),
 }
 
@@ -35,10 +43,20 @@ pub fn Catalog.publish(edit self, name: BuildName, build: Build) {
     return
   }
 
-  _ = @sizes_in(build)
+  sizes = @sizes_in(build)
   @builds.insert(name, build)
   @withheld.add_marks(build)
   @history.put(only_row, (@history.get(only_row) else History()).after(build))
+
+  offers = @estimates()
+    .filter(estimate => not @withheld.has(estimate.digest))
+    .map(it => Offer { digest: it.digest, size: sizes[it.digest], chance: it.chance })
+  @targets.put(only_row, Frozen.of(Target { sizes, ranking: Ranking.of(offers) }))
+}
+
+// Before the first build, this has no pieces.
+pub fn Catalog.target(self) -> Frozen<Target> {
+  @targets.get(only_row) else Frozen.of(Target { sizes: Map(), ranking: Ranking.of([]) })
 }
 
 pub fn Catalog.estimates(self) -> List<Estimate> {

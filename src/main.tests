@@ -172,3 +172,22 @@ test "an allowance or a time zone that's out of range is refused" {
   request = each("ENROLL -1 0", "ENROLL 1099511627777 0", "ENROLL 1 -721", "ENROLL 1 841")
   with_server(() => { expect send("ann", request) == "ERR bad" })
 }
+
+// ## Plans
+
+// A plan's line for the piece with these contents.
+fn fetch_line(contents: Str) -> Text { "FETCH {id(contents)} {contents.size}" }
+
+fn plan(phone: Str) -> List<Text> { send(phone, "PLAN").lines()[1..].map(line => Text(line)) }
+
+test "a plan fills the allowance with the steadiest pieces that aren't withheld" {
+  with_server(() => {
+    _ = enroll("ann", 8)
+    expect send("ann", "PLAN") == "OK preloading 0"
+    publish("rc1", ["code/main=v1", "maps/forest=trees", "!story/end=!"])
+    publish("rc2", ["code/main=v2", "maps/forest=trees", "maps/sea=waves", "story/end=!"])
+    expect plan("ann") == [fetch_line("trees"), fetch_line("v2")]
+    expect send("ann", "ALLOWANCE 1000") == "OK"
+    expect plan("ann") == [fetch_line("trees"), fetch_line("waves"), fetch_line("v2")]
+  })
+}

@@ -45,9 +45,15 @@ pub fn answer(edit connection: listener.Connection, id: PhoneId, request: PhoneR
       connection.send("OK\n")
     }
     :status => connection.send(store.read_state(database.state(), state => status(state, id, now)))
+    :plan => connection.send(store.read_state(database.state(), state => plan(state, id, now)))
   }
 }
 
 fn status(state: State, id: PhoneId, now: Moment) -> Text {
   "OK preloading {state.fleet.allowance(id).left(now)}\n"
+}
+
+fn plan(state: State, id: PhoneId, now: Moment) -> Text {
+  offers = state.catalog.target().ranking.fill(state.fleet.allowance(id).left(now), Set())
+  protocol.listing("OK preloading", offers.map(it => "FETCH {codec.hex(it.digest)} {it.size}"))
 }

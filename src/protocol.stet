@@ -16,7 +16,7 @@ pub type StudioRequest =
   | build(name: BuildName, count: EntryCount)
   | forecast
 
-pub type PhoneRequest = set_allowance(per_night: NightlyBytes) | status
+pub type PhoneRequest = set_allowance(per_night: NightlyBytes) | status | plan
 
 pub fn parse_greeting(line: [u8]) -> Greeting? {
   match (try line.utf8()).words().list() {
@@ -42,6 +42,7 @@ pub fn parse_phone_request(line: [u8]) -> PhoneRequest? {
   match (try line.utf8()).words().list() {
     ["ALLOWANCE", bytes] => :set_allowance(try NightlyBytes.of(try bytes.to_int()))
     ["STATUS"] => :status
+    ["PLAN"] => :plan
     else => none
   }
 }
