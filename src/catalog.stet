@@ -75,3 +75,9 @@ fn Catalog.sizes_in(self, build: Build) -> Map<Digest, PieceSize> {
   if not missing.is_empty() { fail MissingPieces { digests: missing.keys() } }
   sizes
 }
+
+// Returns the piece's size if phones should have it now.
+pub fn Catalog.size_if_wanted(self, digest: Digest) -> PieceSize? {
+  if @withheld.has(digest) { return none }
+  @target().sizes.get(digest)
+}

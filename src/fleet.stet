@@ -1,9 +1,11 @@
-// The phones.
+// The phones, and what each of them holds.
 import sha256
 import server/store
 import ./allowance { Allowance, NightlyBytes }
-
-pub type PhoneId = distinct Int
+import ./catalog { Catalog }
+import ./holdings { Holding, PhoneId }
+import ./pieces { Digest, PieceSize }
+import ./refusal { Refusal }
 
 data Phone { allowance: Allowance }
 
@@ -11,11 +13,14 @@ pub type Fleet {
   // Only a token's hash is kept, so that a copy of the data lets nobody act as a phone.
   ids_by_token: store.Table<[u8; 32], PhoneId, store.OnDisk> = store.Table(),
   phones: store.Table<PhoneId, Phone, store.OnDisk> = store.Table(),
+  holdings: store.Table<(PhoneId, Digest), Holding, store.OnDisk> = store.Table(),
 }
 
 pub Fleet is store.Tables { may edit }
 
 pub fn Fleet.new() -> Fleet { Fleet {} }
+
+// ## Phones
 
 pub fn Fleet.enroll(edit self, token: Str, allowance: Allowance) -> PhoneId {
   id = PhoneId(@phones.size() + 1)
@@ -36,4 +41,46 @@ pub fn Fleet.set_allowance(edit self, id: PhoneId, per_night: NightlyBytes) {
   var phone = @phone(id)
   phone.allowance.set(per_night)
   @phones.put(id, phone)
+}
+
+// ## Pieces
+
+// Permission to send a piece. Only `start_delivery` makes one.
+pub type Delivery { pub readonly digest: Digest, pub readonly size: PieceSize }
+
+// Every try is charged to the allowance, since a download that breaks off uses the phone's data
+// too.
+pub fn Fleet.start_delivery(
+  edit self,
+  catalog: Catalog,
+  id: PhoneId,
+  digest: Digest,
+  now: Moment,
+) -> Delivery {
+  size = catalog.size_if_wanted(digest) else fail Refusal.unavailable
+  if @holdings.get((id, digest))?.stage == :held { fail Refusal.held }
+
+  var phone = @phone(id)
+  phone.allowance.spend(size, now)
+  @phones.put(id, phone)
+  @holdings.put((id, digest), Holding { phone: id, digest, size, stage: :sent, is_preload: true })
+  Delivery { digest, size }
+}
+
+// Confirming a piece again changes nothing.
+pub fn Fleet.confirm(edit self, id: PhoneId, digest: Digest) {
+  holding = @holdings.get((id, digest)) else fail Refusal.unsent
+  match holding.stage {
+    :sent => @holdings.put((id, digest), Holding { ..holding, stage: :held })
+    :held => {}
+  }
+}
+
+pub fn Fleet.held(self, id: PhoneId) -> Set<Digest> {
+  var held = Set<Digest>()
+  for row in @holdings.all().under(id) {
+    if row.value().stage is :held { held.add(row.key().1) }
+  }
+
+  held
 }

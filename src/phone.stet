@@ -5,7 +5,8 @@ import server/rate
 import server/rules
 import server/store
 import ./allowance { Allowance, NightlyBytes, UtcOffset }
-import ./fleet { PhoneId }
+import ./holdings { PhoneId }
+import ./piece_files { PieceFiles }
 import ./protocol { PhoneRequest }
 import ./refusal { Refusal }
 import ./state { State, database }
@@ -37,7 +38,12 @@ pub fn sign_in(edit connection: listener.Connection, token: Str) -> PhoneId {
   id
 }
 
-pub fn answer(edit connection: listener.Connection, id: PhoneId, request: PhoneRequest) {
+pub fn answer(
+  edit connection: listener.Connection,
+  files: PieceFiles,
+  id: PhoneId,
+  request: PhoneRequest,
+) {
   now = Clock.now()
   match request {
     :set_allowance(per_night) => {
@@ -46,6 +52,17 @@ pub fn answer(edit connection: listener.Connection, id: PhoneId, request: PhoneR
     }
     :status => connection.send(store.read_state(database.state(), state => status(state, id, now)))
     :plan => connection.send(store.read_state(database.state(), state => plan(state, id, now)))
+    :fetch(digest) => {
+      delivery = database.change(
+        rules.no_caller(),
+        (state, tx) => state.fleet.start_delivery(state.catalog, id, digest, tx.now),
+      )
+      files.send(edit connection, delivery)
+    }
+    :have(digest) => {
+      database.change(rules.no_caller(), (state, _) => state.fleet.confirm(id, digest))
+      connection.send("OK\n")
+    }
   }
 }
 
@@ -54,6 +71,7 @@ fn status(state: State, id: PhoneId, now: Moment) -> Text {
 }
 
 fn plan(state: State, id: PhoneId, now: Moment) -> Text {
-  offers = state.catalog.target().ranking.fill(state.fleet.allowance(id).left(now), Set())
+  budget = state.fleet.allowance(id).left(now)
+  offers = state.catalog.target().ranking.fill(budget, state.fleet.held(id))
   protocol.listing("OK preloading", offers.map(it => "FETCH {codec.hex(it.digest)} {it.size}"))
 }

@@ -3,6 +3,7 @@ import codec
 import io
 import sha256 { Sha256 }
 import server/listener
+import ./fleet { Delivery }
 import ./pieces { Digest, PieceSize }
 import ./refusal { Refusal }
 
@@ -34,4 +35,16 @@ pub fn PieceFiles.receive(
 
     if hash.digest() != digest { fail Refusal.mismatch }
   })
+}
+
+// Sends "OK", the piece's size, and then its bytes.
+pub fn PieceFiles.send(self, edit connection: listener.Connection, delivery: Delivery) {
+  file = io.open(@path_of(delivery.digest))
+  if file.size() != delivery.size { fail file.error(:changed) }
+  connection.send("OK {delivery.size}\n")
+  file.read_with(chunk => connection.send(chunk)) catch io.Error(e) {
+    // It's too late for an error line, which would be taken for part of the piece.
+    Log.line("can't read a piece: {e}")
+    fail listener.EndReason.aborted
+  }
 }

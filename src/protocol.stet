@@ -16,7 +16,12 @@ pub type StudioRequest =
   | build(name: BuildName, count: EntryCount)
   | forecast
 
-pub type PhoneRequest = set_allowance(per_night: NightlyBytes) | status | plan
+pub type PhoneRequest =
+  | set_allowance(per_night: NightlyBytes)
+  | status
+  | plan
+  | fetch(Digest)
+  | have(Digest)
 
 pub fn parse_greeting(line: [u8]) -> Greeting? {
   match (try line.utf8()).words().list() {
@@ -43,6 +48,8 @@ pub fn parse_phone_request(line: [u8]) -> PhoneRequest? {
     ["ALLOWANCE", bytes] => :set_allowance(try NightlyBytes.of(try bytes.to_int()))
     ["STATUS"] => :status
     ["PLAN"] => :plan
+    ["FETCH", digest] => :fetch(try parse_digest(digest))
+    ["HAVE", digest] => :have(try parse_digest(digest))
     else => none
   }
 }

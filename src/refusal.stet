@@ -1,11 +1,14 @@
 // Why a request was refused. The client gets "ERR" and the case's name.
 pub type Refusal =
-  | bad        // The request is malformed, or a number is out of range.
-  | denied     // The token is wrong.
-  | busy       // This address has tried too often.
-  | mismatch   // The uploaded bytes don't have the digest that was given.
-  | exists     // A different build already has that name.
-  | allowance  // The piece is larger than what's left of tonight's allowance.
+  | bad          // The request is malformed, or a number is out of range.
+  | denied       // The token is wrong.
+  | busy         // This address has tried too often.
+  | mismatch     // The uploaded bytes don't have the digest that was given.
+  | exists       // A different build already has that name.
+  | unavailable  // The piece is unknown, obsolete or withheld, and a phone can't tell which.
+  | held         // The phone has already confirmed the piece.
+  | unsent       // The phone can't confirm a piece that it hasn't fetched.
+  | allowance    // The piece is larger than what's left of tonight's allowance.
 
 // A request may be followed by a body that wasn't read, which mustn't be taken for commands.
 pub fn Refusal.closes_connection(self) -> Bool { self is :bad | :denied | :busy }

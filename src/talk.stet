@@ -5,7 +5,7 @@ import net
 import server/auth_throttle
 import server/config
 import server/listener
-import ./fleet { PhoneId }
+import ./holdings { PhoneId }
 import ./phone
 import ./piece_files { PieceFiles }
 import ./protocol
@@ -64,7 +64,7 @@ fn answer(
     }
     :phone(id) => {
       request = protocol.parse_phone_request(line) else fail Refusal.bad
-      phone.answer(edit connection, id, request)
+      phone.answer(edit connection, files, id, request)
     }
   }
 }

@@ -1,0 +1,16 @@
+// What one phone has of one piece.
+import ./pieces { Digest, PieceSize }
+
+pub type PhoneId = distinct Int
+
+pub type Stage =
+  | sent  // The server has begun to send it, and the phone hasn't confirmed it.
+  | held  // The phone has confirmed it.
+
+pub data Holding {
+  phone: PhoneId,
+  digest: Digest,
+  size: PieceSize,
+  stage: Stage,
+  is_preload: Bool,  // Whether it was sent before release.
+}
