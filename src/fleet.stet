@@ -73,14 +73,20 @@ pub fn Fleet.confirm(edit self, id: PhoneId, digest: Digest) {
   match holding.stage {
     :sent => @holdings.put((id, digest), Holding { ..holding, stage: :held })
     :held => {}
+    :withdrawn => fail Refusal.unsent
   }
 }
 
-pub fn Fleet.held(self, id: PhoneId) -> Set<Digest> {
-  var held = Set<Digest>()
-  for row in @holdings.all().under(id) {
-    if row.value().stage is :held { held.add(row.key().1) }
+// Stops counting on a piece that's no longer wanted. This is saved before the phone is told, so a
+// phone that deletes the piece and goes silent isn't taken to hold it if a later build restores it.
+pub fn Fleet.withdraw(edit self, catalog: Catalog, id: PhoneId, digest: Digest) {
+  holding = @holdings.get((id, digest)) else return
+  if catalog.size_if_wanted(digest) is none {
+    @holdings.put((id, digest), Holding { ..holding, stage: :withdrawn })
   }
-
-  held
 }
+
+// The phone no longer has this piece, because it was withdrawn or because it was lost.
+pub fn Fleet.drop(edit self, id: PhoneId, digest: Digest) { @holdings.remove((id, digest)) }
+
+pub fn Fleet.holdings_of(self, id: PhoneId) -> List<Holding> { @holdings.all().under(id).values() }

@@ -4,8 +4,9 @@ import ./pieces { Digest, PieceSize }
 pub type PhoneId = distinct Int
 
 pub type Stage =
-  | sent  // The server has begun to send it, and the phone hasn't confirmed it.
-  | held  // The phone has confirmed it.
+  | sent       // The server has begun to send it, and the phone hasn't confirmed it.
+  | held       // The phone has confirmed it.
+  | withdrawn  // The phone is to delete it, and may have done so already.
 
 pub data Holding {
   phone: PhoneId,

@@ -268,3 +268,47 @@ test "a phone's connections share one allowance, even when they fetch at once" {
     expect replies.map(it => Text(it.lines()[0])).sorted() == ["ERR allowance", "OK 5", "OK 5"]
   })
 }
+
+// ## Withdrawing
+
+fn drop_line(contents: Str) -> Text { "DROP {id(contents)}" }
+
+test "an obsolete piece is withdrawn until the phone has dropped it, and a moved one is kept" {
+  with_server(() => {
+    publish("rc1", ["art=trees", "code=v1"])
+    _ = enroll("ann", 100)
+    for contents in ["trees", "v1"] { download("ann", contents) }
+    publish("rc2", ["moved art=trees", "code=v2"])
+    for _ in 0..2 { expect plan("ann") == [drop_line("v1"), fetch_line("v2")] }
+    for _ in 0..2 { expect send("ann", drop_line("v1")) == "OK" }
+    expect plan("ann") == [fetch_line("v2")]
+  })
+}
+
+test "a piece that's marked after it was sent is withdrawn" {
+  with_server(() => {
+    publish("rc1", ["ending=twist"])
+    _ = enroll("ann", 100)
+    expect fetch("ann", "twist") == "OK 5\ntwist"
+    if each(true, false) { expect have("ann", "twist") == "OK" }
+    publish("rc2", ["!ending=twist"])
+    expect plan("ann") == [drop_line("twist")]
+  })
+}
+
+test "a piece that comes back is sent again only to a phone that was told to drop it" {
+  with_server(() => {
+    publish("rc1", ["code=v1"])
+    for phone in ["told", "asleep"] {
+      _ = enroll(phone, 100)
+      download(phone, "v1")
+    }
+
+    publish("rc2", ["code=v2"])
+    expect plan("told") == [drop_line("v1"), fetch_line("v2")]
+    publish("rc3", ["code=v1"])
+    expect have("told", "v1") == "ERR unsent"
+    expect plan("told") == [drop_line("v1"), fetch_line("v1")]
+    expect plan("asleep").is_empty()
+  })
+}

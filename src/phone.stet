@@ -7,12 +7,16 @@ import server/store
 import ./allowance { Allowance, NightlyBytes, UtcOffset }
 import ./holdings { PhoneId }
 import ./piece_files { PieceFiles }
+import ./plans { Plan }
 import ./protocol { PhoneRequest }
 import ./refusal { Refusal }
 import ./state { State, database }
 
 // This is generous because a mobile carrier puts many phones behind one address.
 const enrollments = rate.Rate { name: "enrollments", n: 600, per: 1m }
+
+// Other writers wait for a change, so a long list is withdrawn in several.
+const withdrawals_per_change = 2_000
 
 pub fn enroll(
   edit connection: listener.Connection,
@@ -51,7 +55,7 @@ pub fn answer(
       connection.send("OK\n")
     }
     :status => connection.send(store.read_state(database.state(), state => status(state, id, now)))
-    :plan => connection.send(store.read_state(database.state(), state => plan(state, id, now)))
+    :plan => connection.send(withdraw_and_plan(id))
     :fetch(digest) => {
       delivery = database.change(
         rules.no_caller(),
@@ -63,6 +67,10 @@ pub fn answer(
       database.change(rules.no_caller(), (state, _) => state.fleet.confirm(id, digest))
       connection.send("OK\n")
     }
+    :drop(digest) => {
+      database.change(rules.no_caller(), (state, _) => state.fleet.drop(id, digest))
+      connection.send("OK\n")
+    }
   }
 }
 
@@ -70,8 +78,22 @@ fn status(state: State, id: PhoneId, now: Moment) -> Text {
   "OK preloading {state.fleet.allowance(id).left(now)}\n"
 }
 
-fn plan(state: State, id: PhoneId, now: Moment) -> Text {
-  budget = state.fleet.allowance(id).left(now)
-  offers = state.catalog.target().ranking.fill(budget, state.fleet.held(id))
-  protocol.listing("OK preloading", offers.map(it => "FETCH {codec.hex(it.digest)} {it.size}"))
+fn withdraw_and_plan(id: PhoneId) -> Text {
+  loop {
+    now = Clock.now()
+    plan = store.read_state(database.state(), state => plans.make(state, id, now))
+    if plan.to_withdraw.is_empty() { return list_plan(plan) }
+
+    for digests in plan.to_withdraw.chunks(withdrawals_per_change) {
+      database.change(rules.no_caller(), (state, _) => {
+        for digest in digests { state.fleet.withdraw(state.catalog, id, digest) }
+      })
+    }
+  }
+}
+
+fn list_plan(plan: Plan) -> Text {
+  drops = plan.to_drop.map(digest => "DROP {codec.hex(digest)}")
+  fetches = plan.to_fetch.map(piece => "FETCH {codec.hex(piece.digest)} {piece.size}")
+  protocol.listing("OK preloading", drops + fetches)
 }

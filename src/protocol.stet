@@ -22,6 +22,7 @@ pub type PhoneRequest =
   | plan
   | fetch(Digest)
   | have(Digest)
+  | drop(Digest)
 
 pub fn parse_greeting(line: [u8]) -> Greeting? {
   match (try line.utf8()).words().list() {
@@ -50,6 +51,7 @@ pub fn parse_phone_request(line: [u8]) -> PhoneRequest? {
     ["PLAN"] => :plan
     ["FETCH", digest] => :fetch(try parse_digest(digest))
     ["HAVE", digest] => :have(try parse_digest(digest))
+    ["DROP", digest] => :drop(try parse_digest(digest))
     else => none
   }
 }
