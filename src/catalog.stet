@@ -10,7 +10,7 @@ import ./withheld { Withheld }
 // The key of a table that has one row. Unlike a plain field, that isn't copied by every change.
 const only_row = 0
 
-// The build that phones are working toward.
+// The build that phones are working toward: the latest candidate, and then the final build.
 pub data Target {
   sizes: Map<Digest, PieceSize>,  // Each of its pieces.
   ranking: Ranking,               // Those that may be preloaded.
@@ -23,6 +23,7 @@ pub type Catalog {
   history: store.Table<Int, History> = store.Table(),
   targets: store.Table<Int, Frozen<Target>> = store.Table(),
   pub readonly withheld: Withheld = Withheld(),
+  pub readonly final_name: BuildName? = none,
 }
 
 pub Catalog is store.Tables { may edit }
@@ -43,6 +44,7 @@ pub fn Catalog.publish(edit self, name: BuildName, build: Build) {
     return
   }
 
+  if @is_released() { fail Refusal.released }
   sizes = @sizes_in(build)
   @builds.insert(name, build)
   @withheld.add_marks(build)
@@ -52,6 +54,30 @@ pub fn Catalog.publish(edit self, name: BuildName, build: Build) {
     .filter(estimate => not @withheld.has(estimate.digest))
     .map(it => Offer { digest: it.digest, size: sizes[it.digest], chance: it.chance })
   @targets.put(only_row, Frozen.of(Target { sizes, ranking: Ranking.of(offers) }))
+}
+
+// Names any published build as the final one. Naming it again changes nothing.
+pub fn Catalog.release(edit self, name: BuildName) {
+  if @final_name == name { return }
+  if @is_released() { fail Refusal.released }
+  build = @builds.get(name) else fail Refusal.unknown
+  sizes = @sizes_in(build) catch _ { panic("a published build's pieces are never removed") }
+  @targets.put(only_row, Frozen.of(Target { sizes, ranking: Ranking.of([]) }))
+  @final_name = name
+}
+
+pub fn Catalog.is_released(self) -> Bool { @final_name is not none }
+
+pub fn Catalog.final_build(self) -> Build {
+  name = @final_name else fail Refusal.early
+  @builds.get(name) else panic("only a published build is released")
+}
+
+pub fn Catalog.keeps_release_of(self, before: Catalog) -> Bool {
+  if not before.is_released() { return true }
+  @final_name == before.final_name
+    and @targets.all_old_rows(before.targets, _ => false)
+    and @builds.all_old_rows(before.builds, _ => false)
 }
 
 // Before the first build, this has no pieces.
@@ -78,6 +104,6 @@ fn Catalog.sizes_in(self, build: Build) -> Map<Digest, PieceSize> {
 
 // Returns the piece's size if phones should have it now.
 pub fn Catalog.size_if_wanted(self, digest: Digest) -> PieceSize? {
-  if @withheld.has(digest) { return none }
+  if @withheld.has(digest) and not @is_released() { return none }
   @target().sizes.get(digest)
 }

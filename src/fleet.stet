@@ -4,7 +4,7 @@ import server/store
 import ./allowance { Allowance, NightlyBytes }
 import ./catalog { Catalog }
 import ./holdings { Holding, PhoneId }
-import ./pieces { Digest, PieceSize }
+import ./pieces { Digest, Piece, PieceSize }
 import ./refusal { Refusal }
 
 data Phone { allowance: Allowance }
@@ -48,8 +48,8 @@ pub fn Fleet.set_allowance(edit self, id: PhoneId, per_night: NightlyBytes) {
 // Permission to send a piece. Only `start_delivery` makes one.
 pub type Delivery { pub readonly digest: Digest, pub readonly size: PieceSize }
 
-// Every try is charged to the allowance, since a download that breaks off uses the phone's data
-// too.
+// Before release, every try is charged to the allowance, since a download that breaks off uses the
+// phone's data too.
 pub fn Fleet.start_delivery(
   edit self,
   catalog: Catalog,
@@ -58,12 +58,16 @@ pub fn Fleet.start_delivery(
   now: Moment,
 ) -> Delivery {
   size = catalog.size_if_wanted(digest) else fail Refusal.unavailable
-  if @holdings.get((id, digest))?.stage == :held { fail Refusal.held }
+  if @holds(id, digest) { fail Refusal.held }
 
-  var phone = @phone(id)
-  phone.allowance.spend(size, now)
-  @phones.put(id, phone)
-  @holdings.put((id, digest), Holding { phone: id, digest, size, stage: :sent, is_preload: true })
+  is_preload = not catalog.is_released()
+  if is_preload {
+    var phone = @phone(id)
+    phone.allowance.spend(size, now)
+    @phones.put(id, phone)
+  }
+
+  @holdings.put((id, digest), Holding { phone: id, digest, size, stage: :sent, is_preload })
   Delivery { digest, size }
 }
 
@@ -90,3 +94,17 @@ pub fn Fleet.withdraw(edit self, catalog: Catalog, id: PhoneId, digest: Digest) 
 pub fn Fleet.drop(edit self, id: PhoneId, digest: Digest) { @holdings.remove((id, digest)) }
 
 pub fn Fleet.holdings_of(self, id: PhoneId) -> List<Holding> { @holdings.all().under(id).values() }
+
+pub fn Fleet.holds(self, id: PhoneId, digest: Digest) -> Bool {
+  @holdings.get((id, digest))?.stage == :held
+}
+
+// The pieces of a build that the phone hasn't confirmed.
+pub fn Fleet.missing(self, id: PhoneId, sizes: Map<Digest, PieceSize>) -> List<Piece> {
+  var missing = List<Piece>()
+  for digest, size in sizes {
+    if not @holds(id, digest) { missing.push(Piece { digest, size }) }
+  }
+
+  missing
+}

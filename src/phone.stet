@@ -10,7 +10,7 @@ import ./piece_files { PieceFiles }
 import ./plans { Plan }
 import ./protocol { PhoneRequest }
 import ./refusal { Refusal }
-import ./state { State, database }
+import ./state { database }
 
 // This is generous because a mobile carrier puts many phones behind one address.
 const enrollments = rate.Rate { name: "enrollments", n: 600, per: 1m }
@@ -48,13 +48,13 @@ pub fn answer(
   id: PhoneId,
   request: PhoneRequest,
 ) {
-  now = Clock.now()
   match request {
     :set_allowance(per_night) => {
       database.change(rules.no_caller(), (state, _) => state.fleet.set_allowance(id, per_night))
       connection.send("OK\n")
     }
-    :status => connection.send(store.read_state(database.state(), state => status(state, id, now)))
+    :status => connection.send(describe_status(id))
+    :manifest => connection.send(list_manifest())
     :plan => connection.send(withdraw_and_plan(id))
     :fetch(digest) => {
       delivery = database.change(
@@ -74,8 +74,18 @@ pub fn answer(
   }
 }
 
-fn status(state: State, id: PhoneId, now: Moment) -> Text {
-  "OK preloading {state.fleet.allowance(id).left(now)}\n"
+fn describe_status(id: PhoneId) -> Text {
+  now = Clock.now()
+  match store.read_state(database.state(), state => plans.status(state, id, now)) {
+    :preloading(bytes_left) => "OK preloading {bytes_left}\n"
+    :incomplete(pieces, bytes) => "OK incomplete {pieces} {bytes}\n"
+    :ready => "OK ready\n"
+  }
+}
+
+fn list_manifest() -> Text {
+  build = store.read_state(database.state(), state => state.catalog.final_build())
+  protocol.listing("OK", build.entries.map(entry => "{codec.hex(entry.digest)} {entry.path}"))
 }
 
 fn withdraw_and_plan(id: PhoneId) -> Text {
@@ -95,5 +105,5 @@ fn withdraw_and_plan(id: PhoneId) -> Text {
 fn list_plan(plan: Plan) -> Text {
   drops = plan.to_drop.map(digest => "DROP {codec.hex(digest)}")
   fetches = plan.to_fetch.map(piece => "FETCH {codec.hex(piece.digest)} {piece.size}")
-  protocol.listing("OK preloading", drops + fetches)
+  protocol.listing(if plan.is_released { "OK released" } else { "OK preloading" }, drops + fetches)
 }

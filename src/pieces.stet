@@ -6,6 +6,8 @@ pub const max_piece_size = 1 << 30
 pub type Digest = [u8; 32]
 pub type PieceSize = Int where 0 <= it <= max_piece_size
 
+pub data Piece { digest: Digest, size: PieceSize }
+
 pub fn parse_digest(text: Str) -> Digest? {
   bytes = try codec.from_hex(text)
   if bytes.size != 32 { return none }

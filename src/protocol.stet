@@ -15,6 +15,7 @@ pub type StudioRequest =
   | put(digest: Digest, size: PieceSize)
   | build(name: BuildName, count: EntryCount)
   | forecast
+  | release(BuildName)
 
 pub type PhoneRequest =
   | set_allowance(per_night: NightlyBytes)
@@ -23,6 +24,7 @@ pub type PhoneRequest =
   | fetch(Digest)
   | have(Digest)
   | drop(Digest)
+  | manifest
 
 pub fn parse_greeting(line: [u8]) -> Greeting? {
   match (try line.utf8()).words().list() {
@@ -40,6 +42,7 @@ pub fn parse_studio_request(line: [u8]) -> StudioRequest? {
     ["PUT", digest, size] => :put(try parse_digest(digest), try PieceSize.of(try size.to_int()))
     ["BUILD", name, count] => :build(try BuildName.of(name), try EntryCount.of(try count.to_int()))
     ["FORECAST"] => :forecast
+    ["RELEASE", name] => :release(try BuildName.of(name))
     else => none
   }
 }
@@ -49,6 +52,7 @@ pub fn parse_phone_request(line: [u8]) -> PhoneRequest? {
     ["ALLOWANCE", bytes] => :set_allowance(try NightlyBytes.of(try bytes.to_int()))
     ["STATUS"] => :status
     ["PLAN"] => :plan
+    ["MANIFEST"] => :manifest
     ["FETCH", digest] => :fetch(try parse_digest(digest))
     ["HAVE", digest] => :have(try parse_digest(digest))
     ["DROP", digest] => :drop(try parse_digest(digest))

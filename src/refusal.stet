@@ -5,6 +5,9 @@ pub type Refusal =
   | busy         // This address has tried too often.
   | mismatch     // The uploaded bytes don't have the digest that was given.
   | exists       // A different build already has that name.
+  | unknown      // No build has that name.
+  | released     // The final build has already been named.
+  | early        // The final build hasn't been named yet.
   | unavailable  // The piece is unknown, obsolete or withheld, and a phone can't tell which.
   | held         // The phone has already confirmed the piece.
   | unsent       // The phone can't confirm a piece that it hasn't fetched, or that was withdrawn.

@@ -15,5 +15,8 @@ pub State is saved_state.Stored {
   fn rules(before: State, after: State, edit tx: saved_state.Tx) {
     keeps_marks = after.catalog.withheld.keeps_marks_of(before.catalog.withheld)
     tx.guard_rule("what's withheld stays withheld", keeps_marks)
+
+    keeps_release = after.catalog.keeps_release_of(before.catalog)
+    tx.guard_rule("the final build never changes", keeps_release)
   }
 }

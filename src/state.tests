@@ -30,3 +30,16 @@ test "a mark can be added, but not removed" {
   expect broken_rule(State {}, published()) is none
   expect broken_rule(published(), State {}) == "what's withheld stays withheld"
 }
+
+fn released(name: Str) -> State {
+  var state = published()
+  state.catalog.publish("rc2", candidate())
+  state.catalog.release(name)
+  state
+}
+
+test "a release can't be undone, or swapped for another" {
+  expect broken_rule(published(), released("rc1")) is none
+  expect broken_rule(released("rc1"), published()) == "the final build never changes"
+  expect broken_rule(released("rc1"), released("rc2")) == "the final build never changes"
+}

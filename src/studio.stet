@@ -23,6 +23,10 @@ pub fn answer(edit connection: listener.Connection, files: PieceFiles, request: 
       connection.send(publish(name, build))
     }
     :forecast => connection.send(list_chances(database.state().catalog))
+    :release(name) => {
+      database.change(rules.no_caller(), (state, _) => state.catalog.release(name))
+      connection.send("OK\n")
+    }
   }
 }
 
