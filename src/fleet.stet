@@ -4,16 +4,21 @@ import server/store
 import ./allowance { Allowance, NightlyBytes }
 import ./catalog { Catalog }
 import ./holdings { Holding, PhoneId }
+import ./ledger { Kept, Ledger, Report }
 import ./pieces { Digest, Piece, PieceSize }
 import ./refusal { Refusal }
 
-data Phone { allowance: Allowance }
+data Phone { allowance: Allowance, ledger: Ledger = Ledger {} }
 
 pub type Fleet {
   // Only a token's hash is kept, so that a copy of the data lets nobody act as a phone.
   ids_by_token: store.Table<[u8; 32], PhoneId, store.OnDisk> = store.Table(),
   phones: store.Table<PhoneId, Phone, store.OnDisk> = store.Table(),
   holdings: store.Table<(PhoneId, Digest), Holding, store.OnDisk> = store.Table(),
+
+  // These sum up every phone's preloading, so that the studio's report needn't visit the phones.
+  ledger: Ledger = Ledger {},
+  kept_by_piece: store.Table<Digest, Size, store.OnDisk> = store.Table(),
 }
 
 pub Fleet is store.Tables { may edit }
@@ -67,7 +72,7 @@ pub fn Fleet.start_delivery(
     @phones.put(id, phone)
   }
 
-  @holdings.put((id, digest), Holding { phone: id, digest, size, stage: :sent, is_preload })
+  @set_holding(id, digest, Holding { phone: id, digest, size, stage: :sent, is_preload })
   Delivery { digest, size }
 }
 
@@ -75,7 +80,7 @@ pub fn Fleet.start_delivery(
 pub fn Fleet.confirm(edit self, id: PhoneId, digest: Digest) {
   holding = @holdings.get((id, digest)) else fail Refusal.unsent
   match holding.stage {
-    :sent => @holdings.put((id, digest), Holding { ..holding, stage: :held })
+    :sent => @set_holding(id, digest, Holding { ..holding, stage: :held })
     :held => {}
     :withdrawn => fail Refusal.unsent
   }
@@ -86,12 +91,12 @@ pub fn Fleet.confirm(edit self, id: PhoneId, digest: Digest) {
 pub fn Fleet.withdraw(edit self, catalog: Catalog, id: PhoneId, digest: Digest) {
   holding = @holdings.get((id, digest)) else return
   if catalog.size_if_wanted(digest) is none {
-    @holdings.put((id, digest), Holding { ..holding, stage: :withdrawn })
+    @set_holding(id, digest, Holding { ..holding, stage: :withdrawn })
   }
 }
 
 // The phone no longer has this piece, because it was withdrawn or because it was lost.
-pub fn Fleet.drop(edit self, id: PhoneId, digest: Digest) { @holdings.remove((id, digest)) }
+pub fn Fleet.drop(edit self, id: PhoneId, digest: Digest) { @set_holding(id, digest, none) }
 
 pub fn Fleet.holdings_of(self, id: PhoneId) -> List<Holding> { @holdings.all().under(id).values() }
 
@@ -107,4 +112,58 @@ pub fn Fleet.missing(self, id: PhoneId, sizes: Map<Digest, PieceSize>) -> List<P
   }
 
   missing
+}
+
+// ## Accounting
+
+// Every change to a holding is made here, so that the totals follow it.
+fn Fleet.set_holding(edit self, id: PhoneId, digest: Digest, holding: Holding?) {
+  earlier = @holdings.get((id, digest))
+  change = (holding?.preloaded_bytes() else 0) - (earlier?.preloaded_bytes() else 0)
+  match holding {
+    some(row) => @holdings.put((id, digest), row)
+    none => @holdings.remove((id, digest))
+  }
+
+  if change == 0 { return }
+
+  var phone = @phone(id)
+  phone.ledger.record(change)
+  @phones.put(id, phone)
+  @ledger.record(change)
+  kept = (@kept_by_piece.get(digest) else 0) + change
+  if kept == 0 { @kept_by_piece.remove(digest) } else { @kept_by_piece.put(digest, kept) }
+}
+
+// Whether each total has moved by as much as the holdings that it sums up.
+pub fn Fleet.keeps_totals_of(self, before: Fleet) -> Bool {
+  by_phone = @holdings.totals_match(
+    before.holdings,
+    key: holding => holding.phone,
+    amount: holding => holding.preloaded_bytes(),
+    totals: @phones,
+    totals_before: before.phones,
+    total: phone => phone.ledger.kept(),
+  )
+  by_piece = @holdings.totals_match(
+    before.holdings,
+    key: holding => holding.digest,
+    amount: holding => holding.preloaded_bytes(),
+    totals: @kept_by_piece,
+    totals_before: before.kept_by_piece,
+    total: bytes => bytes,
+  )
+  change = @holdings.total_change(before.holdings, holding => holding.preloaded_bytes())
+  by_phone and by_piece and change == @ledger.kept() - before.ledger.kept()
+}
+
+// Before release, a report says how things would stand if the latest candidate were final.
+pub fn Fleet.report_on_phone(self, catalog: Catalog, id: PhoneId) -> Report {
+  kept = @holdings_of(id).map(it => Kept { digest: it.digest, bytes: it.preloaded_bytes() })
+  ledger.settle(@phone(id).ledger, kept, catalog.target().sizes)
+}
+
+pub fn Fleet.report_on_all(self, catalog: Catalog) -> Report {
+  kept = @kept_by_piece.all().map(row => Kept { digest: row.key(), bytes: row.value() })
+  ledger.settle(@ledger, kept, catalog.target().sizes)
 }

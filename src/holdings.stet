@@ -15,3 +15,7 @@ pub data Holding {
   stage: Stage,
   is_preload: Bool,  // Whether it was sent before release.
 }
+
+pub fn Holding.preloaded_bytes(self) -> PieceSize {
+  if @stage is :held and @is_preload { @size } else { 0 }
+}

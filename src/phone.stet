@@ -54,6 +54,10 @@ pub fn answer(
       connection.send("OK\n")
     }
     :status => connection.send(describe_status(id))
+    :report => {
+      report = store.read_state(database.state(), it => it.fleet.report_on_phone(it.catalog, id))
+      connection.send(protocol.report_line(report))
+    }
     :manifest => connection.send(list_manifest())
     :plan => connection.send(withdraw_and_plan(id))
     :fetch(digest) => {

@@ -1,6 +1,7 @@
 // Parses requests. Each number's range is checked here, where it comes in.
 import ./allowance { NightlyBytes, UtcOffset }
 import ./builds { BuildName, Entry, EntryCount, PiecePath }
+import ./ledger { Report }
 import ./pieces { Digest, PieceSize, parse_digest }
 
 pub const max_line_size = 1_024
@@ -16,6 +17,7 @@ pub type StudioRequest =
   | build(name: BuildName, count: EntryCount)
   | forecast
   | release(BuildName)
+  | report
 
 pub type PhoneRequest =
   | set_allowance(per_night: NightlyBytes)
@@ -25,6 +27,7 @@ pub type PhoneRequest =
   | have(Digest)
   | drop(Digest)
   | manifest
+  | report
 
 pub fn parse_greeting(line: [u8]) -> Greeting? {
   match (try line.utf8()).words().list() {
@@ -42,6 +45,7 @@ pub fn parse_studio_request(line: [u8]) -> StudioRequest? {
     ["PUT", digest, size] => :put(try parse_digest(digest), try PieceSize.of(try size.to_int()))
     ["BUILD", name, count] => :build(try BuildName.of(name), try EntryCount.of(try count.to_int()))
     ["FORECAST"] => :forecast
+    ["REPORT"] => :report
     ["RELEASE", name] => :release(try BuildName.of(name))
     else => none
   }
@@ -53,6 +57,7 @@ pub fn parse_phone_request(line: [u8]) -> PhoneRequest? {
     ["STATUS"] => :status
     ["PLAN"] => :plan
     ["MANIFEST"] => :manifest
+    ["REPORT"] => :report
     ["FETCH", digest] => :fetch(try parse_digest(digest))
     ["HAVE", digest] => :have(try parse_digest(digest))
     ["DROP", digest] => :drop(try parse_digest(digest))
@@ -78,4 +83,8 @@ pub fn listing(heading: Str, lines: [Text]) -> Text {
   var reply = "{heading} {lines.size}\n"
   for line in lines { reply.add("{line}\n") }
   reply
+}
+
+pub fn report_line(report: Report) -> Text {
+  "OK confirmed {report.confirmed} useful {report.useful} wasted {report.wasted}\n"
 }

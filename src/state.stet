@@ -18,5 +18,8 @@ pub State is saved_state.Stored {
 
     keeps_release = after.catalog.keeps_release_of(before.catalog)
     tx.guard_rule("the final build never changes", keeps_release)
+
+    keeps_totals = after.fleet.keeps_totals_of(before.fleet)
+    tx.guard_rule("each confirmed preload byte is either held or discarded", keeps_totals)
   }
 }

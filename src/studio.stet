@@ -2,6 +2,7 @@
 import codec
 import server/listener
 import server/rules
+import server/store
 import ./builds { Build, BuildName, Entry, EntryCount }
 import ./catalog { Catalog, MissingPieces }
 import ./forecast
@@ -23,6 +24,10 @@ pub fn answer(edit connection: listener.Connection, files: PieceFiles, request: 
       connection.send(publish(name, build))
     }
     :forecast => connection.send(list_chances(database.state().catalog))
+    :report => {
+      report = store.read_state(database.state(), it => it.fleet.report_on_all(it.catalog))
+      connection.send(protocol.report_line(report))
+    }
     :release(name) => {
       database.change(rules.no_caller(), (state, _) => state.catalog.release(name))
       connection.send("OK\n")

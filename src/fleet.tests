@@ -1,0 +1,34 @@
+import ./builds { Build, Entry }
+
+const trees = [u8(1); 32]
+
+// Whether the totals still add up after this edit, in a fleet whose one phone has been sent a
+// piece.
+fn adds_up_after(make_edit: fn(edit Fleet, PhoneId) fails Refusal) -> Bool {
+  now = Moment.epoch()
+  var catalog = Catalog(), before = Fleet()
+  catalog.record_upload(trees, 10)
+  catalog.publish("rc1", Build {
+    entries: [Entry { path: "a", digest: trees, is_withheld: false }],
+  })
+
+  id = before.enroll("token", Allowance(100, 0, now))
+  _ = before.start_delivery(catalog, id, trees, now)
+
+  var after = copy before
+  make_edit(edit after, id)
+  after.keeps_totals_of(before)
+}
+
+test "no total can move without the holdings, and no holding without the totals" {
+  expect adds_up_after((fleet, id) => fleet.confirm(id, trees))
+  expect not adds_up_after((fleet, _) => fleet.ledger.record(10))
+  expect not adds_up_after((fleet, _) => fleet.kept_by_piece.put(trees, 10))
+  expect not adds_up_after((fleet, id) => {
+    _ = fleet.phones.update(id, it => it.ledger.record(10))
+  })
+
+  expect not adds_up_after((fleet, id) => {
+    _ = fleet.holdings.update((id, trees), holding => { holding.stage = :held })
+  })
+}

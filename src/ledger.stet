@@ -1,0 +1,35 @@
+// Counts preloaded bytes, for one phone or for all of them, and says how many were wasted.
+import ./pieces { Digest, PieceSize }
+
+pub data Ledger {
+  confirmed: Size = 0,  // All the preloaded bytes that were ever confirmed.
+  discarded: Size = 0,  // Those that have since been withdrawn or dropped.
+}
+
+pub fn Ledger.kept(self) -> Int { @confirmed - @discarded }
+
+// Records a rise or a fall in the preloaded bytes that are held.
+pub fn Ledger.record(edit self, change: Int) {
+  if change >= 0 { @confirmed += change } else { @discarded -= change }
+}
+
+// The preloaded bytes of one piece that are still held.
+pub data Kept { digest: Digest, bytes: Size }
+
+pub data Report { confirmed: Int, useful: Int, wasted: Int }
+
+// Wasted bytes are counted, and aren't just what's left over, so an error in the books would show.
+pub fn settle(ledger: Ledger, kept: [Kept], build: Map<Digest, PieceSize>) -> Report {
+  require kept.sum(piece => piece.bytes) == ledger.kept()
+
+  claim result.useful + result.wasted == result.confirmed
+  claim result.confirmed == ledger.confirmed and result.useful >= 0 and result.wasted >= 0
+  claim result.useful == kept.sum(piece => if build.has(piece.digest) { piece.bytes } else { 0 })
+
+  var useful = 0, wasted = Int(ledger.discarded)
+  for piece in kept {
+    if build.has(piece.digest) { useful += piece.bytes } else { wasted += piece.bytes }
+  }
+
+  Report { confirmed: ledger.confirmed, useful, wasted }
+}
