@@ -2,7 +2,7 @@
 import codec
 import sha256
 import tasks
-import server/scenarios { day, move_clock, write_bytes }
+import server/scenarios { close, day, move_clock, power_loss, set_disk_fault, start, write_bytes }
 
 with scenarios
 
@@ -444,5 +444,95 @@ test "confirmations that arrive at once are each counted once" {
     expect replies == ["OK", "OK", "OK"]
     expect_report("ann", 5, useful: 5, wasted: 0)
     expect_report("studio", 10, useful: 10, wasted: 0)
+  })
+}
+
+// ## Failures
+
+// Signs the studio and the phone "ann" in again, since their connections may have been cut.
+fn reconnect(token: Str) {
+  for connection in ["studio", "ann"] { close(connection) }
+  sign_in_studio()
+  expect send("ann", "PHONE {token}") == "OK"
+}
+
+test "builds, marks, holdings and allowances survive a power failure" {
+  with_server(() => {
+    publish("rc1", ["art=trees", "code=v1", "!ending=twist"])
+    token = enroll("ann", 100)
+    for contents in ["trees", "v1"] { download("ann", contents) }
+    publish("rc2", ["art=trees", "code=v2", "ending=twist"])
+    forecast = send("studio", "FORECAST")
+
+    power_loss()
+    start([])
+    reconnect(token)
+    expect send("studio", "FORECAST") == forecast
+    expect send("ann", "STATUS") == "OK preloading 93"
+    expect plan("ann") == [drop_line("v1"), fetch_line("v2")]
+    expect fetch("ann", "twist") == "ERR unavailable"
+    release("rc2")
+
+    power_loss()
+    start([])
+    reconnect(token)
+    for contents in ["v2", "twist"] { download("ann", contents) }
+    expect send("ann", "STATUS") == "OK ready"
+    expect_report("studio", 7, useful: 5, wasted: 2)
+  })
+}
+
+test "an upload that breaks off or is wrong doesn't damage the piece" {
+  with_server(() => {
+    publish("rc1", ["art=trees"])
+    expect send_raw("studio", "PUT {id("trees")} 5\nweeds") == "ERR mismatch"
+    expect send_raw("studio", "PUT {id("trees")} 5\ntre") == ""
+    close("studio")
+    _ = enroll("ann", 100)
+    download("ann", "trees")
+  })
+}
+
+test "a piece isn't sent if its charge can't be saved" {
+  with_server(() => {
+    publish("rc1", ["art=trees"])
+    token = enroll("ann", 5)
+    set_disk_fault(:full)
+    expect fetch("ann", "trees") == "ERR down"
+    set_disk_fault(:ok)
+    reconnect(token)
+    download("ann", "trees")
+  })
+}
+
+// These two run many times, each with a different crash or disk fault inside `simulate`.
+test "whatever fails, a published build is whole, and an acknowledged one is kept" {
+  set_time_limit(120s)
+  with_server(() => {
+    token = enroll("ann", 100)
+    expect put("twist") == "OK"
+    reply = simulate(() => {
+      _ = put("trees")
+      send("studio", build_request("rc1", ["art=trees", "!ending=twist"]))
+    })
+
+    reconnect(token)
+    expect fetch("ann", "twist") == "ERR unavailable"
+    if reply == "OK" or send("studio", "FORECAST") != "OK 0" { download("ann", "trees") }
+  })
+}
+
+test "whatever fails, an acknowledged confirmation is kept, and a retry counts once" {
+  set_time_limit(120s)
+  with_server(() => {
+    publish("rc1", ["art=trees"])
+    token = enroll("ann", 100)
+    expect fetch("ann", "trees") == "OK 5\ntrees"
+    reply = simulate(() => have("ann", "trees"))
+
+    reconnect(token)
+    if reply == "OK" { expect_report("ann", 5, useful: 5, wasted: 0) }
+    expect have("ann", "trees") == "OK"
+    for connection in ["ann", "studio"] { expect_report(connection, 5, useful: 5, wasted: 0) }
   })
 }
