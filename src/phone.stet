@@ -58,8 +58,14 @@ pub fn answer(
       report = store.read_state(database.state(), it => it.fleet.report_on_phone(it.catalog, id))
       connection.send(protocol.report_line(report))
     }
-    :manifest => connection.send(list_manifest())
-    :plan => connection.send(withdraw_and_plan(id))
+    :manifest => {
+      connection.reserve_memory(protocol.listing_memory)
+      connection.send(list_manifest())
+    }
+    :plan => {
+      connection.reserve_memory(protocol.listing_memory)
+      connection.send(withdraw_and_plan(id))
+    }
     :fetch(digest) => {
       delivery = database.change(
         rules.no_caller(),

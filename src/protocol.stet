@@ -6,6 +6,9 @@ import ./pieces { Digest, PieceSize, parse_digest }
 
 pub const max_line_size = 1_024
 
+// About what it takes to make a listing for the largest build.
+pub const listing_memory = 48 << 20
+
 // A connection's first request says who is calling.
 pub type Greeting =
   | studio(token: Text)

@@ -1,0 +1,156 @@
+// Plays a studio and its phones against the built server.
+import codec
+import exec
+import net
+import settings
+import sha256 { Sha256 }
+import tasks
+import server/listener { Connection }
+
+const studio_token: Literal = "0123456789abcdef0123456789abcdef"
+const build_entries = 50_000
+const movie_chunk_size = 1 << 20
+const secret = "the butler did it"
+
+pub data Sizes { pieces: Int, largest_piece: Int, phones: Int }
+
+pub fn launch(sizes: Sizes) {
+  port = settings.port("PORT") else panic("PORT isn't set")
+  first_server = start_server(port)
+  movie = call(port, "STUDIO {studio_token}", studio => {
+    for n in 0..sizes.pieces { upload(edit studio, "piece {n}") }
+    for contents in ["patched", secret] { upload(edit studio, contents) }
+    digest = upload_movie(edit studio, sizes.largest_piece)
+    publish(edit studio, "rc1", sizes, digest, first_piece: "piece 0")
+    digest
+  })
+
+  preloaded = sizes.largest_piece + List.filled_by(sizes.pieces, n => "piece {n}".size).sum()
+  tokens = tasks.map_index(sizes.phones, _ => {
+    socket = net.connect("127.0.0.1", port)
+    var phone = listener.wrap_outgoing(socket.id(), 60s)
+    token = ask(edit phone, "ENROLL {1 << 40} 0").trim_prefix("OK ")
+    if follow_plan(edit phone) != preloaded { panic("the wrong pieces were preloaded") }
+    expect_reply(edit phone, "FETCH {id(secret)}", "ERR unavailable")
+    Text(token)
+  })
+
+  _ = exec.stop(first_server, :kill, 10s)
+  server = start_server(port)
+  call(port, "STUDIO {studio_token}", studio => {
+    publish(edit studio, "rc2", sizes, movie, first_piece: "patched")
+    expect_reply(edit studio, "RELEASE rc2", "OK")
+    wasted = sizes.phones * "piece 0".size
+    confirmed = sizes.phones * preloaded
+    report = "OK confirmed {confirmed} useful {confirmed - wasted} wasted {wasted}"
+    expect_reply(edit studio, "REPORT", report)
+  })
+
+  _ = tasks.map(tokens, token => call(port, "PHONE {token}", phone => {
+    if follow_plan(edit phone) != "patched".size + secret.size { panic("the wrong remainder") }
+    expect_reply(edit phone, "STATUS", "OK ready")
+    if list(edit phone, "MANIFEST").size != build_entries { panic("the manifest is incomplete") }
+  }))
+
+  if exec.stop(server, :term, 10s) is not :exited(0) { panic("the server didn't stop cleanly") }
+}
+
+fn start_server(port: net.Port) -> exec.Child {
+  program = Env.get("PROGRAM") else panic("PROGRAM isn't set")
+  command = exec.any_program(program, ["--listen", "127.0.0.1:{port}"])
+  tokens = exec.EnvVar { name: "STUDIO_TOKENS", value: "ci:{studio_token}" }
+  start = exec.Start { output: :pipe, error: :inherit, settings: [tokens] }
+  :started(server) = exec.start(command, start) else panic("the server didn't start")
+  if Exec.stream(server, :output)?.next() is none { panic("the server didn't start") }
+  server
+}
+
+// ## Requests
+
+fn call<T: Owned, E>(port: net.Port, greeting: Str, talk: fn(edit Connection) -> T fails E) -> T {
+  socket = net.connect("127.0.0.1", port)
+  var connection = listener.wrap_outgoing(socket.id(), 60s)
+  expect_reply(edit connection, greeting, "OK")
+  talk(edit connection)
+}
+
+fn next_line(edit connection: Connection) -> Text { connection.read_line(1_024).utf8_lossy() }
+
+fn ask(edit connection: Connection, request: Str) -> Text {
+  connection.send("{request}\n")
+  next_line(edit connection)
+}
+
+fn expect_reply(edit connection: Connection, request: Str, expected: Str) {
+  reply = ask(edit connection, request)
+  if reply != expected {
+    panic("{request.first_bytes(80)} gave {reply}, and not {expected}")
+  }
+}
+
+fn list(edit connection: Connection, request: Str) -> List<Text> {
+  count = ask(edit connection, request).words().last()?.to_int() else panic("{request} failed")
+  var lines = List<Text>()
+  for _ in 0..count { lines.push(next_line(edit connection)) }
+  lines
+}
+
+// ## The studio
+
+fn id(contents: Str) -> Text { codec.hex(sha256.sha256(contents)) }
+
+fn upload(edit studio: Connection, contents: Str) {
+  studio.send("PUT {id(contents)} {contents.size}\n{contents}")
+  if next_line(edit studio) != "OK" { panic("an upload was refused") }
+}
+
+// Uploads a large piece, and returns its digest.
+fn upload_movie(edit studio: Connection, size: Int) -> Text {
+  chunk = Random.bytes(movie_chunk_size)
+  var hash = Sha256.new()
+  for _ in 0..size / movie_chunk_size { hash.add(chunk) }
+  digest = codec.hex(hash.digest())
+  studio.send("PUT {digest} {size}\n")
+  for _ in 0..size / movie_chunk_size { studio.send(chunk) }
+  if next_line(edit studio) != "OK" { panic("the large upload was refused") }
+  digest
+}
+
+// Publishes a build with as many paths as there can be, each as long as it can be.
+fn publish(edit studio: Connection, name: Str, sizes: Sizes, movie: Str, first_piece: Str) {
+  var request = "BUILD {name} {build_entries}\n{movie} open movie\n{id(secret)} withheld ending"
+  for at in 0..build_entries - 2 {
+    n = at % sizes.pieces
+    digest = if n == 0 { id(first_piece) } else { id("piece {n}") }
+    request.add("\n{digest} open {"{at % 100}/{at}".pad_end(255, 'x')}")
+  }
+
+  expect_reply(edit studio, request, "OK")
+}
+
+// ## A phone
+
+// Does what the plan says, and returns the number of bytes that it downloaded.
+fn follow_plan(edit phone: Connection) -> Int {
+  var downloaded = 0
+  for line in list(edit phone, "PLAN") {
+    match line.words().list() {
+      ["DROP", _] => expect_reply(edit phone, line, "OK")
+      ["FETCH", digest, size] => {
+        downloaded += download(edit phone, digest, size.to_int() else panic("no size in {line}"))
+      }
+      else => panic("a plan had the line {line}")
+    }
+  }
+
+  downloaded
+}
+
+fn download(edit phone: Connection, digest: Str, size: Int) -> Int {
+  expect_reply(edit phone, "FETCH {digest}", "OK {size}")
+  var hash = Sha256.new()
+  while hash.size() < size { hash.add(phone.read_some(size - hash.size())) }
+  if codec.hex(hash.digest()) != digest { panic("a piece arrived damaged") }
+  expect_reply(edit phone, "HAVE {digest}", "OK")
+  size
+}
