@@ -11,8 +11,15 @@ const chunk_size = 64 << 10
 
 pub type PieceFiles { folder: Path }
 
+// Call this once the store is open, since that shows that no other server is using the folder.
 pub fn PieceFiles.open(folder: Path) -> PieceFiles {
   io.make_folders(folder)
+
+  // A crash during an upload leaves its draft behind, which may be as large as the piece.
+  for name in io.list_names(folder) {
+    if name.ends_with(".saving~") { io.remove("{folder}/{name}") }
+  }
+
   PieceFiles { folder }
 }
 

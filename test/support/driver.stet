@@ -1,6 +1,7 @@
 // Plays a studio and its phones against the built server.
 import codec
 import exec
+import io
 import net
 import settings
 import sha256 { Sha256 }
@@ -35,8 +36,14 @@ pub fn launch(sizes: Sizes) {
     Text(token)
   })
 
-  _ = exec.stop(first_server, :kill, 10s)
+  call(port, "STUDIO {studio_token}", studio => {
+    studio.send("PUT {id("unfinished")} {2 << 20}\n{"x".repeat(1 << 20)}")
+    while not has_draft() { _ = tasks.sleep(10ms) }
+    _ = exec.stop(first_server, :kill, 10s)
+  })
+
   server = start_server(port)
+  if has_draft() { panic("an unfinished upload was left on the disk") }
   call(port, "STUDIO {studio_token}", studio => {
     publish(edit studio, "rc2", sizes, movie, first_piece: "patched")
     expect_reply(edit studio, "RELEASE rc2", "OK")
@@ -64,6 +71,8 @@ fn start_server(port: net.Port) -> exec.Child {
   if Exec.stream(server, :output)?.next() is none { panic("the server didn't start") }
   server
 }
+
+fn has_draft() -> Bool { io.list_names("data/pieces").any(name => name.size != 64) }
 
 // ## Requests
 
