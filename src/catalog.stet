@@ -39,6 +39,13 @@ pub data MissingPieces { digests: List<Digest> }
 
 // Makes this build the latest candidate. A repeat of an earlier request changes nothing.
 pub fn Catalog.publish(edit self, name: BuildName, build: Build) {
+  // Whatever a new build marks is withheld from the moment that the build is published.
+  claim if succeeds and (old @builds).row(name) is none {
+    every entry in build.entries {
+      if entry.is_withheld { @withheld.has(entry.digest) }
+    }
+  }
+
   if @builds.get(name) is some(earlier) {
     if earlier != build { fail Refusal.exists }
     return
@@ -58,6 +65,13 @@ pub fn Catalog.publish(edit self, name: BuildName, build: Build) {
 
 // Names any published build as the final one. Naming it again changes nothing.
 pub fn Catalog.release(edit self, name: BuildName) {
+  // Every piece of the named build becomes part of the target.
+  claim if succeeds and not (old self).is_released() {
+    @final_name == name
+      and @builds.row(name) is some(build)
+      and every entry in build.entries { @target().sizes.has(entry.digest) }
+  }
+
   if @final_name == name { return }
   if @is_released() { fail Refusal.released }
   build = @builds.get(name) else fail Refusal.unknown
@@ -90,6 +104,10 @@ pub fn Catalog.estimates(self) -> List<Estimate> {
 }
 
 fn Catalog.sizes_in(self, build: Build) -> Map<Digest, PieceSize> {
+  claim if succeeds {
+    every entry in build.entries { result.has(entry.digest) }
+  }
+
   var sizes = Map<Digest, PieceSize>(), missing = Set<Digest>()
   for entry in build.entries {
     match @uploads.get(entry.digest) {

@@ -62,6 +62,23 @@ pub fn Fleet.start_delivery(
   digest: Digest,
   now: Moment,
 ) -> Delivery {
+  claim if succeeds {
+    result.digest == digest and catalog.target().sizes.get(digest) == result.size
+  }
+
+  // Before release, a withheld piece is never sent, and any other is charged in full to an
+  // allowance that has room for it.
+  claim if succeeds and not catalog.is_released() { not catalog.withheld.has(digest) }
+  claim if succeeds and not catalog.is_released() {
+    (old @phones).row(id) is some(before)
+      and @phones.row(id) is some(after)
+      and result.size <= before.allowance.left(now)
+      and after.allowance.spent_tonight(now) == before.allowance.spent_tonight(now) + result.size
+  }
+
+  // Sending a piece doesn't make the phone count as holding it.
+  claim if succeeds { not @has_confirmed(id, digest) }
+
   size = catalog.size_if_wanted(digest) else fail Refusal.unavailable
   if @holds(id, digest) { fail Refusal.held }
 
@@ -100,12 +117,26 @@ pub fn Fleet.drop(edit self, id: PhoneId, digest: Digest) { @set_holding(id, dig
 
 pub fn Fleet.holdings_of(self, id: PhoneId) -> List<Holding> { @holdings.all().under(id).values() }
 
-pub fn Fleet.holds(self, id: PhoneId, digest: Digest) -> Bool {
+pub spec fn Fleet.has_confirmed(self, id: PhoneId, digest: Digest) -> Bool {
+  @holdings.row((id, digest)) is some(holding) and holding.stage is :held
+}
+
+fn Fleet.holds(self, id: PhoneId, digest: Digest) -> Bool {
+  claim result == @has_confirmed(id, digest)
+
   @holdings.get((id, digest))?.stage == :held
 }
 
 // The pieces of a build that the phone hasn't confirmed.
 pub fn Fleet.missing(self, id: PhoneId, sizes: Map<Digest, PieceSize>) -> List<Piece> {
+  claim every piece in result {
+    sizes.has(piece.digest) and not @has_confirmed(id, piece.digest)
+  }
+
+  claim every digest, size in sizes {
+    @has_confirmed(id, digest) or result.has(Piece { digest, size })
+  }
+
   var missing = List<Piece>()
   for digest, size in sizes {
     if not @holds(id, digest) { missing.push(Piece { digest, size }) }

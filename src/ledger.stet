@@ -27,7 +27,9 @@ pub fn settle(ledger: Ledger, kept: [Kept], build: Map<Digest, PieceSize>) -> Re
   claim result.useful == kept.sum(piece => if build.has(piece.digest) { piece.bytes } else { 0 })
 
   var useful = 0, wasted = Int(ledger.discarded)
-  for piece in kept {
+  for at, piece in kept {
+    invariant useful + wasted == ledger.discarded + kept[..at].sum(earlier => earlier.bytes)
+
     if build.has(piece.digest) { useful += piece.bytes } else { wasted += piece.bytes }
   }
 

@@ -36,6 +36,11 @@ pub fn make(state: State, id: PhoneId, now: Moment) -> Plan {
 pub type Status = preloading(bytes_left_tonight: Int) | incomplete(pieces: Int, bytes: Int) | ready
 
 pub fn status(state: State, id: PhoneId, now: Moment) -> Status {
+  // A phone is ready exactly when there's a final build, and it has confirmed every piece of it.
+  claim (result is :ready)
+    == (state.catalog.is_released()
+      and every digest, _ in state.catalog.target().sizes { state.fleet.has_confirmed(id, digest) })
+
   if not state.catalog.is_released() { return :preloading(state.fleet.allowance(id).left(now)) }
   missing = state.fleet.missing(id, state.catalog.target().sizes)
   if missing.is_empty() { :ready } else { :incomplete(missing.size, missing.sum(it => it.size)) }

@@ -27,7 +27,17 @@ pub fn Withheld.add_marks(edit self, build: Build) {
     if entry.is_withheld { @paths.has(entry.path) }
   }
 
-  for entry in build.entries {
+  for at, entry in build.entries {
+    invariant every path: Text {
+      if (old @paths).has(path) { @paths.has(path) }
+    }
+
+    invariant every done in build.entries[..at] {
+      if done.is_withheld or (old @paths).has(done.path) {
+        @paths.has(done.path) and @has(done.digest)
+      }
+    }
+
     if entry.is_withheld and not @paths.has(entry.path) { @paths.insert(entry.path, Mark {}) }
     if @paths.has(entry.path) and not @has(entry.digest) { @digests.insert(entry.digest, Mark {}) }
   }
