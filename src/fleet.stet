@@ -72,7 +72,7 @@ pub fn Fleet.start_delivery(
   claim if succeeds and not catalog.is_released() {
     (old @phones).row(id) is some(before)
       and @phones.row(id) is some(after)
-      and result.size <= before.allowance.left(now)
+      and (result.size == 0 or after.allowance.spent_tonight(now) <= before.allowance.per_night)
       and after.allowance.spent_tonight(now) == before.allowance.spent_tonight(now) + result.size
   }
 
@@ -103,12 +103,14 @@ pub fn Fleet.confirm(edit self, id: PhoneId, digest: Digest) {
   }
 }
 
-// Stops counting on a piece that's no longer wanted. This is saved before the phone is told, so a
-// phone that deletes the piece and goes silent isn't taken to hold it if a later build restores it.
-pub fn Fleet.withdraw(edit self, catalog: Catalog, id: PhoneId, digest: Digest) {
-  holding = @holdings.get((id, digest)) else return
-  if catalog.size_if_wanted(digest) is none {
-    @set_holding(id, digest, Holding { ..holding, stage: :withdrawn })
+// Stops counting on pieces that are no longer wanted. This is saved before the phone is told, so
+// a phone that deletes one and goes silent isn't taken to hold it if a later build restores it.
+pub fn Fleet.withdraw(edit self, catalog: Catalog, id: PhoneId, digests: [Digest]) {
+  for digest in digests {
+    holding = @holdings.get((id, digest)) else continue
+    if catalog.size_if_wanted(digest) is none {
+      @set_holding(id, digest, Holding { ..holding, stage: :withdrawn })
+    }
   }
 }
 
@@ -143,6 +145,13 @@ pub fn Fleet.missing(self, id: PhoneId, sizes: Map<Digest, PieceSize>) -> List<P
   }
 
   missing
+}
+
+// Whether each piece that has become held was sent first, and not withdrawn in between.
+pub fn Fleet.holds_only_what_was_sent(self, before: Fleet) -> Bool {
+  @holdings.all_changes(before.holdings, (_, earlier, later) => {
+    later?.stage != :held or earlier?.stage == :sent or earlier?.stage == :held
+  })
 }
 
 // ## Accounting

@@ -1,4 +1,5 @@
 import ./builds { Build, Entry }
+import ./holdings { Stage }
 
 const trees = [u8(1); 32]
 
@@ -31,4 +32,15 @@ test "no total can move without the holdings, and no holding without the totals"
   expect not adds_up_after((fleet, id) => {
     _ = fleet.holdings.update((id, trees), holding => { holding.stage = :held })
   })
+}
+
+test "a piece that was withdrawn or never sent can't become held" {
+  (stage, is_allowed) = each<(Stage?, Bool)>((:sent, true), (:withdrawn, false), (none, false))
+  key = (PhoneId(1), trees)
+  held = Holding { phone: key.0, digest: trees, size: 10, stage: :held, is_preload: false }
+  var before = Fleet()
+  if stage is some(earlier) { before.holdings.put(key, Holding { ..held, stage: earlier }) }
+  var after = copy before
+  after.holdings.put(key, held)
+  expect after.holds_only_what_was_sent(before) == is_allowed
 }

@@ -8,6 +8,7 @@ pub type Stage =
   | held       // The phone has confirmed it.
   | withdrawn  // The phone is to delete it, and may have done so already.
 
+// A row repeats its key, since the rule on totals is only shown the rows.
 pub data Holding {
   phone: PhoneId,
   digest: Digest,

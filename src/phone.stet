@@ -105,9 +105,10 @@ fn withdraw_and_plan(id: PhoneId) -> Text {
     if plan.to_withdraw.is_empty() { return list_plan(plan) }
 
     for digests in plan.to_withdraw.chunks(withdrawals_per_change) {
-      database.change(rules.no_caller(), (state, _) => {
-        for digest in digests { state.fleet.withdraw(state.catalog, id, digest) }
-      })
+      database.change(
+        rules.no_caller(),
+        (state, _) => state.fleet.withdraw(state.catalog, id, digests),
+      )
     }
   }
 }

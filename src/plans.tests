@@ -152,9 +152,8 @@ fn Launch.lose(edit self, who: Who, piece: Number) {
 
 // The phone deletes what it's told to at once, and doesn't tell the server.
 fn Launch.ask_for_plan(edit self, who: Who) -> Plan {
-  for digest in make(@state, id_of(who), @now).to_withdraw {
-    expect @change(state => state.fleet.withdraw(state.catalog, id_of(who), digest))
-  }
+  unwanted = make(@state, id_of(who), @now).to_withdraw
+  expect @change(state => state.fleet.withdraw(state.catalog, id_of(who), unwanted))
 
   plan = make(@state, id_of(who), @now)
   expect plan.to_withdraw.is_empty()

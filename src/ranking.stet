@@ -12,6 +12,8 @@ pub Ranking is store.Row
 
 // A piece that's at several paths survives if any of them does, so it ranks as the steadiest.
 pub fn Ranking.of(offers: [Offer]) -> Ranking {
+  claim every ranked in result.offers { offers.has(ranked) }
+
   var steadiest = Map<Digest, Offer>()
   for offer in offers {
     if steadiest.get(offer.digest) is some(rival) and rival.chance >= offer.chance { continue }

@@ -14,10 +14,16 @@ pub State is saved_state.Stored {
   // This runs after every change, and nothing is saved if a rule is broken.
   fn rules(before: State, after: State, edit tx: saved_state.Tx) {
     keeps_marks = after.catalog.withheld.keeps_marks_of(before.catalog.withheld)
-    tx.guard_rule("what's withheld stays withheld", keeps_marks)
+    kept_marks = tx.keeps_rule("what's withheld stays withheld", keeps_marks)
+    proved require kept_marks
 
     keeps_release = after.catalog.keeps_release_of(before.catalog)
-    tx.guard_rule("the final build never changes", keeps_release)
+    kept_release = tx.keeps_rule("the final build never changes", keeps_release)
+    proved require kept_release
+
+    was_sent = after.fleet.holds_only_what_was_sent(before.fleet)
+    kept_was_sent = tx.keeps_rule("a phone only holds what it was sent", was_sent)
+    proved require kept_was_sent
 
     keeps_totals = after.fleet.keeps_totals_of(before.fleet)
     tx.guard_rule("each confirmed preload byte is either held or discarded", keeps_totals)
