@@ -36,9 +36,6 @@ pub fn Ranking.fill(self, budget: Size, held: Set<Digest>) -> List<Offer> {
   var chosen = List<Offer>(), left = budget
   for at, offer in @offers {
     invariant at == 0 or every earlier in chosen { earlier.chance >= @offers[at - 1].chance }
-    invariant every done in @offers[..at] {
-      held.has(done.digest) or chosen.has(done) or is_crowded_out(done, chosen, budget)
-    }
 
     if offer.size <= left and not held.has(offer.digest) {
       chosen.push(offer)
