@@ -4,7 +4,7 @@ import server/store
 import ./allowance { Allowance, NightlyBytes }
 import ./catalog { Catalog }
 import ./holdings { Holding, PhoneId }
-import ./ledger { Kept, Ledger, Report }
+import ./ledger { ByteCount, Kept, Ledger, Report }
 import ./pieces { Digest, Piece, PieceSize }
 import ./refusal { Refusal }
 
@@ -18,7 +18,7 @@ pub type Fleet {
 
   // These sum up every phone's preloading, so that the studio's report needn't visit the phones.
   ledger: Ledger = Ledger {},
-  kept_by_piece: store.Table<Digest, Size, store.OnDisk> = store.Table(),
+  kept_by_piece: store.Table<Digest, ByteCount, store.OnDisk> = store.Table(),
 }
 
 pub Fleet is store.Tables { may edit }

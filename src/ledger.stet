@@ -1,9 +1,12 @@
 // Counts preloaded bytes, for one phone or for all of them, and says how many were wasted.
 import ./pieces { Digest, PieceSize }
 
+// Millions of phones can together pass what a Size holds.
+pub type ByteCount = Int where it >= 0
+
 pub data Ledger {
-  confirmed: Size = 0,  // All the preloaded bytes that were ever confirmed.
-  discarded: Size = 0,  // Those that have since been withdrawn or dropped.
+  confirmed: ByteCount = 0,  // All the preloaded bytes that were ever confirmed.
+  discarded: ByteCount = 0,  // Those that have since been withdrawn or dropped.
 }
 
 pub fn Ledger.kept(self) -> Int { @confirmed - @discarded }
@@ -14,7 +17,7 @@ pub fn Ledger.record(edit self, change: Int) {
 }
 
 // The preloaded bytes of one piece that are still held.
-pub data Kept { digest: Digest, bytes: Size }
+pub data Kept { digest: Digest, bytes: ByteCount }
 
 pub data Report { confirmed: Int, useful: Int, wasted: Int }
 

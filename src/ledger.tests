@@ -1,0 +1,9 @@
+test "a hundred million phones can each preload ten gigabytes" {
+  total = 100_000_000 * 10_000_000_000
+  var ledger = Ledger {}
+  ledger.record(total)
+  ledger.record(-5)
+  report =
+    settle(ledger, [Kept { digest: [1; 32], bytes: total - 5 }], Map.of_pairs([([1; 32], 5)]))
+  expect report == Report { confirmed: total, useful: total - 5, wasted: 5 }
+}
