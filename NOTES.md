@@ -5,10 +5,11 @@ SPEC.md is a brief, so these were decided without the owner.
 
 - **What is a piece?** The bytes at one path of a build, known by their SHA-256. The studio cuts its own files into pieces. Phones hold pieces by content, so a file that's moved or repeated is downloaded once.
 - **Can a mark be lifted before release?** No. It sticks to both the path and the bytes, so a later build that forgets the mark, or moves the file, gives nothing away.
-- **What if a piece is marked after phones have preloaded it?** It's withdrawn from them, and those bytes count as wasted. The server can't make a phone forget it.
+- **What if a piece is marked after phones have preloaded it?** It's withdrawn in their next plan before release, and those bytes then count as wasted. The server can't make a phone forget it.
 - **When is a night?** From noon to noon in the phone's own time zone. The phone chooses its allowance.
 - **Should a piece that will probably change be preloaded?** Yes, if there's room once the steadier ones are in, since the spec says to fill the allowance.
-- **Who may preload?** Anyone who can reach the server, since the spec has no players' accounts. So whatever isn't withheld is public.
+- **Who may preload?** Anyone who can reach the server, since the spec has no players' accounts. So whatever isn't withheld is public, and a dishonest phone can skew the studio's report by confirming what it didn't keep.
+- **When may old data go?** Nothing is removed, since any candidate may be released and any phone may come back. One data folder serves one launch.
 
 ## Rules that must always hold
 1. A phone is declared ready only when it holds every piece of the final build.
@@ -18,3 +19,19 @@ SPEC.md is a brief, so these were decided without the owner.
 5. A night's allowance goes to the steadiest pieces first.
 6. Once the final build is named, it never changes.
 7. What the server has acknowledged survives a crash, and a request that's repeated isn't counted twice in a report or a forecast.
+
+## Other rules
+- Every fetch before release is charged to the allowance when it begins, even one that breaks off or is repeated. A download can't be resumed.
+- A piece that's larger than a phone's allowance waits for release. After release there's no allowance.
+- Unused allowance isn't carried over. Changing the allowance, or setting the server's clock back, doesn't reset what was spent tonight.
+- A phone's time zone is fixed when it enrolls. Each ENROLL makes a new phone.
+- A piece is a preload if it was last sent before release, even if it's confirmed afterward.
+- A preload is useful if the phone still holds it and it's in the final build. Otherwise it's wasted, so a piece that's dropped and preloaded again is useful once and wasted once.
+- Before release, a report treats the latest candidate as final.
+- A withdrawn piece stops counting as held before the phone is told, and stays in its plans until it's dropped or fetched again. If a later build restores it, the phone has to fetch it again.
+- A phone that drops a piece of the final build is no longer ready.
+- Before release, a phone isn't told any path, and can't tell a withheld piece from one that doesn't exist. A piece that isn't in the final build is never sent after release.
+- A piece at several paths has the best of their chances, and equal chances go in the order of paths.
+- A file that's moved keeps its history. A file or a folder that's absent from a build loses its history. A file's folder is the one that it's directly in.
+- Sending a build again under the same name changes nothing, but the same files under a new name count as a build that everything survived.
+- A build's name is 1 to 64 visible ASCII characters. A path is relative, and has no backslash, control character, empty name, `.` or `..`.

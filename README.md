@@ -1,2 +1,93 @@
 # preload
-A TCP server that preloads the parts of a game least likely to change before launch. SPEC.md describes it.
+A TCP server that lets phones download most of a game before launch, while the studio is still changing it. It compares each candidate build with the last, fills every phone's nightly allowance with the pieces least likely to change, and withdraws obsolete ones. When the final build is named, it sends what remains and reports how much preloading was wasted.
+
+## Running it
+    stet build
+    export TOKEN=$(od -An -N16 -tx1 /dev/urandom | tr -d ' ')
+    STUDIO_TOKENS=builder:$TOKEN tmp/main --listen 127.0.0.1:9000 --data data &
+
+`STUDIO_TOKENS` is a comma-separated list of `name:token` pairs. The server doesn't speak TLS, so put a TLS proxy in front of it on any network that you don't trust. Back up the whole data folder, since the pieces are in data/pieces and not in the store.
+
+Once it's listening, here is a small launch in bash, with the studio on one connection and a phone on another:
+
+```bash
+exec 3<>/dev/tcp/127.0.0.1/9000 4<>/dev/tcp/127.0.0.1/9000
+ask() { printf '%b' "$2" >&$1; timeout 0.3 cat <&$1; }
+studio() { ask 3 "$1\n"; }
+phone() { ask 4 "$1\n"; }
+sha() { printf %s "$1" | sha256sum | cut -c1-64; }
+art=$(sha trees) v1=$(sha v1) v2=$(sha v2) end=$(sha twist)
+
+studio "STUDIO $TOKEN"
+for piece in trees v1 v2 twist; do ask 3 "PUT $(sha $piece) ${#piece}\n$piece"; done
+studio "BUILD rc1 3\n$art open art/map\n$v1 open code/main\n$end withheld story/end"
+
+phone "ENROLL 100 60"                                 # 100 bytes a night, at UTC+1
+phone PLAN                                            # the map and the code, but not the ending
+phone "FETCH $art\nHAVE $art\nFETCH $v1\nHAVE $v1"
+
+studio "BUILD rc2 3\n$art open art/map\n$v2 open code/main\n$end withheld story/end"
+studio FORECAST                                       # 77.77 for the map, and 22.22 for the code
+studio "RELEASE rc2"
+
+phone PLAN                                            # drop v1, and fetch v2 and the ending
+phone "DROP $v1\nFETCH $v2\nHAVE $v2\nFETCH $end\nHAVE $end"
+phone STATUS                                          # OK ready
+studio REPORT                                         # OK confirmed 7 useful 5 wasted 2
+```
+
+## The protocol
+A request is one line of words. A *piece* is a file's bytes, and its *digest* is their SHA-256 in hex. A reply that ends with `n` below is followed by that many lines. A connection begins with one of these:
+
+| Request | Reply |
+|-|-|
+| `STUDIO token` | `OK` |
+| `ENROLL bytes-a-night minutes-east-of-UTC` | `OK token`, for a new phone |
+| `PHONE token` | `OK`, for a phone that's coming back |
+
+| The studio sends | Reply |
+|-|-|
+| `PUT digest size`, and then the bytes | `OK` |
+| `BUILD name n`, and then n lines of `digest open path` or `digest withheld path` | `OK`, or `MISSING n` and the digests to PUT before trying again |
+| `FORECAST` | `OK n`, and `percent open path` or `percent withheld path` for each file of the latest candidate |
+| `RELEASE name` | `OK`. Any published build can be named, and that can't be undone |
+| `REPORT` | `OK confirmed bytes useful bytes wasted bytes`, over all phones |
+
+| A phone sends | Reply |
+|-|-|
+| `PLAN` | `OK preloading n` or `OK released n`, and lines of `DROP digest` and `FETCH digest size` to carry out in order |
+| `FETCH digest` | `OK size`, and then the bytes |
+| `HAVE digest`, once it has checked the digest and stored the piece | `OK` |
+| `DROP digest`, when it deletes or loses a piece | `OK` |
+| `ALLOWANCE bytes-a-night` | `OK` |
+| `STATUS` | `OK preloading bytes-left-tonight`, `OK incomplete pieces bytes` or `OK ready` |
+| `MANIFEST`, after release | `OK n`, and `digest path` for each file of the final build |
+| `REPORT` | The same as the studio's, for this phone |
+
+A refusal is `ERR word`, and src/refusal.stet explains each word. `ERR down` means that the server couldn't read or save its data, so the request may or may not have taken effect, and can be sent again. The connection is closed after `bad`, `denied`, `busy` and `down`.
+
+A build has 1 to 50,000 files, a path at most 255 bytes, a piece at most 1 GiB, and an allowance at most 1 TiB. A public address may enroll 600 phones a minute.
+
+## The estimate
+A chance is that of surviving the next build. Each comparison of two builds adds an outcome to the record of every file and folder, and makes the earlier outcomes count a tenth less. A folder's outcome is the share of its files that survived.
+
+    folder's chance = (survived + 2 × 50%) / (comparisons + 2)
+    piece's chance  = (survived + 2 × folder's chance) / (comparisons + 2)
+
+So a new piece starts with its folder's chance, and its own history gradually takes over.
+
+## What's proved
+- **Ready.** A phone's status is ready only when a final build has been named and the phone has confirmed every piece of it. Only a piece that was fetched, and not withdrawn since, can become confirmed. That the phone really stored it is taken on its word.
+- **Withheld.** A piece is withheld as soon as a build that marks it is published, no mark is ever removed, and no fetch of a withheld piece is granted before release. That plans leave such pieces out is only tested.
+- **Allowance.** A fetch before release is charged in full, and is granted only if the night's total stays within the allowance. When a night begins is only tested.
+- **Steadiest first.** The pieces that are chosen from the ranking fit what's left of the allowance, and one that the phone lacks is left out only if pieces at least as steady leave it no room. The estimates, and that the ranking has every piece that may be preloaded, are only tested.
+- **Final.** Once the final build is named, neither its name nor its pieces can change.
+- **Reports.** Useful and wasted bytes add up exactly to the bytes confirmed, provided that the running totals match what phones hold. That match isn't proved, but is checked on every change and in every report.
+
+The limit on enrollments is neither proved nor tested. The rest is only tested: the protocol, withdrawals, which downloads count as preloads, and that what was acknowledged survives a crash or a bad disk. src/plans.tests compares random launches with a plain model, src/main.tests runs the server on a simulated machine, test/launch.stet runs the built one, and slow/largest.stet does so at the largest sizes.
+
+## Where things are
+- **main, talk, protocol, studio** and **phone** start the server and answer requests, and **piece_files** keeps the pieces' bytes.
+- **catalog** has what the studio has published, with **builds, withheld, forecast** and **ranking**.
+- **fleet** has the phones, with **allowance, holdings** and **ledger**. **plans** says what each needs next.
+- **state** has the rules that every saved change has to follow.
