@@ -4,7 +4,8 @@
 SPEC.md is a brief, so these were decided without the owner.
 
 - **What is a piece?** The bytes at one path of a build, known by their SHA-256. The studio cuts its own files into pieces. Phones hold pieces by content, so a file that's moved or repeated is downloaded once.
-- **Can a mark be lifted before release?** No. It sticks to both the path and the bytes, so a later build that forgets the mark, or moves the file, gives nothing away.
+- **Can a mark be lifted before release?** No. It sticks to the path and the bytes, and passes to every path at which a build has withheld bytes. So a file stays withheld when later builds forget the mark, move it, copy it or edit it. But one that's moved and edited in the same build looks like a new file, and has to be marked again.
+- **What if an ordinary file has the same bytes as a withheld one, as a placeholder may?** The server can't tell that from a copy, so that path is withheld until release too, whatever it holds later. FORECAST shows it. That costs some preloading, where the other choice could give the game away.
 - **What if a piece is marked after phones have preloaded it?** It's withdrawn in their next plan before release, and those bytes then count as wasted. The server can't make a phone forget it.
 - **When is a night?** From noon to noon in the phone's own time zone. The phone chooses its allowance.
 - **Should a piece that will probably change be preloaded?** Yes, if there's room once the steadier ones are in, since the spec says to fill the allowance.

@@ -39,10 +39,12 @@ pub data MissingPieces { digests: List<Digest> }
 
 // Makes this build the latest candidate. A repeat of an earlier request changes nothing.
 pub fn Catalog.publish(edit self, name: BuildName, build: Build) {
-  // Whatever a new build marks is withheld from the moment that the build is published.
+  // From the moment that a new build is published, a file is withheld if the build marks it, or if
+  // its path has ever had withheld bytes.
   claim if succeeds and (old @builds).row(name) is none {
     every entry in build.entries {
-      if entry.is_withheld { @withheld.has(entry.digest) }
+      (if entry.is_withheld or (old @withheld).has_path(entry.path) { @withheld.has(entry.digest) })
+        and (if @withheld.has(entry.digest) { @withheld.has_path(entry.path) })
     }
   }
 

@@ -143,8 +143,22 @@ test "a mark follows a piece that's copied, moved, edited or left unmarked" {
     expect withheld_paths() == ["backup", "ending"]
     publish("rc2", ["intro=hello", "moved=twist"])
     expect withheld_paths() == ["moved"]
-    publish("rc3", ["backup=harmless", "early copy=new twist", "ending=new twist"])
-    expect withheld_paths() == ["early copy", "ending"]
+    publish("rc3", ["backup=edited", "early copy=new twist", "ending=new twist", "intro=hi"])
+    expect withheld_paths() == ["backup", "early copy", "ending"]
+  })
+}
+
+test "a withheld file that's moved and then edited stays withheld" {
+  // It's moved in one step, or it's copied first and the original goes later.
+  between = each<List<Str>>(["story/finale=twist"], ["story/end=draft", "story/finale=draft"])
+  with_server(() => {
+    publish("rc1", ["!story/end=twist"])
+    publish("rc2", between)
+    publish("rc3", ["story/finale=new twist", "story/intro=hello"])
+    expect withheld_paths() == ["story/finale"]
+    _ = enroll("ann", 100)
+    expect plan("ann") == [fetch_line("hello")]
+    expect fetch("ann", "new twist") == "ERR unavailable"
   })
 }
 

@@ -38,7 +38,7 @@ data Launch {
   builds: List<List<Number>> = [],
   target: List<Number> = [],
   is_released: Bool = false,
-  is_third_path_marked: Bool = false,
+  secret_paths: List<Text> = [],
   secrets: List<Number> = [],
   phones: List<ModelPhone> = [ModelPhone {}, ModelPhone {}],
 }
@@ -101,9 +101,16 @@ fn Launch.publish(edit self, first: Number, second: Number?, third: File?) {
 
   @builds.push(contents)
   @target = contents
-  file = third else return
-  if file.is_marked { @is_third_path_marked = true }
-  if @is_third_path_marked { @secrets.push(file.piece) }
+
+  // A file is secret if it's marked, or shares its path or its bytes with one that's secret.
+  for _ in entries {
+    for at, entry in entries {
+      if entry.is_withheld or @secret_paths.has(entry.path) or @secrets.has(contents[at]) {
+        @secret_paths.push_unique(entry.path)
+        @secrets.push_unique(contents[at])
+      }
+    }
+  }
 }
 
 fn Launch.release(edit self, builds_back: Number) {

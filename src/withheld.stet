@@ -1,5 +1,6 @@
-// The pieces that mustn't be preloaded. A mark sticks to both the path and the bytes, so it isn't
-// lost when a later build edits the file, moves it or forgets to mark it.
+// The pieces that mustn't be preloaded. A mark passes from a path to its bytes, and from those
+// to every path that has them, so it isn't lost when later builds move the file, edit it or forget
+// to mark it.
 import server/store
 import ./builds { Build }
 import ./pieces { Digest }
@@ -17,29 +18,36 @@ pub fn Withheld.new() -> Withheld { Withheld {} }
 
 pub fn Withheld.has(self, digest: Digest) -> Bool { @digests.has(digest) }
 
+pub spec fn Withheld.has_path(self, path: Text) -> Bool { @paths.row(path) is not none }
+
 pub fn Withheld.add_marks(edit self, build: Build) {
   // Whatever this build marks is withheld, and so are new bytes at a path that was marked before.
   claim every entry in build.entries {
-    if entry.is_withheld or (old @paths).has(entry.path) { @has(entry.digest) }
+    if entry.is_withheld or (old self).has_path(entry.path) { @has(entry.digest) }
   }
 
+  // Every path that has withheld bytes is marked, so the file's next version is withheld too.
   claim every entry in build.entries {
-    if entry.is_withheld { @paths.has(entry.path) }
+    if @has(entry.digest) { @has_path(entry.path) }
   }
 
-  for at, entry in build.entries {
-    invariant every path: Text {
-      if (old @paths).has(path) { @paths.has(path) }
-    }
-
-    invariant every done in build.entries[..at] {
-      if done.is_withheld or (old @paths).has(done.path) {
-        @paths.has(done.path) and @has(done.digest)
+  // Nothing else is withheld.
+  claim every digest: Digest {
+    if @has(digest) and not (old self).has(digest) {
+      any entry in build.entries {
+        entry.digest == digest and (entry.is_withheld or (old self).has_path(entry.path))
       }
     }
+  }
 
-    if entry.is_withheld and not @paths.has(entry.path) { @paths.insert(entry.path, Mark {}) }
-    if @paths.has(entry.path) and not @has(entry.digest) { @digests.insert(entry.digest, Mark {}) }
+  // A path has only one piece in a build, so the second loop leaves the first nothing more to do.
+  for entry in build.entries {
+    is_marked = entry.is_withheld or @paths.has(entry.path)
+    if is_marked and not @has(entry.digest) { @digests.insert(entry.digest, Mark {}) }
+  }
+
+  for entry in build.entries {
+    if @has(entry.digest) and not @paths.has(entry.path) { @paths.insert(entry.path, Mark {}) }
   }
 }
 
