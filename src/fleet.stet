@@ -4,7 +4,7 @@ import server/store
 import ./allowance { Allowance, NightlyBytes }
 import ./catalog { Catalog }
 import ./holdings { Holding, PhoneId }
-import ./ledger { ByteCount, Kept, Ledger, Report }
+import ./ledger { Books, ByteCount, Kept, Ledger, Report }
 import ./pieces { Digest, Piece, PieceSize }
 import ./refusal { Refusal }
 
@@ -95,6 +95,12 @@ pub fn Fleet.start_delivery(
 
 // Confirming a piece again changes nothing.
 pub fn Fleet.confirm(edit self, id: PhoneId, digest: Digest) {
+  // Whatever was sent can be confirmed, and a preload's bytes are then counted, once.
+  spec earlier = (old @holdings).row((id, digest))
+  claim if earlier?.stage == :sent { succeeds and @has_confirmed(id, digest) }
+  claim @confirmed_by(id) - (old self).confirmed_by(id)
+    == if earlier is some(it) and it.stage is :sent and it.is_preload { it.size } else { 0 }
+
   holding = @holdings.get((id, digest)) else fail Refusal.unsent
   match holding.stage {
     :sent => @set_holding(id, digest, Holding { ..holding, stage: :held })
@@ -117,7 +123,25 @@ pub fn Fleet.withdraw(edit self, catalog: Catalog, id: PhoneId, digests: [Digest
 // The phone no longer has this piece, because it was withdrawn or because it was lost.
 pub fn Fleet.drop(edit self, id: PhoneId, digest: Digest) { @set_holding(id, digest, none) }
 
-pub fn Fleet.holdings_of(self, id: PhoneId) -> List<Holding> { @holdings.all().under(id).values() }
+pub fn Fleet.holdings_of(self, id: PhoneId) -> List<Holding> {
+  claim result.sum(holding => holding.preloaded_bytes()) == @held_by(id)
+
+  rows = @holdings.all().under(id).to_list()
+
+  // The walk and this part of the table have the same rows in the same order, so the same sum.
+  spec own = @holdings.entries().filter(row => row.0.0 == id)
+  prove every row in rows { row.0.0 == id }
+  prove every row in rows { @holdings.row(row.0) == row.1 }
+  prove every row in rows { @holdings.entries().has(row) }
+  prove every row in rows { own.has(row) }
+  prove every row in own { @holdings.row(row.0) == row.1 and row.0.0 == id }
+  prove every row in own { rows.map(it => it.0).has(row.0) }
+  prove every row in own { rows.has(row) }
+  prove rows.strictly_sorted((a, b) => a.0 < b.0)
+  prove own.strictly_sorted((a, b) => a.0 < b.0)
+  proof same_members_sorted(rows, own, (a, b) => a.0 < b.0)
+  rows.map(row => row.1)
+}
 
 pub spec fn Fleet.has_confirmed(self, id: PhoneId, digest: Digest) -> Bool {
   @holdings.row((id, digest)) is some(holding) and holding.stage is :held
@@ -156,8 +180,34 @@ pub fn Fleet.holds_only_what_was_sent(self, before: Fleet) -> Bool {
 
 // ## Accounting
 
+// Whether each running total is the sum of what it stands for.
+pub spec fn Fleet.is_balanced(self) -> Bool {
+  (every id: PhoneId { (@phones.row(id)?.ledger.kept() else 0) == @held_by(id) })
+    and (every digest: Digest { (@kept_by_piece.row(digest) else 0) == @held_of(digest) })
+    and @ledger.kept() == @kept_by_piece.entries().sum(row => row.1)
+    and @ledger.confirmed == @phones.entries().sum(row => row.1.ledger.confirmed)
+}
+
+spec fn Fleet.confirmed_by(self, id: PhoneId) -> Int { @phones.row(id)?.ledger.confirmed else 0 }
+
+// The preloaded bytes that one phone holds.
+spec fn Fleet.held_by(self, id: PhoneId) -> Int {
+  @holdings.entries().sum(row => if row.0.0 == id { row.1.preloaded_bytes() } else { 0 })
+}
+
+// The preloaded bytes of one piece, over all the phones that hold it.
+spec fn Fleet.held_of(self, digest: Digest) -> Int {
+  @holdings.entries().sum(row => if row.0.1 == digest { row.1.preloaded_bytes() } else { 0 })
+}
+
 // Every change to a holding is made here, so that the totals follow it.
 fn Fleet.set_holding(edit self, id: PhoneId, digest: Digest, holding: Holding?) {
+  claim @holdings.row((id, digest)) == holding
+  claim if (old self).is_balanced() { @is_balanced() }
+  spec was_held = (old @holdings).row((id, digest))?.preloaded_bytes() else 0
+  claim @confirmed_by(id) - (old self).confirmed_by(id)
+    == max((holding?.preloaded_bytes() else 0) - was_held, 0)
+
   earlier = @holdings.get((id, digest))
   change = (holding?.preloaded_bytes() else 0) - (earlier?.preloaded_bytes() else 0)
   match holding {
@@ -199,11 +249,27 @@ pub fn Fleet.keeps_totals_of(self, before: Fleet) -> Bool {
 
 // Before release, a report says how things would stand if the latest candidate were final.
 pub fn Fleet.report_on_phone(self, catalog: Catalog, id: PhoneId) -> Report {
-  kept = @holdings_of(id).map(it => Kept { digest: it.digest, bytes: it.preloaded_bytes() })
-  ledger.settle(@phone(id).ledger, kept, catalog.target().sizes)
+  ledger.settle(@books_of_phone(id), catalog.target().sizes)
 }
 
 pub fn Fleet.report_on_all(self, catalog: Catalog) -> Report {
-  kept = @kept_by_piece.all().map(row => Kept { digest: row.key(), bytes: row.value() })
-  ledger.settle(@ledger, kept, catalog.target().sizes)
+  ledger.settle(@books_of_all(), catalog.target().sizes)
+}
+
+fn Fleet.books_of_phone(self, id: PhoneId) -> Books {
+  claim if @is_balanced() {
+    result.kept.sum(piece => piece.bytes) == result.ledger.kept()
+  }
+
+  kept = @holdings_of(id).map(it => Kept { digest: it.digest, bytes: it.preloaded_bytes() })
+  Books { ledger: @phone(id).ledger, kept }
+}
+
+fn Fleet.books_of_all(self) -> Books {
+  claim if @is_balanced() {
+    result.kept.sum(piece => piece.bytes) == result.ledger.kept()
+  }
+
+  kept = @kept_by_piece.all().to_list().map(((digest, bytes)) => Kept { digest, bytes })
+  Books { ledger: @ledger, kept }
 }

@@ -19,16 +19,21 @@ pub fn Ledger.record(edit self, change: Int) {
 // The preloaded bytes of one piece that are still held.
 pub data Kept { digest: Digest, bytes: ByteCount }
 
+// What a report is made from.
+pub data Books { ledger: Ledger, kept: List<Kept> }
+
 pub data Report { confirmed: Int, useful: Int, wasted: Int }
 
 // Wasted bytes are counted, and aren't just what's left over, so an error in the books would show.
-pub fn settle(ledger: Ledger, kept: [Kept], build: Map<Digest, PieceSize>) -> Report {
-  require kept.sum(piece => piece.bytes) == ledger.kept()
+pub fn settle(books: Books, build: Map<Digest, PieceSize>) -> Report {
+  require books.kept.sum(piece => piece.bytes) == books.ledger.kept()
 
   claim result.useful + result.wasted == result.confirmed
-  claim result.confirmed == ledger.confirmed and result.useful >= 0 and result.wasted >= 0
-  claim result.useful == kept.sum(piece => if build.has(piece.digest) { piece.bytes } else { 0 })
+  claim result.confirmed == books.ledger.confirmed and result.useful >= 0 and result.wasted >= 0
+  claim result.useful
+    == books.kept.sum(piece => if build.has(piece.digest) { piece.bytes } else { 0 })
 
+  Books { ledger, kept } = books
   var useful = 0, wasted = Int(ledger.discarded)
   for at, piece in kept {
     invariant useful + wasted == ledger.discarded + kept[..at].sum(earlier => earlier.bytes)

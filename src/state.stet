@@ -27,5 +27,12 @@ pub State is saved_state.Stored {
 
     keeps_totals = after.fleet.keeps_totals_of(before.fleet)
     tx.guard_rule("each confirmed preload byte is either held or discarded", keeps_totals)
+
+    // The tests that break a rule on purpose skip the proof. package.stet lets nothing else do so.
+    if not tx.skips_proof {
+      proved require if before.fleet.is_balanced() { after.fleet.is_balanced() }
+    }
   }
 }
+
+pub proof fn new_state_is_balanced() { claim State {}.fleet.is_balanced() }
