@@ -22,6 +22,9 @@ pub fn Allowance.new(per_night: NightlyBytes, utc_offset: UtcOffset, now: Moment
 
 // A night runs from noon to noon, so that a download isn't given a second allowance at midnight.
 fn night_at(now: Moment, utc_offset: UtcOffset) -> Int {
+  // Night n is the 24 hours from noon of day n, by the phone's clock.
+  claim 0 <= now.seconds() + utc_offset * 60 - (result * 24 + 12) * 3_600 < 24 * 3_600
+
   (now.seconds() + utc_offset * 60 - seconds_per_day / 2).floor_div(seconds_per_day)
 }
 
@@ -49,4 +52,15 @@ pub fn Allowance.spend(edit self, bytes: Size, now: Moment) {
   if bytes > @left(now) { fail Refusal.allowance }
   @spent = @spent_tonight(now) + bytes
   @night = max(@night, night_at(now, @utc_offset))
+}
+
+// Whether nothing that was spent has been forgotten before its night is over, and whatever has been
+// spent since was within the allowance.
+pub fn Allowance.keeps_spending_of(self, before: Allowance, now: Moment) -> Bool {
+  if @utc_offset != before.utc_offset { return false }
+  if @night == before.night {
+    @spent == before.spent or before.spent < @spent <= before.per_night
+  } else {
+    before.night < @night and @night == night_at(now, @utc_offset) and @spent <= before.per_night
+  }
 }

@@ -34,3 +34,20 @@ test "changing an allowance doesn't forget what was spent" {
   allowance.set(100)
   expect allowance.left(now) == 40
 }
+
+test "the rule on spending refuses a refund, an overdraft, and a night that hasn't begun" {
+  (today, tomorrow) = (at("2027-01-09T22:00:00Z"), at("2027-01-10T22:00:00Z"))
+  before = Allowance { ..Allowance(100, 0, today), spent: 60 }
+  (after, now, is_allowed) = each(
+    (Allowance { ..before, spent: 100 }, today, true),
+    (Allowance { ..before, per_night: 10 }, today, true),
+    (Allowance(100, 0, tomorrow), tomorrow, true),
+    (Allowance { ..before, spent: 59 }, today, false),
+    (Allowance { ..before, spent: 101 }, today, false),
+    (Allowance { ..Allowance(100, 0, tomorrow), spent: 101 }, tomorrow, false),
+    (Allowance(100, 0, tomorrow), today, false),
+    (Allowance(100, 0, today - 24h), today - 24h, false),
+    (Allowance { ..before, utc_offset: 840 }, today, false),
+  )
+  expect after.keeps_spending_of(before, now) == is_allowed
+}

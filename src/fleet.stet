@@ -48,6 +48,19 @@ pub fn Fleet.set_allowance(edit self, id: PhoneId, per_night: NightlyBytes) {
   @phones.put(id, phone)
 }
 
+spec fn Fleet.has_same_allowances(self, before: Fleet) -> Bool {
+  every id: PhoneId {
+    @phones.row(id)?.allowance == before.phones.row(id)?.allowance
+  }
+}
+
+pub fn Fleet.keeps_spending_of(self, before: Fleet, now: Moment) -> Bool {
+  @phones.all_changes(before.phones, (_, earlier, later) => {
+    was = earlier else return true
+    later is some(phone) and phone.allowance.keeps_spending_of(was.allowance, now)
+  })
+}
+
 // ## Pieces
 
 // Permission to send a piece. Only `start_delivery` makes one.
@@ -76,6 +89,13 @@ pub fn Fleet.start_delivery(
       and after.allowance.spent_tonight(now) == before.allowance.spent_tonight(now) + result.size
   }
 
+  // A piece that the phone should have, and lacks, is refused only if there's no room for it.
+  claim if catalog.size_if_wanted(digest) is some(size) and (old @phones).row(id) is some(phone) {
+    succeeds
+      == (not (old self).has_confirmed(id, digest)
+        and (catalog.is_released() or size <= phone.allowance.left(now)))
+  }
+
   // Sending a piece doesn't make the phone count as holding it.
   claim if succeeds { not @has_confirmed(id, digest) }
 
@@ -100,6 +120,7 @@ pub fn Fleet.confirm(edit self, id: PhoneId, digest: Digest) {
   claim if earlier?.stage == :sent { succeeds and @has_confirmed(id, digest) }
   claim @confirmed_by(id) - (old self).confirmed_by(id)
     == if earlier is some(it) and it.stage is :sent and it.is_preload { it.size } else { 0 }
+  claim @has_same_allowances(old self)
 
   holding = @holdings.get((id, digest)) else fail Refusal.unsent
   match holding.stage {
@@ -112,6 +133,16 @@ pub fn Fleet.confirm(edit self, id: PhoneId, digest: Digest) {
 // Stops counting on pieces that are no longer wanted. This is saved before the phone is told, so
 // a phone that deletes one and goes silent isn't taken to hold it if a later build restores it.
 pub fn Fleet.withdraw(edit self, catalog: Catalog, id: PhoneId, digests: [Digest]) {
+  claim @has_same_allowances(old self)
+
+  // All that it does to a holding is to withdraw it, and only if it's this phone's and is unwanted.
+  claim every key: (PhoneId, Digest) {
+    @holdings.row(key) == (old @holdings).row(key)
+      or (@holdings.row(key)?.stage == :withdrawn
+        and key.0 == id
+        and catalog.size_if_wanted(key.1) is none)
+  }
+
   for digest in digests {
     holding = @holdings.get((id, digest)) else continue
     if catalog.size_if_wanted(digest) is none {
@@ -121,7 +152,11 @@ pub fn Fleet.withdraw(edit self, catalog: Catalog, id: PhoneId, digests: [Digest
 }
 
 // The phone no longer has this piece, because it was withdrawn or because it was lost.
-pub fn Fleet.drop(edit self, id: PhoneId, digest: Digest) { @set_holding(id, digest, none) }
+pub fn Fleet.drop(edit self, id: PhoneId, digest: Digest) {
+  claim not @has_confirmed(id, digest) and @has_same_allowances(old self)
+
+  @set_holding(id, digest, none)
+}
 
 pub fn Fleet.holdings_of(self, id: PhoneId) -> List<Holding> {
   claim result.sum(holding => holding.preloaded_bytes()) == @held_by(id)
@@ -178,6 +213,19 @@ pub fn Fleet.holds_only_what_was_sent(self, before: Fleet) -> Bool {
   })
 }
 
+// Whether each piece that has become sent was wanted, and before release was charged as a preload.
+pub fn Fleet.sends_only_what_is_due(self, before: Fleet, catalog: Catalog, now: Moment) -> Bool {
+  @holdings.all_changes(before.holdings, ((id, digest), _, later) => {
+    holding = later else return true
+    if holding.stage is not :sent { return true }
+    if catalog.target().sizes.get(digest) != holding.size { return false }
+    if catalog.is_released() { return not holding.is_preload }
+
+    charge = @allowance(id).spent_tonight(now) - before.allowance(id).spent_tonight(now)
+    holding.is_preload and not catalog.withheld.has(digest) and charge >= holding.size
+  })
+}
+
 // ## Accounting
 
 // Whether each running total is the sum of what it stands for.
@@ -203,6 +251,8 @@ spec fn Fleet.held_of(self, digest: Digest) -> Int {
 // Every change to a holding is made here, so that the totals follow it.
 fn Fleet.set_holding(edit self, id: PhoneId, digest: Digest, holding: Holding?) {
   claim @holdings.row((id, digest)) == holding
+  claim @holdings.differs_only_at(old @holdings, (id, digest))
+  claim @has_same_allowances(old self)
   claim if (old self).is_balanced() { @is_balanced() }
   spec was_held = (old @holdings).row((id, digest))?.preloaded_bytes() else 0
   claim @confirmed_by(id) - (old self).confirmed_by(id)

@@ -44,3 +44,47 @@ test "a piece that was withdrawn or never sent can't become held" {
   after.holdings.put(key, held)
   expect after.holds_only_what_was_sent(before) == is_allowed
 }
+
+test "a phone's record can't be reset or removed to get a second allowance" {
+  now = Moment.epoch()
+  var before = Fleet()
+  id = before.enroll("token", Allowance(100, 0, now))
+  expect before.keeps_spending_of(Fleet(), now)
+  _ = before.phones.update(id, phone => phone.allowance.spend(60, now))
+
+  var after = copy before
+  if each(true, false) {
+    after.phones.put(id, Phone { allowance: Allowance(100, 0, now) })
+  } else {
+    after.phones.remove(id)
+  }
+
+  expect not after.keeps_spending_of(before, now)
+}
+
+test "a piece can't be sent early unless it's open, and is charged in full as a preload" {
+  (is_withheld, size, charge, is_preload, is_allowed) = each(
+    (false, 10, 10, true, true),
+    (true, 10, 10, true, false),
+    (false, 10, 9, true, false),
+    (false, 9, 9, true, false),
+    (false, 10, 10, false, false),
+  )
+  now = Moment.epoch()
+  var catalog = Catalog(), before = Fleet()
+  catalog.record_upload(trees, 10)
+  catalog.publish("rc1", Build { entries: [Entry { path: "a", digest: trees, is_withheld }] })
+  id = before.enroll("token", Allowance(100, 0, now))
+
+  var after = copy before
+  after.holdings.put((id, trees), Holding {
+    phone: id,
+    digest: trees,
+    size,
+    stage: :sent,
+    is_preload,
+  })
+
+  _ = after.phones.update(id, phone => phone.allowance.spend(charge, now))
+  expect after.sends_only_what_is_due(before, catalog, now) == is_allowed
+}

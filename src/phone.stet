@@ -3,14 +3,16 @@ import codec
 import server/listener
 import server/rate
 import server/rules
+import server/saved_state
 import server/store
 import ./allowance { Allowance, NightlyBytes, UtcOffset }
+import ./fleet { Delivery }
 import ./holdings { PhoneId }
 import ./piece_files { PieceFiles }
 import ./plans { Plan }
 import ./protocol { PhoneRequest }
 import ./refusal { Refusal }
-import ./state { database }
+import ./state { State, database }
 
 // This is generous because a mobile carrier puts many phones behind one address.
 const enrollments = rate.Rate { name: "enrollments", n: 600, per: 1m }
@@ -48,6 +50,12 @@ pub fn answer(
   id: PhoneId,
   request: PhoneRequest,
 ) {
+  // A request gets at most one piece, and only once its delivery has been saved.
+  claim PieceFiles.send.calls.size <= 1
+  claim before PieceFiles.send(_, _, delivery) {
+    any saved_state.Database<State>.change<Delivery>(_, _) returned saved { saved == delivery }
+  }
+
   match request {
     :set_allowance(per_night) => {
       database.change(rules.no_caller(), (state, _) => state.fleet.set_allowance(id, per_night))

@@ -190,7 +190,9 @@ fn Launch.check_statuses_and_reports(self) {
   var all_confirmed = 0, all_useful = 0
   for who, phone in @phones {
     is_complete = @is_released and @target.all(piece => @has_stored(who, piece))
-    expect (status(@state, id_of(who), @now) is :ready) == is_complete
+    found = status(@state, id_of(who), @now)
+    expect (found is :ready) == is_complete
+    if not @is_released { expect found == :preloading(per_night - phone.sent_tonight) }
 
     useful = phone.stored.filter(it => it.is_preload and @target.has(it.piece)).sum(it => it.piece)
     report = @state.fleet.report_on_phone(@state.catalog, id_of(who))

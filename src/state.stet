@@ -25,6 +25,15 @@ pub State is saved_state.Stored {
     kept_was_sent = tx.keeps_rule("a phone only holds what it was sent", was_sent)
     proved require kept_was_sent
 
+    keeps_spending = after.fleet.keeps_spending_of(before.fleet, tx.now)
+    kept_spending =
+      tx.keeps_rule("a night's spending only rises, within the allowance", keeps_spending)
+    proved require kept_spending
+
+    was_due = after.fleet.sends_only_what_is_due(before.fleet, after.catalog, tx.now)
+    kept_was_due = tx.keeps_rule("a preload is charged in full, and isn't withheld", was_due)
+    proved require kept_was_due
+
     keeps_totals = after.fleet.keeps_totals_of(before.fleet)
     tx.guard_rule("each confirmed preload byte is either held or discarded", keeps_totals)
 
