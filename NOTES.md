@@ -28,7 +28,7 @@ SPEC.md is a brief, so these were decided without the owner.
 - A phone's time zone is fixed when it enrolls. Each ENROLL makes a new phone.
 - A piece is a preload if it was last sent before release, even if it's confirmed afterward.
 - A preload is useful if the phone still holds it and it's in the final build. Otherwise it's wasted, so a piece that's dropped and preloaded again is useful once and wasted once.
-- Before release, a report treats the latest candidate as final.
+- Before release, a report treats the latest candidate as final, but counts a withheld piece as wasted, like one that was cut.
 - A withdrawn piece stops counting as held before the phone is told, and stays in its plans until it's dropped or fetched again. If a later build restores it, the phone has to fetch it again.
 - A phone that drops a piece of the final build is no longer ready.
 - Before release, a phone isn't told any path, and can't tell a withheld piece from one that doesn't exist. A piece that isn't in the final build is never sent after release.

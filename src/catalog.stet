@@ -127,3 +127,5 @@ pub fn Catalog.size_if_wanted(self, digest: Digest) -> PieceSize? {
   if @withheld.has(digest) and not @is_released() { return none }
   @target().sizes.get(digest)
 }
+
+pub fn Catalog.wants(self, digest: Digest) -> Bool { @size_if_wanted(digest) is not none }

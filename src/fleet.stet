@@ -138,14 +138,12 @@ pub fn Fleet.withdraw(edit self, catalog: Catalog, id: PhoneId, digests: [Digest
   // All that it does to a holding is to withdraw it, and only if it's this phone's and is unwanted.
   claim every key: (PhoneId, Digest) {
     @holdings.row(key) == (old @holdings).row(key)
-      or (@holdings.row(key)?.stage == :withdrawn
-        and key.0 == id
-        and catalog.size_if_wanted(key.1) is none)
+      or (@holdings.row(key)?.stage == :withdrawn and key.0 == id and not catalog.wants(key.1))
   }
 
   for digest in digests {
     holding = @holdings.get((id, digest)) else continue
-    if catalog.size_if_wanted(digest) is none {
+    if not catalog.wants(digest) {
       @set_holding(id, digest, Holding { ..holding, stage: :withdrawn })
     }
   }
@@ -158,12 +156,17 @@ pub fn Fleet.drop(edit self, id: PhoneId, digest: Digest) {
   @set_holding(id, digest, none)
 }
 
+pub spec fn Fleet.rows_of(self, id: PhoneId) -> [Holding] {
+  @holdings.entries().filter(row => row.0.0 == id).map(row => row.1)
+}
+
 pub fn Fleet.holdings_of(self, id: PhoneId) -> List<Holding> {
+  claim result == @rows_of(id)
   claim result.sum(holding => holding.preloaded_bytes()) == @held_by(id)
 
   rows = @holdings.all().under(id).to_list()
 
-  // The walk and this part of the table have the same rows in the same order, so the same sum.
+  // The walk and this part of the table have the same rows in the same order.
   spec own = @holdings.entries().filter(row => row.0.0 == id)
   prove every row in rows { row.0.0 == id }
   prove every row in rows { @holdings.row(row.0) == row.1 }
@@ -297,29 +300,40 @@ pub fn Fleet.keeps_totals_of(self, before: Fleet) -> Bool {
   by_phone and by_piece and change == @ledger.kept() - before.ledger.kept()
 }
 
-// Before release, a report says how things would stand if the latest candidate were final.
+// Before release, a report says how things would stand if the latest candidate were final. A
+// withheld piece is then wasted, like one that was cut, since the next plan withdraws either.
 pub fn Fleet.report_on_phone(self, catalog: Catalog, id: PhoneId) -> Report {
-  ledger.settle(@books_of_phone(id), catalog.target().sizes)
+  claim result.confirmed == @confirmed_by(id) and result.useful + result.wasted == result.confirmed
+  claim result.useful
+    == @rows_of(id).sum(it => if catalog.wants(it.digest) { it.preloaded_bytes() } else { 0 })
+
+  ledger.settle(@books_of_phone(catalog, id))
 }
 
 pub fn Fleet.report_on_all(self, catalog: Catalog) -> Report {
-  ledger.settle(@books_of_all(), catalog.target().sizes)
+  claim result.confirmed == @ledger.confirmed and result.useful + result.wasted == result.confirmed
+  claim result.useful
+    == @kept_by_piece.entries().sum(row => if catalog.wants(row.0) { row.1 } else { 0 })
+
+  ledger.settle(@books_of_all(catalog))
 }
 
-fn Fleet.books_of_phone(self, id: PhoneId) -> Books {
+fn Fleet.books_of_phone(self, catalog: Catalog, id: PhoneId) -> Books {
   claim if @is_balanced() {
     result.kept.sum(piece => piece.bytes) == result.ledger.kept()
   }
 
-  kept = @holdings_of(id).map(it => Kept { digest: it.digest, bytes: it.preloaded_bytes() })
+  kept = @holdings_of(id)
+    .map(it => Kept { bytes: it.preloaded_bytes(), is_useful: catalog.wants(it.digest) })
   Books { ledger: @phone(id).ledger, kept }
 }
 
-fn Fleet.books_of_all(self) -> Books {
+fn Fleet.books_of_all(self, catalog: Catalog) -> Books {
   claim if @is_balanced() {
     result.kept.sum(piece => piece.bytes) == result.ledger.kept()
   }
 
-  kept = @kept_by_piece.all().to_list().map(((digest, bytes)) => Kept { digest, bytes })
+  rows = @kept_by_piece.all().to_list()
+  kept = rows.map(((digest, bytes)) => Kept { bytes, is_useful: catalog.wants(digest) })
   Books { ledger: @ledger, kept }
 }

@@ -1,5 +1,4 @@
 // Counts preloaded bytes, for one phone or for all of them, and says how many were wasted.
-import ./pieces { Digest, PieceSize }
 
 // Millions of phones can together pass what a Size holds.
 pub type ByteCount = Int where it >= 0
@@ -17,7 +16,7 @@ pub fn Ledger.record(edit self, change: Int) {
 }
 
 // The preloaded bytes of one piece that are still held.
-pub data Kept { digest: Digest, bytes: ByteCount }
+pub data Kept { bytes: ByteCount, is_useful: Bool }
 
 // What a report is made from.
 pub data Books { ledger: Ledger, kept: List<Kept> }
@@ -25,20 +24,19 @@ pub data Books { ledger: Ledger, kept: List<Kept> }
 pub data Report { confirmed: Int, useful: Int, wasted: Int }
 
 // Wasted bytes are counted, and aren't just what's left over, so an error in the books would show.
-pub fn settle(books: Books, build: Map<Digest, PieceSize>) -> Report {
+pub fn settle(books: Books) -> Report {
   require books.kept.sum(piece => piece.bytes) == books.ledger.kept()
 
   claim result.useful + result.wasted == result.confirmed
   claim result.confirmed == books.ledger.confirmed and result.useful >= 0 and result.wasted >= 0
-  claim result.useful
-    == books.kept.sum(piece => if build.has(piece.digest) { piece.bytes } else { 0 })
+  claim result.useful == books.kept.sum(piece => if piece.is_useful { piece.bytes } else { 0 })
 
   Books { ledger, kept } = books
   var useful = 0, wasted = Int(ledger.discarded)
   for at, piece in kept {
     invariant useful + wasted == ledger.discarded + kept[..at].sum(earlier => earlier.bytes)
 
-    if build.has(piece.digest) { useful += piece.bytes } else { wasted += piece.bytes }
+    if piece.is_useful { useful += piece.bytes } else { wasted += piece.bytes }
   }
 
   Report { confirmed: ledger.confirmed, useful, wasted }

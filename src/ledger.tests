@@ -3,7 +3,7 @@ test "a hundred million phones can each preload ten gigabytes" {
   var ledger = Ledger {}
   ledger.record(total)
   ledger.record(-5)
-  books = Books { ledger, kept: [Kept { digest: [1; 32], bytes: total - 5 }] }
-  report = settle(books, Map.of_pairs([([1; 32], 5)]))
+  books = Books { ledger, kept: [Kept { bytes: total - 5, is_useful: true }] }
+  report = settle(books)
   expect report == Report { confirmed: total, useful: total - 5, wasted: 5 }
 }

@@ -461,6 +461,19 @@ test "confirmations that arrive at once are each counted once" {
   })
 }
 
+// ## What a phone can learn
+
+test "a report doesn't show whether a piece was withheld or cut" {
+  files = each<List<Str>>(["intro=hello", "!ending=twist"], ["intro=hello"])
+  with_server(() => {
+    publish("rc1", ["ending=twist"])
+    _ = enroll("ann", 100)
+    download("ann", "twist")
+    publish("rc2", files)
+    for connection in ["ann", "studio"] { expect_report(connection, 5, useful: 0, wasted: 5) }
+  })
+}
+
 // ## Failures
 
 // Signs the studio and the phone "ann" in again, since their connections may have been cut.

@@ -15,7 +15,7 @@ pub fn make(state: State, id: PhoneId, now: Moment) -> Plan {
   for holding in state.fleet.holdings_of(id) {
     if holding.stage is :withdrawn {
       plan.to_drop.push(holding.digest)
-    } else if state.catalog.size_if_wanted(holding.digest) is none {
+    } else if not state.catalog.wants(holding.digest) {
       plan.to_withdraw.push(holding.digest)
     } else if holding.stage is :held {
       held.add(holding.digest)

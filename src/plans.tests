@@ -194,7 +194,7 @@ fn Launch.check_statuses_and_reports(self) {
     expect (found is :ready) == is_complete
     if not @is_released { expect found == :preloading(per_night - phone.sent_tonight) }
 
-    useful = phone.stored.filter(it => it.is_preload and @target.has(it.piece)).sum(it => it.piece)
+    useful = phone.stored.filter(it => it.is_preload and @is_wanted(it.piece)).sum(it => it.piece)
     report = @state.fleet.report_on_phone(@state.catalog, id_of(who))
     expect (report.confirmed, report.useful) == (phone.confirmed, useful)
     expect report.wasted == phone.confirmed - useful
