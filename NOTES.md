@@ -33,6 +33,6 @@ SPEC.md is a brief, so these were decided without the owner.
 - A phone that drops a piece of the final build is no longer ready.
 - Before release, a phone isn't told any path, and can't tell a withheld piece from one that doesn't exist. A piece that isn't in the final build is never sent after release.
 - A piece at several paths has the best of their chances, and equal chances go in the order of paths.
-- A file that's moved keeps its history. A file or a folder that's absent from a build loses its history. A file's folder is the one that it's directly in.
+- A file that's moved keeps its history. A file or a folder that's absent from a build loses its history. A file's folder is the one that it's directly in. A file that becomes withheld counts as cut from its folder, and starts a new history.
 - Sending a build again under the same name changes nothing, but the same files under a new name count as a build that everything survived.
 - A build's name is 1 to 64 visible ASCII characters. A path is relative, and has no backslash, control character, empty name, `.` or `..`.

@@ -74,7 +74,7 @@ A chance is that of surviving the next build. Each comparison of two builds adds
     folder's chance = (survived + 2 × 50%) / (comparisons + 2)
     piece's chance  = (survived + 2 × folder's chance) / (comparisons + 2)
 
-So a new piece starts with its folder's chance, and its own history gradually takes over.
+So a new piece starts with its folder's chance, and its own history gradually takes over. Open and withheld files are tracked apart, even in one folder, so that a plan says nothing about the withheld ones.
 
 ## What's proved
 - **Ready.** A phone's status is ready only when a final build has been named and the phone has confirmed every piece of it. Only a piece that was fetched, and not withdrawn since, can become confirmed. That the phone really stored it is taken on its word.

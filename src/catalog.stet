@@ -20,7 +20,12 @@ pub type Catalog {
   // The pieces whose files are safely on disk.
   uploads: store.Table<Digest, PieceSize, store.OnDisk> = store.Table(),
   builds: store.Table<Text, Build, store.OnDisk> = store.Table(),
+
+  // Withheld files have a history of their own. If they counted toward an open file's folder, the
+  // order of a plan would tell a phone how they're changing.
   history: store.Table<Int, History> = store.Table(),
+  withheld_history: store.Table<Int, History> = store.Table(),
+
   targets: store.Table<Int, Frozen<Target>> = store.Table(),
   pub readonly withheld: Withheld = Withheld(),
   pub readonly final_name: BuildName? = none,
@@ -57,12 +62,15 @@ pub fn Catalog.publish(edit self, name: BuildName, build: Build) {
   sizes = @sizes_in(build)
   @builds.insert(name, build)
   @withheld.add_marks(build)
-  @history.put(only_row, (@history.get(only_row) else History()).after(build))
 
-  offers = @estimates()
-    .filter(estimate => not @withheld.has(estimate.digest))
+  open = Build { entries: build.entries.filter(entry => not @withheld.has(entry.digest)) }
+  hidden = Build { entries: build.entries.filter(entry => @withheld.has(entry.digest)) }
+  history = (@history.get(only_row) else History()).after(open)
+  offers = history.estimates()
     .map(it => Offer { digest: it.digest, size: sizes[it.digest], chance: it.chance })
   @targets.put(only_row, Frozen.of(Target { sizes, ranking: Ranking.of(offers) }))
+  @history.put(only_row, history)
+  @withheld_history.put(only_row, (@withheld_history.get(only_row) else History()).after(hidden))
 }
 
 // Names any published build as the final one. Naming it again changes nothing.
@@ -101,8 +109,11 @@ pub fn Catalog.target(self) -> Frozen<Target> {
   @targets.get(only_row) else Frozen.of(Target { sizes: Map(), ranking: Ranking.of([]) })
 }
 
+// Has an estimate for each file of the latest candidate, in the order of their paths.
 pub fn Catalog.estimates(self) -> List<Estimate> {
-  @history.read(only_row, history => history.estimates()) else []
+  open = @history.read(only_row, history => history.estimates()) else []
+  hidden = @withheld_history.read(only_row, history => history.estimates()) else []
+  (open + hidden).sorted_by(estimate => estimate.path[..])
 }
 
 fn Catalog.sizes_in(self, build: Build) -> Map<Digest, PieceSize> {

@@ -463,6 +463,24 @@ test "confirmations that arrive at once are each counted once" {
 
 // ## What a phone can learn
 
+test "how a withheld file changes doesn't show in the order of a plan" {
+  ending = each("!story/end=twist", "!story/end=new twist")
+  with_server(() => {
+    publish("rc1", ["story/intro=hello", "ui/font=serif", "!story/end=twist"])
+    publish("rc2", ["story/intro=hello", "ui/font=serif", ending])
+    _ = enroll("ann", 100)
+    expect plan("ann") == [fetch_line("hello"), fetch_line("serif")]
+  })
+}
+
+test "the studio still gets a forecast for withheld files, in the order of paths" {
+  with_server(() => {
+    publish("rc1", ["!a=twist", "b=hello", "!c=teaser"])
+    publish("rc2", ["a=new twist", "b=hello", "c=teaser"])
+    expect send("studio", "FORECAST") == "OK 3\n33.33 withheld a\n77.77 open b\n66.66 withheld c"
+  })
+}
+
 test "a report doesn't show whether a piece was withheld or cut" {
   files = each<List<Str>>(["intro=hello", "!ending=twist"], ["intro=hello"])
   with_server(() => {
