@@ -492,6 +492,71 @@ test "a report doesn't show whether a piece was withheld or cut" {
   })
 }
 
+// With so few, files often share a folder, a path or their bytes.
+const few_paths = ["a/1", "a/2", "a/3", "b/1", "b/2"]
+const few_pieces = ["p", "qq", "rrr", "ssss", "ttttt", "uuuuuu", "vvvvvvv", "wwwwwwww"]
+
+type PieceNumber = Int where 0 <= it < 8
+type PathNumber = Int where 0 <= it < 5
+
+// A candidate, and what the phone then downloads and drops.
+data Round {
+  files: [PieceNumber?; 5],
+  marked: PathNumber?,
+  downloaded: [PieceNumber; 2],
+  dropped: PieceNumber,
+}
+
+// A build can't be empty, so each has one file that's never withheld.
+fn Round.all_files(self) -> List<Text> {
+  var files: List<Text> = ["readme=readme"]
+  for at, slot in @files {
+    piece = slot else continue
+    files.push("{if @marked == at { "!" } else { "" }}{few_paths[at]}={few_pieces[piece]}")
+  }
+
+  files
+}
+
+// Makes every kind of request, about every piece, and returns all the replies.
+fn Round.probe(self, phone: Str) -> Text {
+  var requests: List<Text> = ["REPORT", "ALLOWANCE 100", "PLAN", "ALLOWANCE 12", "PLAN", "MANIFEST"]
+  for at, piece in few_pieces {
+    if @downloaded.has(at) { requests.append(["FETCH {id(piece)}", "HAVE {id(piece)}"]) }
+  }
+
+  requests.append([drop_line(few_pieces[@dropped]), "STATUS", "REPORT", "ALLOWANCE 0"])
+  for piece in few_pieces { requests.append(["FETCH {id(piece)}", "HAVE {id(piece)}"]) }
+  send(phone, requests.join("\n"))
+}
+
+test "before release, a phone gets the replies that it would if no withheld file existed" (
+  rounds: [Round; 4],
+) {
+  set_time_limit(120s)
+  var open_files = List<List<Text>>(), replies = List<Text>()
+  with_server(() => {
+    _ = enroll("ann", 0)
+    for at, round in rounds {
+      files = round.all_files()
+      publish("rc{at}", files.map(file => file[..]))
+      hidden = withheld_paths()
+      open_files.push(files.filter(file => not hidden.has(file.trim_prefix("!").cut('=').0)))
+      replies.push(round.probe("ann"))
+      move_clock(day)
+    }
+  })
+
+  with_server(() => {
+    _ = enroll("ann", 0)
+    for at, round in rounds {
+      publish("rc{at}", open_files[at].map(file => file[..]))
+      expect round.probe("ann") == replies[at]
+      move_clock(day)
+    }
+  })
+}
+
 // ## Failures
 
 // Signs the studio and the phone "ann" in again, since their connections may have been cut.
