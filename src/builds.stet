@@ -12,8 +12,14 @@ pub data Entry { path: PiecePath, digest: Digest, is_withheld: Bool }
 // The entries are in the order of their paths, and no path comes twice.
 pub data Build { entries: List<Entry> }
 
+pub spec fn Build.has_distinct_paths(self) -> Bool { @entries.all_distinct(entry => entry.path) }
+
 // Returns none if two entries have the same path.
 pub fn Build.of(entries: [Entry]) -> Build? {
+  claim if result is some(build) {
+    is_permutation(build.entries, entries) and build.has_distinct_paths()
+  }
+
   sorted = entries.sorted_by(entry => entry.path[..])
   for at in 1..sorted.size {
     if sorted[at - 1].path == sorted[at].path { return none }

@@ -44,6 +44,8 @@ pub data MissingPieces { digests: List<Digest> }
 
 // Makes this build the latest candidate. A repeat of an earlier request changes nothing.
 pub fn Catalog.publish(edit self, name: BuildName, build: Build) {
+  proved require build.has_distinct_paths()
+
   // From the moment that a new build is published, a file is withheld if the build marks it, or if
   // its path has ever had withheld bytes.
   claim if succeeds and (old @builds).row(name) is none {
@@ -51,6 +53,10 @@ pub fn Catalog.publish(edit self, name: BuildName, build: Build) {
       (if entry.is_withheld or (old @withheld).has_path(entry.path) { @withheld.has(entry.digest) })
         and (if @withheld.has(entry.digest) { @withheld.has_path(entry.path) })
     }
+  }
+
+  claim if succeeds and (old @builds).row(name) is none {
+    @ranks_open_pieces() and @targets_build(name)
   }
 
   if @builds.get(name) is some(earlier) {
@@ -66,20 +72,35 @@ pub fn Catalog.publish(edit self, name: BuildName, build: Build) {
   open = Build { entries: build.entries.filter(entry => not @withheld.has(entry.digest)) }
   hidden = Build { entries: build.entries.filter(entry => @withheld.has(entry.digest)) }
   history = (@history.get(only_row) else History()).after(open)
-  offers = history.estimates()
-    .map(it => Offer { digest: it.digest, size: sizes[it.digest], chance: it.chance })
-  @targets.put(only_row, Frozen.of(Target { sizes, ranking: Ranking.of(offers) }))
+  prove every digest: Digest {
+    history.has_piece(digest) == (sizes.has(digest) and not @withheld.has(digest))
+  }
+
+  @targets.put(only_row, Frozen.of(Target { sizes, ranking: rank(history, sizes) }))
   @history.put(only_row, history)
   @withheld_history.put(only_row, (@withheld_history.get(only_row) else History()).after(hidden))
+}
+
+fn rank(history: History, sizes: Map<Digest, PieceSize>) -> Ranking {
+  claim result.offers.all_distinct(offer => offer.digest)
+  claim every offer in result.offers {
+    history.has_piece(offer.digest) and sizes.get(offer.digest) == offer.size
+  }
+
+  claim every digest: Digest {
+    if history.has_piece(digest) { result.offers.any(offer => offer.digest == digest) }
+  }
+
+  offers = history.estimates()
+    .map(it => Offer { digest: it.digest, size: sizes[it.digest], chance: it.chance })
+  Ranking.of(offers)
 }
 
 // Names any published build as the final one. Naming it again changes nothing.
 pub fn Catalog.release(edit self, name: BuildName) {
   // Every piece of the named build becomes part of the target.
   claim if succeeds and not (old self).is_released() {
-    @final_name == name
-      and @builds.row(name) is some(build)
-      and every entry in build.entries { @target().sizes.has(entry.digest) }
+    @final_name == name and @targets_build(name)
   }
 
   if @final_name == name { return }
@@ -104,6 +125,28 @@ pub fn Catalog.keeps_release_of(self, before: Catalog) -> Bool {
     and @builds.all_old_rows(before.builds, _ => false)
 }
 
+// Whether the ranking has just the pieces that may be preloaded, each once and at its true size.
+pub spec fn Catalog.ranks_open_pieces(self) -> Bool {
+  offers = @target().ranking.offers
+  offers.all_distinct(offer => offer.digest)
+    and (every offer in offers {
+      not @withheld.has(offer.digest) and @target().sizes.get(offer.digest) == offer.size
+    })
+    and (every digest, _ in @target().sizes {
+      @withheld.has(digest) or offers.any(offer => offer.digest == digest)
+    })
+}
+
+// Whether phones are working toward every piece of the final build.
+spec fn Catalog.targets_build(self, name: BuildName) -> Bool {
+  @builds.row(name) is some(build)
+    and every entry in build.entries { @target().sizes.has(entry.digest) }
+}
+
+pub spec fn Catalog.is_valid(self) -> Bool {
+  if @final_name is some(name) { @targets_build(name) } else { @ranks_open_pieces() }
+}
+
 // Before the first build, this has no pieces.
 pub fn Catalog.target(self) -> Frozen<Target> {
   @targets.get(only_row) else Frozen.of(Target { sizes: Map(), ranking: Ranking.of([]) })
@@ -118,7 +161,9 @@ pub fn Catalog.estimates(self) -> List<Estimate> {
 
 fn Catalog.sizes_in(self, build: Build) -> Map<Digest, PieceSize> {
   claim if succeeds {
-    every entry in build.entries { result.has(entry.digest) }
+    (every entry in build.entries { result.has(entry.digest) }) and every digest, size in result {
+      @uploads.row(digest) == size and build.entries.any(entry => entry.digest == digest)
+    }
   }
 
   var sizes = Map<Digest, PieceSize>(), missing = Set<Digest>()

@@ -30,8 +30,18 @@ pub History is store.Row
 
 pub fn History.new() -> History { History {} }
 
+pub spec fn History.has_piece(self, digest: Digest) -> Bool {
+  any _, file in @files { file.digest == digest }
+}
+
 // Compares the next build with the latest.
 pub fn History.after(self, build: Build) -> History {
+  proved require build.has_distinct_paths()
+
+  claim every digest: Digest {
+    result.has_piece(digest) == build.entries.any(entry => entry.digest == digest)
+  }
+
   History { files: @files_after(build), folders: @folders_after(build) }
 }
 
@@ -74,6 +84,10 @@ pub data Estimate { path: PiecePath, digest: Digest, chance: Chance }
 
 // Has an estimate for each file of the latest build, in the order of their paths.
 pub fn History.estimates(self) -> List<Estimate> {
+  claim every digest: Digest {
+    @has_piece(digest) == result.any(estimate => estimate.digest == digest)
+  }
+
   @files.map((path, file) => {
     folder = @folders.get(folder_of(path)) else panic("each file's folder is tracked")
     Estimate {

@@ -14,10 +14,29 @@ pub Ranking is store.Row
 pub fn Ranking.of(offers: [Offer]) -> Ranking {
   claim every ranked in result.offers { offers.has(ranked) }
 
+  // Every piece is ranked, once, and by its best chance.
+  claim every offer in offers {
+    any ranked in result.offers {
+      ranked.digest == offer.digest and ranked.chance >= offer.chance
+    }
+  }
+
+  claim result.offers.all_distinct(offer => offer.digest)
+
   var steadiest = Map<Digest, Offer>()
-  for offer in offers {
+  for at, offer in offers {
+    invariant every digest, best in steadiest { best.digest == digest and offers.has(best) }
+    invariant every done in offers[..at] {
+      steadiest.get(done.digest) is some(best) and best.chance >= done.chance
+    }
+
     if steadiest.get(offer.digest) is some(rival) and rival.chance >= offer.chance { continue }
     steadiest[offer.digest] = offer
+  }
+
+  prove steadiest.values().all_distinct(offer => offer.digest)
+  prove every offer in offers {
+    any best in steadiest.values() { best.digest == offer.digest and best.chance >= offer.chance }
   }
 
   Ranking { offers: steadiest.values().sorted_by(offer => -offer.chance) }
@@ -27,6 +46,15 @@ pub fn Ranking.of(offers: [Offer]) -> Ranking {
 pub fn Ranking.fill(self, budget: Size, held: Set<Digest>) -> List<Offer> {
   claim result.sum(offer => offer.size) <= budget
   claim every offer in result { @offers.has(offer) and not held.has(offer.digest) }
+
+  // A phone whose night is cut short has fetched the steadiest, and no piece twice.
+  claim every later in 0..result.size {
+    every earlier in 0..later { result[earlier].chance >= result[later].chance }
+  }
+
+  claim if @offers.all_distinct(offer => offer.digest) {
+    result.all_distinct(offer => offer.digest)
+  }
 
   // A piece is left out only if the chosen ones that are at least as steady leave it no room.
   claim every offer in @offers {

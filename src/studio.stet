@@ -46,6 +46,8 @@ fn read_build(edit connection: listener.Connection, count: EntryCount) -> Build 
 }
 
 fn publish(name: BuildName, build: Build) -> Text {
+  proved require build.has_distinct_paths()
+
   database.change(
     rules.no_caller(),
     (state, _) => state.catalog.publish(name, build),
