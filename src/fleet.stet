@@ -40,6 +40,8 @@ fn Fleet.phone(self, id: PhoneId) -> Phone {
   @phones.get(id) else panic("ids come from enrolling, and no phone is ever removed")
 }
 
+pub spec fn Fleet.allowance_of(self, id: PhoneId) -> Allowance? { @phones.row(id)?.allowance }
+
 pub fn Fleet.allowance(self, id: PhoneId) -> Allowance { @phone(id).allowance }
 
 pub fn Fleet.set_allowance(edit self, id: PhoneId, per_night: NightlyBytes) {
@@ -49,9 +51,7 @@ pub fn Fleet.set_allowance(edit self, id: PhoneId, per_night: NightlyBytes) {
 }
 
 spec fn Fleet.has_same_allowances(self, before: Fleet) -> Bool {
-  every id: PhoneId {
-    @phones.row(id)?.allowance == before.phones.row(id)?.allowance
-  }
+  every id: PhoneId { @allowance_of(id) == before.allowance_of(id) }
 }
 
 pub fn Fleet.keeps_spending_of(self, before: Fleet, now: Moment) -> Bool {

@@ -1,36 +1,81 @@
 // Works out what a phone should delete and download next, and whether it's ready.
-import ./holdings { PhoneId }
+import ./holdings { Holding, PhoneId }
 import ./pieces { Digest, Piece }
+import ./ranking { Ranking }
 import ./state { State }
 
 pub data Plan {
   is_released: Bool,
-  to_withdraw: List<Digest> = [],  // These have to be withdrawn before the phone is told anything.
-  to_drop: List<Digest> = [],
-  to_fetch: List<Piece> = [],
+  to_withdraw: List<Digest>,  // These have to be withdrawn before the phone is told anything.
+  to_drop: List<Digest>,
+  to_fetch: List<Piece>,
 }
 
 pub fn make(state: State, id: PhoneId, now: Moment) -> Plan {
-  var plan = Plan { is_released: state.catalog.is_released() }, held = Set<Digest>()
-  for holding in state.fleet.holdings_of(id) {
-    if holding.stage is :withdrawn {
-      plan.to_drop.push(holding.digest)
-    } else if not state.catalog.wants(holding.digest) {
-      plan.to_withdraw.push(holding.digest)
-    } else if holding.stage is :held {
-      held.add(holding.digest)
+  // Before release, a plan never offers a withheld piece.
+  claim if state.catalog.is_valid() and not state.catalog.is_released() {
+    every piece in result.to_fetch { not state.catalog.withheld.has(piece.digest) }
+  }
+
+  // It's the ranking's choice for what's left of tonight's allowance, in the ranking's order.
+  claim if not state.catalog.is_released() {
+    left = state.fleet.allowance_of(id)?.left(now) else 0
+    result.to_fetch == choose(state.catalog.target().ranking, left, state.fleet.rows_of(id))
+  }
+
+  // After release, it has every piece of the final build that the phone lacks.
+  claim if state.catalog.is_released() {
+    every digest, size in state.catalog.target().sizes {
+      state.fleet.has_confirmed(id, digest) or result.to_fetch.has(Piece { digest, size })
     }
   }
 
+  holdings = state.fleet.holdings_of(id)
   target = state.catalog.target()
-  plan.to_fetch = if plan.is_released {
-    state.fleet.missing(id, target.sizes)
-  } else {
-    offers = target.ranking.fill(state.fleet.allowance(id).left(now), held)
-    offers.map(offer => Piece { digest: offer.digest, size: offer.size })
+  is_released = state.catalog.is_released()
+  unwanted =
+    holdings.filter(it => it.stage is not :withdrawn and not state.catalog.wants(it.digest))
+  Plan {
+    is_released,
+    to_withdraw: unwanted.map(it => it.digest),
+    to_drop: holdings.filter(it => it.stage is :withdrawn).map(it => it.digest),
+    to_fetch: if is_released {
+      state.fleet.missing(id, target.sizes)
+    } else {
+      choose(target.ranking, state.fleet.allowance(id).left(now), holdings)
+    },
+  }
+}
+
+fn choose(ranking: Ranking, budget: Size, holdings: [Holding]) -> List<Piece> {
+  claim result.sum(piece => piece.size) <= budget
+  claim every piece in result {
+    ranking.offers.any(offer => offer.digest == piece.digest and offer.size == piece.size)
   }
 
-  plan
+  // The steadiest pieces come first.
+  claim every later in 0..result.size {
+    every earlier in 0..later { is_as_steady(ranking, result[earlier], result[later]) }
+  }
+
+  // A ranked piece is left out only if the phone holds it, or if there's no room left for it.
+  claim every offer in ranking.offers {
+    holdings.any(it => it.digest == offer.digest and it.stage is :held)
+      or result.has(Piece { digest: offer.digest, size: offer.size })
+      or result.sum(piece => piece.size) + offer.size > budget
+  }
+
+  held = Set.of(holdings.filter(it => it.stage is :held).map(it => it.digest))
+  ranking.fill(budget, held).map(offer => Piece { digest: offer.digest, size: offer.size })
+}
+
+spec fn is_as_steady(ranking: Ranking, piece: Piece, other: Piece) -> Bool {
+  any first in ranking.offers {
+    first.digest == piece.digest
+      and ranking.offers.any(
+        second => second.digest == other.digest and first.chance >= second.chance
+      )
+  }
 }
 
 pub type Status = preloading(bytes_left_tonight: Int) | incomplete(pieces: Int, bytes: Int) | ready
