@@ -114,6 +114,8 @@ pub fn Catalog.release(edit self, name: BuildName) {
 pub fn Catalog.is_released(self) -> Bool { @final_name is not none }
 
 pub fn Catalog.final_build(self) -> Build {
+  claim if not @is_released() { fails :early }
+
   name = @final_name else fail Refusal.early
   @builds.get(name) else panic("only a published build is released")
 }
@@ -145,6 +147,19 @@ spec fn Catalog.targets_build(self, name: BuildName) -> Bool {
 
 pub spec fn Catalog.is_valid(self) -> Bool {
   if @final_name is some(name) { @targets_build(name) } else { @ranks_open_pieces() }
+}
+
+// Whether neither has been released, and their open pieces are the same, with the same past.
+pub spec fn Catalog.looks_like(self, other: Catalog) -> Bool {
+  not @is_released()
+    and not other.is_released()
+    and identical(@history.row(only_row), other.history.row(only_row))
+    and identical(@target().ranking, other.target().ranking)
+    and every digest: Digest { @open_size(digest) == other.open_size(digest) }
+}
+
+spec fn Catalog.open_size(self, digest: Digest) -> PieceSize? {
+  if @withheld.has(digest) { none } else { @target().sizes.get(digest) }
 }
 
 // Before the first build, this has no pieces.

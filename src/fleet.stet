@@ -135,18 +135,29 @@ pub fn Fleet.confirm(edit self, id: PhoneId, digest: Digest) {
 pub fn Fleet.withdraw(edit self, catalog: Catalog, id: PhoneId, digests: [Digest]) {
   claim @has_same_allowances(old self)
 
-  // All that it does to a holding is to withdraw it, and only if it's this phone's and is unwanted.
+  claim every other: PhoneId { @confirmed_by(other) == (old self).confirmed_by(other) }
+
+  // It withdraws those of the listed pieces that are unwanted, and changes no other holding.
   claim every key: (PhoneId, Digest) {
-    @holdings.row(key) == (old @holdings).row(key)
-      or (@holdings.row(key)?.stage == :withdrawn and key.0 == id and not catalog.wants(key.1))
+    is_due = key.0 == id and digests.has(key.1) and not catalog.wants(key.1)
+    @holdings.row(key) == withdrawn_if(is_due, (old @holdings).row(key))
   }
 
-  for digest in digests {
+  for at, digest in digests {
+    invariant every key: (PhoneId, Digest) {
+      is_due = key.0 == id and digests[..at].has(key.1) and not catalog.wants(key.1)
+      @holdings.row(key) == withdrawn_if(is_due, (old @holdings).row(key))
+    }
+
     holding = @holdings.get((id, digest)) else continue
     if not catalog.wants(digest) {
       @set_holding(id, digest, Holding { ..holding, stage: :withdrawn })
     }
   }
+}
+
+spec fn withdrawn_if(is_due: Bool, holding: Holding?) -> Holding? {
+  if is_due and holding is some(row) { Holding { ..row, stage: :withdrawn } } else { holding }
 }
 
 // The phone no longer has this piece, because it was withdrawn or because it was lost.
@@ -229,6 +240,25 @@ pub fn Fleet.sends_only_what_is_due(self, before: Fleet, catalog: Catalog, now: 
   })
 }
 
+// Whether all that phones can learn of their own records is the same in both.
+pub spec fn Fleet.looks_like(self, other: Fleet) -> Bool {
+  (every id: PhoneId {
+    @allowance_of(id) == other.allowance_of(id) and @confirmed_by(id) == other.confirmed_by(id)
+  }) and every key: (PhoneId, Digest) { @holdings.row(key) == other.holdings.row(key) }
+}
+
+pub proof fn Fleet.has_same_rows(self, other: Fleet, id: PhoneId) {
+  claim if @looks_like(other) { @rows_of(id) == other.rows_of(id) }
+
+  if @looks_like(other) {
+    prove every row in @holdings.entries() { other.holdings.row(row.0) == row.1 }
+    prove every row in other.holdings.entries() { @holdings.row(row.0) == row.1 }
+    prove every row in @holdings.entries() { other.holdings.entries().has(row) }
+    prove every row in other.holdings.entries() { @holdings.entries().has(row) }
+    same_members_sorted(@holdings.entries(), other.holdings.entries(), (a, b) => a.0 < b.0)
+  }
+}
+
 // ## Accounting
 
 // Whether each running total is the sum of what it stands for.
@@ -257,6 +287,10 @@ fn Fleet.set_holding(edit self, id: PhoneId, digest: Digest, holding: Holding?) 
   claim @holdings.differs_only_at(old @holdings, (id, digest))
   claim @has_same_allowances(old self)
   claim if (old self).is_balanced() { @is_balanced() }
+  claim every other: PhoneId {
+    other == id or @confirmed_by(other) == (old self).confirmed_by(other)
+  }
+
   spec was_held = (old @holdings).row((id, digest))?.preloaded_bytes() else 0
   claim @confirmed_by(id) - (old self).confirmed_by(id)
     == max((holding?.preloaded_bytes() else 0) - was_held, 0)

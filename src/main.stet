@@ -11,6 +11,7 @@ import server/listener
 import server/saved_state
 import server/saved_state_disk
 import ./piece_files { PieceFiles }
+import ./privacy
 import ./state { database }
 import ./talk
 

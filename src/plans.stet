@@ -30,6 +30,15 @@ pub fn make(state: State, id: PhoneId, now: Moment) -> Plan {
     }
   }
 
+  // Each piece that the phone shouldn't have is withdrawn, and is then listed until it's dropped.
+  spec rows = state.fleet.rows_of(id)
+  claim result.to_withdraw
+    == rows
+      .filter(it => it.stage is not :withdrawn and not state.catalog.wants(it.digest))
+      .map(it => it.digest)
+  claim result.to_drop == rows.filter(it => it.stage is :withdrawn).map(it => it.digest)
+  claim result.is_released == state.catalog.is_released()
+
   holdings = state.fleet.holdings_of(id)
   target = state.catalog.target()
   is_released = state.catalog.is_released()

@@ -1,0 +1,82 @@
+// Proves that before release, a phone learns nothing about what's withheld. Nothing calls this
+// code.
+//
+// Each function does the same thing in two worlds that differ only in what's withheld. The replies
+// are the same, and the worlds still look alike afterward. phone.stet has to get its answers from
+// the calls that are made here, so add a function for any new one. HAVE, DROP and ALLOWANCE need
+// none, since they aren't given the catalog, and MANIFEST is always refused before release.
+import ./fleet { Delivery }
+import ./holdings { PhoneId }
+import ./pieces { Digest }
+import ./plans
+import ./refusal { Refusal }
+import ./state { State }
+
+spec fn look_alike(one: State, other: State) -> Bool {
+  one.catalog.looks_like(other.catalog) and one.fleet.looks_like(other.fleet)
+}
+
+pub fn plans_tell_nothing(one: State, other: State, id: PhoneId, now: Moment) -> ProofOnly<Bool>
+    fails nothing {
+  claim result
+
+  (first, second) = (plans.make(one, id, now), plans.make(other, id, now))
+  proof one.fleet.has_same_rows(other.fleet, id)
+  prove if look_alike(one, other) { first.to_drop == second.to_drop }
+  prove if look_alike(one, other) { first.to_withdraw == second.to_withdraw }
+  prove if look_alike(one, other) { first.to_fetch == second.to_fetch }
+  proof_only(if look_alike(one, other) { first == second })
+}
+
+pub fn statuses_tell_nothing(one: State, other: State, id: PhoneId, now: Moment) -> ProofOnly<Bool>
+    fails nothing {
+  claim result
+
+  (first, second) = (plans.status(one, id, now), plans.status(other, id, now))
+  proof_only(if look_alike(one, other) { first == second })
+}
+
+pub fn reports_tell_nothing(one: State, other: State, id: PhoneId) -> ProofOnly<Bool>
+    fails nothing {
+  claim result
+
+  first = one.fleet.report_on_phone(one.catalog, id)
+  second = other.fleet.report_on_phone(other.catalog, id)
+  proof one.fleet.has_same_rows(other.fleet, id)
+  proof_only(if look_alike(one, other) { first == second })
+}
+
+type Reply = piece(Delivery) | refused(Refusal)
+
+fn fetch(edit state: State, id: PhoneId, digest: Digest, now: Moment) -> Reply {
+  :piece(state.fleet.start_delivery(state.catalog, id, digest, now) catch refusal {
+    return :refused(refusal)
+  })
+}
+
+pub fn fetching_tells_nothing(
+  edit one: State,
+  edit other: State,
+  id: PhoneId,
+  digest: Digest,
+  now: Moment,
+) -> ProofOnly<Bool> fails nothing {
+  claim result
+
+  first = fetch(edit one, id, digest, now)
+  second = fetch(edit other, id, digest, now)
+  proof_only(if look_alike(old one, old other) { first == second and look_alike(one, other) })
+}
+
+pub fn withdrawing_tells_nothing(
+  edit one: State,
+  edit other: State,
+  id: PhoneId,
+  digests: [Digest],
+) -> ProofOnly<Bool> fails nothing {
+  claim result
+
+  one.fleet.withdraw(one.catalog, id, digests)
+  other.fleet.withdraw(other.catalog, id, digests)
+  proof_only(if look_alike(old one, old other) { look_alike(one, other) })
+}
