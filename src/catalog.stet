@@ -1,6 +1,6 @@
 // What the studio has published.
 import server/store
-import ./builds { Build, BuildName }
+import ./builds { Build, BuildName, Entry }
 import ./forecast { Estimate, History }
 import ./pieces { Digest, PieceSize }
 import ./ranking { Offer, Ranking }
@@ -46,17 +46,37 @@ pub data MissingPieces { digests: List<Digest> }
 pub fn Catalog.publish(edit self, name: BuildName, build: Build) {
   proved require build.has_distinct_paths()
 
+  spec is_new = not (old self).has_build(name)
+
   // From the moment that a new build is published, a file is withheld if the build marks it, or if
   // its path has ever had withheld bytes.
-  claim if succeeds and (old @builds).row(name) is none {
+  claim if succeeds and is_new {
     every entry in build.entries {
       (if entry.is_withheld or (old @withheld).has_path(entry.path) { @withheld.has(entry.digest) })
         and (if @withheld.has(entry.digest) { @withheld.has_path(entry.path) })
     }
   }
 
-  claim if succeeds and (old @builds).row(name) is none {
-    @ranks_open_pieces() and @targets_build(name)
+  claim if succeeds and is_new { @ranks_open_pieces() and @targets_build(name) }
+
+  // What phones can see is worked out from the open files alone.
+  claim if succeeds and is_new {
+    identical(
+      @open_history(),
+      (old self).open_history().after(Build { entries: @open_files(build) }),
+    )
+  }
+
+  claim if succeeds and is_new {
+    offers = @open_history().estimates().map(it => offer_for(it, @open_size(it.digest) else 0))
+    identical(@target().ranking, Ranking.of(offers))
+  }
+
+  claim if succeeds and is_new {
+    every digest: Digest {
+      is_open = @open_files(build).any(entry => entry.digest == digest)
+      @open_size(digest) == if is_open { @uploaded_size(digest) } else { none }
+    }
   }
 
   if @builds.get(name) is some(earlier) {
@@ -82,6 +102,10 @@ pub fn Catalog.publish(edit self, name: BuildName, build: Build) {
 }
 
 fn rank(history: History, sizes: Map<Digest, PieceSize>) -> Ranking {
+  claim identical(
+    result,
+    Ranking.of(history.estimates().map(it => offer_for(it, sizes.get(it.digest) else 0))),
+  )
   claim result.offers.all_distinct(offer => offer.digest)
   claim every offer in result.offers {
     history.has_piece(offer.digest) and sizes.get(offer.digest) == offer.size
@@ -91,9 +115,11 @@ fn rank(history: History, sizes: Map<Digest, PieceSize>) -> Ranking {
     if history.has_piece(digest) { result.offers.any(offer => offer.digest == digest) }
   }
 
-  offers = history.estimates()
-    .map(it => Offer { digest: it.digest, size: sizes[it.digest], chance: it.chance })
-  Ranking.of(offers)
+  Ranking.of(history.estimates().map(it => offer_for(it, sizes[it.digest])))
+}
+
+fn offer_for(estimate: Estimate, size: PieceSize) -> Offer {
+  Offer { digest: estimate.digest, size, chance: estimate.chance }
 }
 
 // Names any published build as the final one. Naming it again changes nothing.
@@ -153,12 +179,22 @@ pub spec fn Catalog.is_valid(self) -> Bool {
 pub spec fn Catalog.looks_like(self, other: Catalog) -> Bool {
   not @is_released()
     and not other.is_released()
-    and identical(@history.row(only_row), other.history.row(only_row))
+    and identical(@open_history(), other.open_history())
     and identical(@target().ranking, other.target().ranking)
     and every digest: Digest { @open_size(digest) == other.open_size(digest) }
 }
 
-spec fn Catalog.open_size(self, digest: Digest) -> PieceSize? {
+pub spec fn Catalog.open_files(self, build: Build) -> [Entry] {
+  build.entries.filter(entry => not @withheld.has(entry.digest))
+}
+
+pub spec fn Catalog.uploaded_size(self, digest: Digest) -> PieceSize? { @uploads.row(digest) }
+
+pub spec fn Catalog.has_build(self, name: BuildName) -> Bool { @builds.row(name) is not none }
+
+pub spec fn Catalog.open_history(self) -> History { @history.row(only_row) else History() }
+
+pub spec fn Catalog.open_size(self, digest: Digest) -> PieceSize? {
   if @withheld.has(digest) { none } else { @target().sizes.get(digest) }
 }
 

@@ -5,6 +5,8 @@
 // are the same, and the worlds still look alike afterward. phone.stet has to get its answers from
 // the calls that are made here, so add a function for any new one. HAVE, DROP and ALLOWANCE need
 // none, since they aren't given the catalog, and MANIFEST is always refused before release.
+import ./builds { Build, BuildName }
+import ./catalog { Catalog }
 import ./fleet { Delivery }
 import ./holdings { PhoneId }
 import ./pieces { Digest }
@@ -79,4 +81,40 @@ pub fn withdrawing_tells_nothing(
   one.fleet.withdraw(one.catalog, id, digests)
   other.fleet.withdraw(other.catalog, id, digests)
   proof_only(if look_alike(old one, old other) { look_alike(one, other) })
+}
+
+// Two new builds that have the same open files leave the worlds looking alike, whatever is withheld
+// in each.
+pub fn publishing_tells_nothing(
+  edit one: Catalog,
+  edit other: Catalog,
+  name: BuildName,
+  first: Build,
+  second: Build,
+) -> ProofOnly<Bool> fails nothing {
+  proved require first.has_distinct_paths() and second.has_distinct_paths()
+
+  claim result
+
+  // The store undoes a change that fails.
+  one.publish(name, first) catch _ { return proof_only(true) }
+  other.publish(name, second) catch _ { return proof_only(true) }
+
+  spec open = one.open_files(first)
+  spec are_alike = (old one).looks_like(old other)
+    and not (old one).has_build(name)
+    and not (old other).has_build(name)
+    and other.open_files(second) == open
+    and every entry in open {
+      one.uploaded_size(entry.digest) == other.uploaded_size(entry.digest)
+    }
+
+  prove if are_alike { not one.is_released() and not other.is_released() }
+  prove if are_alike { identical(one.open_history(), other.open_history()) }
+  prove if are_alike {
+    every digest: Digest { one.open_size(digest) == other.open_size(digest) }
+  }
+
+  prove if are_alike { identical(one.target().ranking, other.target().ranking) }
+  proof_only(if are_alike { one.looks_like(other) })
 }
