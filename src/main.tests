@@ -1,8 +1,12 @@
 // These tests run the real main on a simulated network, disk and clock.
 import codec
+import fake_net
+import net
 import sha256
 import tasks
-import server/scenarios { close, day, move_clock, power_loss, set_disk_fault, start, write_bytes }
+import server/scenarios {
+  close, day, move_clock, power_loss, set_disk_fault, start, wait, write_bytes,
+}
 
 with scenarios
 
@@ -186,6 +190,51 @@ test "a phone can't act as the studio" {
 test "an allowance or a time zone that's out of range is refused" {
   request = each("ENROLL -1 0", "ENROLL 1099511627777 0", "ENROLL 1 -721", "ENROLL 1 841")
   with_server(() => { expect send("ann", request) == "ERR bad" })
+}
+
+// Makes one request on a new connection from this address, and returns the reply's line.
+fn send_from(address: Str, request: Str) -> Text {
+  fake_net.at(address)
+  socket = net.connect("127.0.0.1", 8090)
+  var connection = listener.wrap_outgoing(socket.id(), 10s)
+  connection.send("{request}\n")
+  connection.read_line(100).utf8_lossy()
+}
+
+// Enrolls this many phones from one address, eight at a time, and returns how many were refused.
+fn refusals_from(address: Str, count: Int) -> Int {
+  var replies = List<Text>()
+  for _ in 0..count / 8 {
+    replies.append(tasks.map_index(8, _ => send_from(address, "ENROLL 1 0")))
+  }
+
+  expect replies.all(reply => reply.starts_with("OK ") or reply == "ERR busy")
+  replies.count(reply => reply == "ERR busy")
+}
+
+test "a public address may enroll 600 phones a minute, and holds up nobody else" {
+  set_time_limit(120s)
+
+  // One IPv6 client often has many addresses, so they share a limit.
+  (address, same_client, other_client) = each(
+    ("8.8.8.8", "8.8.8.8", "8.8.8.9"),
+    ("2a00:1450:1::1", "2a00:1450:1:2::2", "2a00:1450:2::1"),
+  )
+  with_server(() => {
+    token = enroll("ann", 100)
+    expect refusals_from(address, 608) == 8
+    expect send_from(other_client, "ENROLL 1 0").starts_with("OK ")
+    expect send_from(address, "PHONE {token}") == "OK"
+    wait(50s)
+    expect send_from(same_client, "ENROLL 1 0") == "ERR busy"
+    wait(20s)
+    expect refusals_from(address, 8) == 0
+  })
+}
+
+test "a proxy at a private address may enroll any number of phones" {
+  set_time_limit(120s)
+  with_server(() => { expect refusals_from("10.1.2.3", 608) == 0 })
 }
 
 // ## Plans

@@ -25,8 +25,16 @@ pub fn enroll(
   per_night: NightlyBytes,
   utc_offset: UtcOffset,
 ) -> PhoneId {
+  // A phone at a public address is only saved once the limit has counted it and let it through.
+  claim before saved_state.Database.change(_, _, _) {
+    (any Net.peer_key(_) returned peer { peer?.is_public != true })
+      or any rate.spend(limit, _, count) returned is_allowed {
+        limit.n == 600 and limit.per == 1m and count == 1 and is_allowed
+      }
+  }
+
   // A private address is probably a proxy, which speaks for every phone.
-  is_public = connection.address()?.scope() == :public
+  is_public = Net.peer_key(connection.socket)?.is_public == true
   if is_public and not rate.spend(enrollments, "{connection.source()}", 1) { fail Refusal.busy }
 
   token = codec.hex(Random.bytes(16))
