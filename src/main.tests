@@ -5,7 +5,8 @@ import net
 import sha256
 import tasks
 import server/scenarios {
-  close, day, move_clock, power_loss, set_disk_fault, start, wait, write_bytes,
+  close, day, move_clock, power_loss, set_disk_fault, start, wait, write_bytes, write_bytes_until,
+  write_file,
 }
 
 with scenarios
@@ -85,7 +86,14 @@ test "a stranger can't upload, and nothing after a bad first line is run" {
 }
 
 test "a malformed request closes the connection" {
-  request = each("PUT abc 1", "PUT {id("a")} -1", "PUT {id("a")} 1073741825", "x".repeat(2_000))
+  request = each(
+    "PLAN",
+    "PUT abc 1",
+    "PUT abcd 1",
+    "PUT {id("a")} -1",
+    "PUT {id("a")} 1073741825",
+    "x".repeat(2_000),
+  )
   with_server(() => {
     reply = write_bytes("studio", "{request}\n", 1s)
     expect reply.bytes() == "ERR bad\n" and reply.is_closed()
@@ -376,6 +384,37 @@ test "a piece that comes back is sent again only to a phone that was told to dro
   })
 }
 
+fn count_oks(reply: scenarios.Reply) -> Int { reply.bytes().utf8_lossy().count("OK") }
+
+// Sends many requests at once, and waits until each has had its "OK".
+fn send_all(connection: Str, requests: [Text]) {
+  reply = write_bytes_until(connection, requests.join(""), 1m, it => count_oks(it) == requests.size)
+  expect count_oks(reply) == requests.size
+}
+
+test "a withdrawal that takes several changes loses no piece and no byte" {
+  set_time_limit(120s)
+  pieces = List.filled_by(2_001, n => n.zero_pad(4))
+  with_server(() => {
+    _ = enroll("ann", 10_000)
+    for batch in pieces.chunks(250) { send_all("studio", batch.map(it => "PUT {id(it)} 4\n{it}")) }
+    files = pieces.map(it => "{it}={it}")
+    expect send("studio", build_request("rc1", files.map(it => it[..]))) == "OK"
+    for verb in ["FETCH", "HAVE"] {
+      for batch in pieces.chunks(250) { send_all("ann", batch.map(it => "{verb} {id(it)}\n")) }
+    }
+
+    expect_report("ann", 8_004, useful: 8_004, wasted: 0)
+    publish("rc2", ["code=v2"])
+    expect plan("ann").sorted() == pieces.map(it => drop_line(it)).sorted() + [fetch_line("v2")]
+    release("rc1")
+    expect send("ann", "STATUS") == "OK incomplete 2001 8004"
+    for connection in ["ann", "studio"] {
+      expect_report(connection, 8_004, useful: 0, wasted: 8_004)
+    }
+  })
+}
+
 // ## Release
 
 fn release(name: Str) { expect send("studio", "RELEASE {name}") == "OK" }
@@ -652,6 +691,18 @@ test "an upload that breaks off or is wrong doesn't damage the piece" {
   })
 }
 
+test "a piece whose file has been cut short isn't sent, until it's uploaded again" {
+  with_server(() => {
+    publish("rc1", ["art=trees"])
+    token = enroll("ann", 100)
+    write_file("data/pieces/{id("trees")}", "tre")
+    expect fetch("ann", "trees") == "ERR down"
+    reconnect(token)
+    expect put("trees") == "OK"
+    download("ann", "trees")
+  })
+}
+
 test "a piece isn't sent if its charge can't be saved" {
   with_server(() => {
     publish("rc1", ["art=trees"])
@@ -664,7 +715,7 @@ test "a piece isn't sent if its charge can't be saved" {
   })
 }
 
-// These two run many times, each with a different crash or disk fault inside `simulate`.
+// The rest run many times, each with a different crash or disk fault inside `simulate`.
 test "whatever fails, a published build is whole, and an acknowledged one is kept" {
   set_time_limit(120s)
   with_server(() => {
@@ -693,5 +744,50 @@ test "whatever fails, an acknowledged confirmation is kept, and a retry counts o
     if reply == "OK" { expect_report("ann", 5, useful: 5, wasted: 0) }
     expect have("ann", "trees") == "OK"
     for connection in ["ann", "studio"] { expect_report(connection, 5, useful: 5, wasted: 0) }
+  })
+}
+
+test "whatever fails, a piece that was sent has been charged" {
+  set_time_limit(120s)
+  with_server(() => {
+    publish("rc1", ["art=trees"])
+    token = enroll("ann", 7)
+    reply = simulate(() => fetch("ann", "trees"))
+
+    reconnect(token)
+    if reply.starts_with("OK") { expect send("ann", "STATUS") == "OK preloading 2" }
+  })
+}
+
+test "whatever fails, a phone that was told to drop a piece isn't ready without it" {
+  set_time_limit(120s)
+  with_server(() => {
+    publish("rc1", ["code=v1"])
+    token = enroll("ann", 100)
+    download("ann", "v1")
+    publish("rc2", ["code=v2"])
+    reply = simulate(() => send("ann", "PLAN"))
+
+    reconnect(token)
+    release("rc1")
+    if reply.contains("DROP") { expect send("ann", "STATUS") == "OK incomplete 1 2" }
+  })
+}
+
+test "whatever fails, a release is whole or hasn't happened, and an acknowledged one is kept" {
+  set_time_limit(120s)
+  with_server(() => {
+    publish("rc1", ["!ending=twist"])
+    publish("rc2", ["code=v2"])
+    token = enroll("ann", 100)
+    reply = simulate(() => send("studio", "RELEASE rc1"))
+
+    reconnect(token)
+    if reply == "OK" or send("ann", "MANIFEST") != "ERR early" {
+      expect send("studio", "RELEASE rc2") == "ERR released"
+      expect plan("ann") == [fetch_line("twist")]
+    } else {
+      expect plan("ann") == [fetch_line("v2")]
+    }
   })
 }
