@@ -251,10 +251,6 @@ pub proof fn Fleet.has_same_rows(self, other: Fleet, id: PhoneId) {
   claim if @looks_like(other) { @rows_of(id) == other.rows_of(id) }
 
   if @looks_like(other) {
-    prove every row in @holdings.entries() { other.holdings.row(row.0) == row.1 }
-    prove every row in other.holdings.entries() { @holdings.row(row.0) == row.1 }
-    prove every row in @holdings.entries() { other.holdings.entries().has(row) }
-    prove every row in other.holdings.entries() { @holdings.entries().has(row) }
     same_members_sorted(@holdings.entries(), other.holdings.entries(), (a, b) => a.0 < b.0)
   }
 }

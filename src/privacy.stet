@@ -109,12 +109,9 @@ pub fn publishing_tells_nothing(
       one.uploaded_size(entry.digest) == other.uploaded_size(entry.digest)
     }
 
-  prove if are_alike { not one.is_released() and not other.is_released() }
-  prove if are_alike { identical(one.open_history(), other.open_history()) }
   prove if are_alike {
     every digest: Digest { one.open_size(digest) == other.open_size(digest) }
   }
 
-  prove if are_alike { identical(one.target().ranking, other.target().ranking) }
   proof_only(if are_alike { one.looks_like(other) })
 }

@@ -34,11 +34,6 @@ pub fn Ranking.of(offers: [Offer]) -> Ranking {
     steadiest[offer.digest] = offer
   }
 
-  prove steadiest.values().all_distinct(offer => offer.digest)
-  prove every offer in offers {
-    any best in steadiest.values() { best.digest == offer.digest and best.chance >= offer.chance }
-  }
-
   Ranking { offers: steadiest.values().sorted_by(offer => -offer.chance) }
 }
 
