@@ -34,6 +34,10 @@ pub fn Allowance.spent_tonight(self, now: Moment) -> NightlyBytes {
 }
 
 pub fn Allowance.left(self, now: Moment) -> NightlyBytes {
+  // All that hasn't been spent is there to use, and a later night has the whole allowance.
+  claim result >= @per_night - @spent
+  claim if night_at(now, @utc_offset) > @night { result == @per_night }
+
   // The phone may have lowered its allowance to less than it has already been sent.
   max(@per_night - @spent_tonight(now), 0)
 }

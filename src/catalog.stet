@@ -57,7 +57,9 @@ pub fn Catalog.publish(edit self, name: BuildName, build: Build) {
     }
   }
 
-  claim if succeeds and is_new { @ranks_open_pieces() and @targets_build(name) }
+  // Each of its pieces is in the target, and each that's open is in the ranking.
+  claim if succeeds and is_new { @targets_build(name) and @ranks_open_pieces() }
+  claim if succeeds and (old self).is_valid() { @is_valid() }
 
   // What phones can see is worked out from the open files alone.
   claim if succeeds and is_new {
@@ -171,6 +173,7 @@ spec fn Catalog.targets_build(self, name: BuildName) -> Bool {
     and every entry in build.entries { @target().sizes.has(entry.digest) }
 }
 
+// state.stet proves that every change keeps this true.
 pub spec fn Catalog.is_valid(self) -> Bool {
   if @final_name is some(name) { @targets_build(name) } else { @ranks_open_pieces() }
 }
@@ -231,6 +234,8 @@ fn Catalog.sizes_in(self, build: Build) -> Map<Digest, PieceSize> {
 
 // Returns the piece's size if phones should have it now.
 pub fn Catalog.size_if_wanted(self, digest: Digest) -> PieceSize? {
+  claim result == if @is_released() { @target().sizes.get(digest) } else { @open_size(digest) }
+
   if @withheld.has(digest) and not @is_released() { return none }
   @target().sizes.get(digest)
 }

@@ -54,6 +54,7 @@ spec fn Fleet.has_same_allowances(self, before: Fleet) -> Bool {
   every id: PhoneId { @allowance_of(id) == before.allowance_of(id) }
 }
 
+// Whether every phone is still there, and its allowance has only changed as it may.
 pub fn Fleet.keeps_spending_of(self, before: Fleet, now: Moment) -> Bool {
   @phones.all_changes(before.phones, (_, earlier, later) => {
     was = earlier else return true
@@ -134,7 +135,6 @@ pub fn Fleet.confirm(edit self, id: PhoneId, digest: Digest) {
 // a phone that deletes one and goes silent isn't taken to hold it if a later build restores it.
 pub fn Fleet.withdraw(edit self, catalog: Catalog, id: PhoneId, digests: [Digest]) {
   claim @has_same_allowances(old self)
-
   claim every other: PhoneId { @confirmed_by(other) == (old self).confirmed_by(other) }
 
   // It withdraws those of the listed pieces that are unwanted, and changes no other holding.
@@ -257,7 +257,8 @@ pub proof fn Fleet.has_same_rows(self, other: Fleet, id: PhoneId) {
 
 // ## Accounting
 
-// Whether each running total is the sum of what it stands for.
+// Whether each running total is the sum of what it stands for. state.stet proves that every change
+// keeps this true.
 pub spec fn Fleet.is_balanced(self) -> Bool {
   (every id: PhoneId { (@phones.row(id)?.ledger.kept() else 0) == @held_by(id) })
     and (every digest: Digest { (@kept_by_piece.row(digest) else 0) == @held_of(digest) })
@@ -348,6 +349,8 @@ pub fn Fleet.report_on_all(self, catalog: Catalog) -> Report {
   ledger.settle(@books_of_all(catalog))
 }
 
+// These two claims show that the check in `settle` passes. They'd say nothing on the reports
+// themselves, which only return once it has.
 fn Fleet.books_of_phone(self, catalog: Catalog, id: PhoneId) -> Books {
   claim if @is_balanced() {
     result.kept.sum(piece => piece.bytes) == result.ledger.kept()

@@ -51,9 +51,11 @@ pub fn reports_tell_nothing(one: State, other: State, id: PhoneId) -> ProofOnly<
 type Reply = piece(Delivery) | refused(Refusal)
 
 fn fetch(edit state: State, id: PhoneId, digest: Digest, now: Moment) -> Reply {
-  :piece(state.fleet.start_delivery(state.catalog, id, digest, now) catch refusal {
+  delivery = state.fleet.start_delivery(state.catalog, id, digest, now) catch refusal {
     return :refused(refusal)
-  })
+  }
+
+  :piece(delivery)
 }
 
 pub fn fetching_tells_nothing(
