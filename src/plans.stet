@@ -67,11 +67,14 @@ fn choose(ranking: Ranking, budget: Size, holdings: [Holding]) -> List<Piece> {
     every earlier in 0..later { is_as_steady(ranking, result[earlier], result[later]) }
   }
 
-  // A ranked piece is left out only if the phone holds it, or if there's no room left for it.
+  // A ranked piece is left out only if the phone holds it, or if the chosen ones that are at least
+  // as steady leave it no room.
   claim every offer in ranking.offers {
-    holdings.any(it => it.digest == offer.digest and it.stage is :held)
-      or result.has(Piece { digest: offer.digest, size: offer.size })
-      or result.sum(piece => piece.size) + offer.size > budget
+    piece = Piece { digest: offer.digest, size: offer.size }
+    holdings.any(it => it.digest == piece.digest and it.stage is :held)
+      or result.has(piece)
+      or result.sum(it => if is_as_steady(ranking, it, piece) { it.size } else { 0 }) + piece.size
+        > budget
   }
 
   held = Set.of(holdings.filter(it => it.stage is :held).map(it => it.digest))
