@@ -6,7 +6,7 @@ SPEC.md is a brief, so these were decided without the owner.
 - **What is a piece?** The bytes at one path of a build, known by their SHA-256. The studio cuts its own files into pieces. Phones hold pieces by content, so a file that's moved or repeated is downloaded once.
 - **Can a mark be lifted before release?** No. It sticks to the path and the bytes, and passes to every path at which a build has withheld bytes. So a file stays withheld when later builds forget the mark, move it, copy it or edit it. But one that's moved and edited in the same build looks like a new file, and has to be marked again.
 - **What if an ordinary file has the same bytes as a withheld one, as a placeholder may?** The server can't tell that from a copy, so that path is withheld until release too, whatever it holds later. FORECAST shows it. That costs some preloading, where the other choice could give the game away.
-- **What if a piece is marked after phones have preloaded it?** It's withdrawn in their next plan before release, and those bytes then count as wasted. The server can't make a phone forget it.
+- **What if a piece is marked after phones have preloaded it?** It's withdrawn in their next plan before release, and those bytes count as wasted. If release comes first and the piece is in the final build, they keep it, and it's useful. The server can't make a phone forget it.
 - **When is a night?** From noon to noon in the phone's own time zone. The phone chooses its allowance.
 - **Should a piece that will probably change be preloaded?** Yes, if there's room once the steadier ones are in, since the spec says to fill the allowance.
 - **Who may preload?** Anyone who can reach the server, since the spec has no players' accounts. So whatever isn't withheld is public, and a dishonest phone can skew the studio's report by confirming what it didn't keep.
@@ -20,12 +20,14 @@ SPEC.md is a brief, so these were decided without the owner.
 5. A night's allowance goes to the steadiest pieces first.
 6. Once the final build is named, it never changes.
 7. What the server has acknowledged survives a crash, and a request that's repeated isn't counted twice in a report or a forecast.
+8. Before release, a phone's replies are what they'd be if the withheld files weren't in the builds.
 
 ## Other rules
 - Every fetch before release is charged to the allowance when it begins, even one that breaks off or is repeated. A download can't be resumed.
 - A piece that's larger than a phone's allowance waits for release. After release there's no allowance.
 - Unused allowance isn't carried over. Changing the allowance, or setting the server's clock back, doesn't reset what was spent tonight.
 - A phone's time zone is fixed when it enrolls. Each ENROLL makes a new phone.
+- The addresses of one IPv6 /48 share a limit on enrollments. A private address has none, since it's probably a proxy.
 - A piece is a preload if it was last sent before release, even if it's confirmed afterward.
 - A preload is useful if the phone still holds it and it's in the final build. Otherwise it's wasted, so a piece that's dropped and preloaded again is useful once and wasted once.
 - Before release, a report treats the latest candidate as final, but counts a withheld piece as wasted, like one that was cut.

@@ -77,17 +77,24 @@ A chance is that of surviving the next build. Each comparison of two builds adds
 So a new piece starts with its folder's chance, and its own history gradually takes over. Open and withheld files are tracked apart, even in one folder, so that a plan says nothing about the withheld ones.
 
 ## What's proved
-- **Ready.** A phone's status is ready only when a final build has been named and the phone has confirmed every piece of it. Only a piece that was fetched, and not withdrawn since, can become confirmed. That the phone really stored it is taken on its word.
-- **Withheld.** A piece is withheld as soon as a build that marks it is published, no mark is ever removed, and no fetch of a withheld piece is granted before release. That plans leave such pieces out is only tested.
-- **Allowance.** A fetch before release is charged in full, and is granted only if the night's total stays within the allowance. When a night begins is only tested.
-- **Steadiest first.** The pieces that are chosen from the ranking fit what's left of the allowance, and one that the phone lacks is left out only if pieces at least as steady leave it no room. The estimates, and that the ranking has every piece that may be preloaded, are only tested.
+- **Ready.** A phone's status is ready exactly when a final build has been named and the phone has confirmed every piece of it. Only a piece that was fetched, and not withdrawn since, can become confirmed. That the phone really stored it is taken on its word.
+- **Withheld.** When a build is published, a file is withheld if the build marks it, if its bytes are withheld, or if its path has ever had withheld bytes. No mark is ever removed. Before release, no plan offers a withheld piece, and no fetch of one is granted. A download that was granted before the mark isn't stopped.
+- **Secrecy.** Before release, a phone's plan, status, report and the outcome of its fetches are the same whatever is withheld, and it gets no manifest. Two builds with the same open files look the same to phones. That doesn't cover how long a reply takes, and a phone that has preloaded a piece can see that it was either cut or withheld. That the handlers send nothing but these answers is only tested.
+- **Allowance.** A fetch before release is charged in full. If the piece is open and the phone lacks it, the fetch is granted exactly when it fits what's left of the night's allowance. A request gets at most one piece, and only once its charge has been saved. Confirming, dropping and withdrawing leave every allowance alone, and no change lowers what a phone has spent until a later night. A night runs from noon to noon, by the server's clock and the phone's time zone.
+- **Steadiest first.** The ranking has every open piece of the latest candidate, once, by its best chance. A plan before release fits what's left of the allowance, and lists the steadiest pieces first. It leaves out a piece only if the phone holds it, or if pieces at least as steady leave it no room. After release, it lists every piece that the phone lacks. The chances themselves, and the order of equal ones, are only tested.
 - **Final.** Once the final build is named, neither its name nor its pieces can change.
-- **Reports.** Useful and wasted bytes add up exactly to the bytes confirmed, provided that the running totals match what phones hold. That match isn't proved, but is checked on every change and in every report.
+- **Reports.** Useful and wasted bytes add up exactly to the bytes confirmed, for one phone and for all. Every change keeps the running totals equal to what phones hold. Confirming a preload counts its bytes once, and the useful bytes are those of the preloads that are still held and still wanted.
+- **Enrolling.** A phone at a public address is only saved once the limit of 600 a minute has let it through. The counting is the server library's, and is only tested, as is which addresses share a count.
 
-The limit on enrollments is neither proved nor tested. The rest is only tested: the protocol, withdrawals, which downloads count as preloads, and that what was acknowledged survives a crash or a bad disk. src/plans.tests compares random launches with a plain model, src/main.tests runs the server on a simulated machine, test/launch.stet runs the built one, and slow/largest.stet does so at the largest sizes.
+### Where the proofs stop
+They're about calls that return, and take the store's tables and transactions on trust. Those on the totals, the ranking and the final build's pieces start from an empty data folder and follow every change, so they don't cover data that was damaged, or saved by an earlier version. A build's paths have to be distinct, which is proved of the one place that reads a build.
+
+Every change is also checked against the rules in src/state.stet as the server runs, and isn't saved if it breaks one. Each report checks its totals again.
+
+The rest is only tested: the protocol and its tokens, that a piece's bytes are the right ones, that a withdrawal is saved before the phone is told, and that what was acknowledged survives a crash or a bad disk. src/plans.tests compares random launches with a plain model. src/main.tests runs the server on a simulated machine, where it also compares a phone's replies with and without the withheld files. test/launch.stet runs the built server, and slow/largest.stet does so at the largest sizes. `ERR busy` for a full server or for too many wrong studio tokens is neither proved nor tested.
 
 ## Where things are
 - **main, talk, protocol, studio** and **phone** start the server and answer requests, and **piece_files** keeps the pieces' bytes.
 - **catalog** has what the studio has published, with **builds, withheld, forecast** and **ranking**.
 - **fleet** has the phones, with **allowance, holdings** and **ledger**. **plans** says what each needs next.
-- **state** has the rules that every saved change has to follow.
+- **state** has the rules that every saved change has to follow, and **privacy** proves that phones learn nothing about what's withheld.
