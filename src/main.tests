@@ -384,6 +384,38 @@ test "a piece that comes back is sent again only to a phone that was told to dro
   })
 }
 
+const movie = "frame 01".repeat(1 << 17)
+
+// A new phone starts to download the movie, and pauses while the studio does something. Returns how
+// many of its bytes the phone gets in all.
+fn movie_bytes_received(meanwhile: fn()) -> Int {
+  socket = net.connect("127.0.0.1", 8090)
+  var phone = listener.wrap_outgoing(socket.id(), 10s)
+  phone.send("ENROLL {movie.size} 0\nFETCH {id(movie)}\n")
+  expect phone.read_line(100).starts_with("OK ")
+  expect phone.read_line(100) == "OK {movie.size}"
+  meanwhile()
+
+  var received = List<u8>()
+  while received.size < movie.size {
+    received.append(phone.read_some(movie.size) catch :aborted { break })
+  }
+
+  expect movie.bytes.starts_with(received)
+  received.size
+}
+
+test "a download stops when its piece is marked" {
+  with_server(() => {
+    publish("rc1", ["ending={movie}"])
+    received = movie_bytes_received(() => {
+      expect send("studio", build_request("rc2", ["!ending={movie}"])) == "OK"
+    })
+
+    expect received < movie.size / 2
+  })
+}
+
 fn count_oks(reply: scenarios.Reply) -> Int { reply.bytes().utf8_lossy().count("OK") }
 
 // Sends many requests at once, and waits until each has had its "OK".
