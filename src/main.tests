@@ -416,6 +416,32 @@ test "a download stops when its piece is marked" {
   })
 }
 
+// A cut piece has to stop too, or a phone could tell which of the two had happened.
+test "a download goes on for just as long as a new one would be granted" {
+  (files, then_release) = (
+    each<List<Str>>(
+      ["ending={movie}"],
+      ["moved={movie}", "!teaser=intro"],
+      ["!ending={movie}"],
+      ["ending={movie}", "!copy={movie}"],
+      ["ending=intro"],
+    ),
+    each<Str?>(none, "rc0", "rc1", "rc2"),
+  )
+  with_server(() => {
+    publish("rc0", ["ending=intro"])
+    publish("rc1", ["ending={movie}"])
+    received = movie_bytes_received(() => {
+      expect send("studio", build_request("rc2", files)) == "OK"
+      if then_release is some(name) { release(name) }
+    })
+
+    _ = enroll("ann", movie.size)
+    is_granted = fetch("ann", movie).starts_with("OK ")
+    expect if is_granted { received == movie.size } else { received < movie.size / 2 }
+  })
+}
+
 fn count_oks(reply: scenarios.Reply) -> Int { reply.bytes().utf8_lossy().count("OK") }
 
 // Sends many requests at once, and waits until each has had its "OK".

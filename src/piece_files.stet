@@ -3,6 +3,7 @@ import codec
 import io
 import sha256 { Sha256 }
 import server/listener
+import ./catalog { Catalog }
 import ./fleet { Delivery }
 import ./pieces { Digest, PieceSize }
 import ./refusal { Refusal }
@@ -46,6 +47,13 @@ pub fn PieceFiles.receive(
 
 // Sends "OK", the piece's size, and then its bytes.
 pub fn PieceFiles.send(self, edit connection: listener.Connection, delivery: Delivery) {
+  // A write may wait for the phone, so between one and the next, the catalog is asked again.
+  claim before listener.Connection.send(_, _) {
+    after listener.Connection.send(_, _) returned _ {
+      Catalog.wants(digest: delivery.digest) returned true
+    }
+  }
+
   file = io.open(@path_of(delivery.digest))
   if file.size() != delivery.size { fail file.error(:changed) }
   connection.send("OK {delivery.size}\n")
