@@ -7,6 +7,7 @@ import ./catalog { Catalog }
 import ./fleet { Delivery }
 import ./pieces { Digest, PieceSize }
 import ./refusal { Refusal }
+import ./state { database }
 
 const chunk_size = 64 << 10
 
@@ -45,7 +46,7 @@ pub fn PieceFiles.receive(
   })
 }
 
-// Sends "OK", the piece's size, and then its bytes.
+// Sends "OK", the piece's size, and then its bytes for as long as phones should have them.
 pub fn PieceFiles.send(self, edit connection: listener.Connection, delivery: Delivery) {
   // A write may wait for the phone, so between one and the next, the catalog is asked again.
   claim before listener.Connection.send(_, _) {
@@ -57,8 +58,12 @@ pub fn PieceFiles.send(self, edit connection: listener.Connection, delivery: Del
   file = io.open(@path_of(delivery.digest))
   if file.size() != delivery.size { fail file.error(:changed) }
   connection.send("OK {delivery.size}\n")
-  file.read_with(chunk => connection.send(chunk)) catch io.Error(e) {
-    // It's too late for an error line, which would be taken for part of the piece.
+
+  // From here on, an error line would be taken for part of the piece, so the connection is reset.
+  file.read_with(chunk => {
+    if not database.state().catalog.wants(delivery.digest) { fail listener.EndReason.aborted }
+    connection.send(chunk)
+  }) catch io.Error(e) {
     Log.line("can't read a piece: {e}")
     fail listener.EndReason.aborted
   }

@@ -72,6 +72,15 @@ pub fn fetching_tells_nothing(
   proof_only(if look_alike(old one, old other) { first == second and look_alike(one, other) })
 }
 
+// A download stops once its piece isn't wanted.
+pub fn wanting_tells_nothing(one: State, other: State, digest: Digest) -> ProofOnly<Bool>
+    fails nothing {
+  claim result
+
+  (first, second) = (one.catalog.size_if_wanted(digest), other.catalog.size_if_wanted(digest))
+  proof_only(if look_alike(one, other) { first == second })
+}
+
 pub fn withdrawing_tells_nothing(
   edit one: State,
   edit other: State,
