@@ -5,8 +5,8 @@ import net
 import sha256
 import tasks
 import server/scenarios {
-  close, day, move_clock, power_loss, set_disk_fault, start, wait, write_bytes, write_bytes_until,
-  write_file,
+  close, day, move_clock, power_loss, remove_file, set_disk_fault, start, wait, write_bytes,
+  write_bytes_until, write_file,
 }
 
 with scenarios
@@ -756,6 +756,23 @@ test "a piece whose file has been cut short isn't sent, until it's uploaded agai
     write_file("data/pieces/{id("trees")}", "tre")
     expect fetch("ann", "trees") == "ERR down"
     reconnect(token)
+    expect put("trees") == "OK"
+    download("ann", "trees")
+  })
+}
+
+test "a piece whose file can't be sent costs no allowance, and can't be confirmed" {
+  is_missing = each(true, false)
+  with_server(() => {
+    publish("rc1", ["art=trees"])
+    token = enroll("ann", 5)
+    file = "data/pieces/{id("trees")}"
+    if is_missing { remove_file(file) } else { write_file(file, "tre") }
+    expect fetch("ann", "trees") == "ERR down"
+
+    reconnect(token)
+    expect send("ann", "STATUS") == "OK preloading 5"
+    expect have("ann", "trees") == "ERR unsent"
     expect put("trees") == "OK"
     download("ann", "trees")
   })
