@@ -1,5 +1,6 @@
 // Answers a phone's requests.
 import codec
+import io
 import server/listener
 import server/rate
 import server/rules
@@ -63,6 +64,9 @@ pub fn answer(
   claim before PieceFiles.send(_, _, delivery) {
     any saved_state.Database<State>.change<Delivery>(_, _) returned saved { saved == delivery }
   }
+
+  // Nothing is charged, or recorded as sent, until there's a file to send.
+  claim before saved_state.Database<State>.change<Delivery>(_, _) { io.open returned _ }
 
   match request {
     :set_allowance(per_night) => {
