@@ -23,7 +23,7 @@ SPEC.md is a brief, so these were decided without the owner.
 8. Before release, a phone's replies are what they'd be if the withheld files weren't in the builds.
 
 ## Other rules
-- Every fetch before release is charged to the allowance when it begins, even one that breaks off or is repeated. A download can't be resumed.
+- Every fetch before release is charged to the allowance when it begins, even one that breaks off or is repeated. A download can't be resumed. A piece whose file is missing or the wrong size gets `ERR down` and isn't charged, and the studio mends it with another PUT.
 - A piece that's larger than a phone's allowance waits for release. After release there's no allowance.
 - Unused allowance isn't carried over. Changing the allowance, or setting the server's clock back, doesn't reset what was spent tonight.
 - A phone's time zone is fixed when it enrolls. Each ENROLL makes a new phone.

@@ -9,7 +9,7 @@ import server/store
 import ./allowance { Allowance, NightlyBytes, UtcOffset }
 import ./fleet { Delivery }
 import ./holdings { PhoneId }
-import ./piece_files { PieceFiles }
+import ./piece_files { OpenPiece, PieceFiles }
 import ./plans { Plan }
 import ./protocol { PhoneRequest }
 import ./refusal { Refusal }
@@ -60,8 +60,8 @@ pub fn answer(
   request: PhoneRequest,
 ) {
   // A request gets at most one piece, and only once its delivery has been saved.
-  claim PieceFiles.send.calls.size <= 1
-  claim before PieceFiles.send(_, _, delivery) {
+  claim OpenPiece.send.calls.size <= 1
+  claim before OpenPiece.send(_, _, delivery) {
     any saved_state.Database<State>.change<Delivery>(_, _) returned saved { saved == delivery }
   }
 
@@ -87,11 +87,14 @@ pub fn answer(
       connection.send(withdraw_and_plan(id))
     }
     :fetch(digest) => {
+      // Only a wanted piece's file is looked for, or a failure would show which others exist.
+      size = database.state().catalog.size_if_wanted(digest) else fail Refusal.unavailable
+      piece = files.open_piece(digest, size)
       delivery = database.change(
         rules.no_caller(),
         (state, tx) => state.fleet.start_delivery(state.catalog, id, digest, tx.now),
       )
-      files.send(edit connection, delivery)
+      piece.send(edit connection, delivery)
     }
     :have(digest) => {
       database.change(rules.no_caller(), (state, _) => state.fleet.confirm(id, digest))

@@ -46,8 +46,19 @@ pub fn PieceFiles.receive(
   })
 }
 
+// A piece whose file is open, and has the right size.
+pub type OpenPiece { digest: Digest, file: io.File }
+
+pub fn PieceFiles.open_piece(self, digest: Digest, size: PieceSize) -> OpenPiece {
+  file = io.open(@path_of(digest))
+  if file.size() != size { fail file.error(:changed) }
+  OpenPiece { digest, file }
+}
+
 // Sends "OK", the piece's size, and then its bytes for as long as phones should have them.
-pub fn PieceFiles.send(self, edit connection: listener.Connection, delivery: Delivery) {
+pub fn OpenPiece.send(self, edit connection: listener.Connection, delivery: Delivery) {
+  require delivery.digest == @digest
+
   // A write may wait for the phone, so between one and the next, the catalog is asked again.
   claim before listener.Connection.send(_, _) {
     after listener.Connection.send(_, _) returned _ {
@@ -55,12 +66,10 @@ pub fn PieceFiles.send(self, edit connection: listener.Connection, delivery: Del
     }
   }
 
-  file = io.open(@path_of(delivery.digest))
-  if file.size() != delivery.size { fail file.error(:changed) }
   connection.send("OK {delivery.size}\n")
 
   // From here on, an error line would be taken for part of the piece, so the connection is reset.
-  file.read_with(chunk => {
+  @file.read_with(chunk => {
     if not database.state().catalog.wants(delivery.digest) { fail listener.EndReason.aborted }
     connection.send(chunk)
   }) catch io.Error(e) {

@@ -72,7 +72,7 @@ pub fn fetching_tells_nothing(
   proof_only(if look_alike(old one, old other) { first == second and look_alike(one, other) })
 }
 
-// A download stops once its piece isn't wanted.
+// This is asked before a piece's file is opened, and again as it's being sent.
 pub fn wanting_tells_nothing(one: State, other: State, digest: Digest) -> ProofOnly<Bool>
     fails nothing {
   claim result
