@@ -8,7 +8,7 @@ import sha256 { Sha256 }
 import tasks
 import server/listener { Connection }
 
-const studio_token: Literal = "0123456789abcdef0123456789abcdef"
+pub const studio_token: Literal = "0123456789abcdef0123456789abcdef"
 const build_entries = 50_000
 const movie_chunk_size = 1 << 20
 const secret = "the butler did it"
@@ -62,11 +62,17 @@ pub fn launch(sizes: Sizes) {
   if exec.stop(server, :term, 10s) is not :exited(0) { panic("the server didn't stop cleanly") }
 }
 
-fn start_server(port: net.Port) -> exec.Child {
+pub fn start_server(port: net.Port, memory_limit: Literal? = none) -> exec.Child {
   program = Env.get("PROGRAM") else panic("PROGRAM isn't set")
   command = exec.any_program(program, ["--listen", "127.0.0.1:{port}"])
-  tokens = exec.EnvVar { name: "STUDIO_TOKENS", value: "ci:{studio_token}" }
-  start = exec.Start { output: :pipe, error: :inherit, settings: [tokens] }
+  var variables: List<exec.EnvVar> = [
+    exec.EnvVar { name: "STUDIO_TOKENS", value: "ci:{studio_token}" },
+  ]
+  if memory_limit is some(bytes) {
+    variables.push(exec.EnvVar { name: "STET_MEMORY", value: "{bytes}" })
+  }
+
+  start = exec.Start { output: :pipe, error: :inherit, settings: variables }
   :started(server) = exec.start(command, start) else panic("the server didn't start")
   if Exec.stream(server, :output)?.next() is none { panic("the server didn't start") }
   server
@@ -76,21 +82,25 @@ fn has_draft() -> Bool { io.list_names("data/pieces").any(name => name.size != 6
 
 // ## Requests
 
-fn call<T: Owned, E>(port: net.Port, greeting: Str, talk: fn(edit Connection) -> T fails E) -> T {
+pub fn call<T: Owned, E>(
+  port: net.Port,
+  greeting: Str,
+  talk: fn(edit Connection) -> T fails E,
+) -> T {
   socket = net.connect("127.0.0.1", port)
   var connection = listener.wrap_outgoing(socket.id(), 60s)
   expect_reply(edit connection, greeting, "OK")
   talk(edit connection)
 }
 
-fn next_line(edit connection: Connection) -> Text { connection.read_line(1_024).utf8_lossy() }
+pub fn next_line(edit connection: Connection) -> Text { connection.read_line(1_024).utf8_lossy() }
 
-fn ask(edit connection: Connection, request: Str) -> Text {
+pub fn ask(edit connection: Connection, request: Str) -> Text {
   connection.send("{request}\n")
   next_line(edit connection)
 }
 
-fn expect_reply(edit connection: Connection, request: Str, expected: Str) {
+pub fn expect_reply(edit connection: Connection, request: Str, expected: Str) {
   reply = ask(edit connection, request)
   if reply != expected {
     panic("{request.first_bytes(80)} gave {reply}, and not {expected}")
@@ -106,9 +116,9 @@ fn list(edit connection: Connection, request: Str) -> List<Text> {
 
 // ## The studio
 
-fn id(contents: Str) -> Text { codec.hex(sha256.sha256(contents)) }
+pub fn id(contents: Str) -> Text { codec.hex(sha256.sha256(contents)) }
 
-fn upload(edit studio: Connection, contents: Str) {
+pub fn upload(edit studio: Connection, contents: Str) {
   studio.send("PUT {id(contents)} {contents.size}\n{contents}")
   if next_line(edit studio) != "OK" { panic("an upload was refused") }
 }
@@ -155,7 +165,7 @@ fn follow_plan(edit phone: Connection) -> Int {
   downloaded
 }
 
-fn download(edit phone: Connection, digest: Str, size: Int) -> Int {
+pub fn download(edit phone: Connection, digest: Str, size: Int) -> Int {
   expect_reply(edit phone, "FETCH {digest}", "OK {size}")
   var hash = Sha256.new()
   while hash.size() < size { hash.add(phone.read_some(size - hash.size())) }
