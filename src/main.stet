@@ -10,10 +10,19 @@ import server/config
 import server/listener
 import server/saved_state
 import server/saved_state_disk
+import server/slots
+import server/store
+import ./phone
 import ./piece_files { PieceFiles }
 import ./privacy
 import ./state { database }
+import ./studio
 import ./talk
+
+// A phone's read may go through the whole game, so apart from signing in, it has to wait its turn.
+claim before store.read_state(_, _) inside slots.run_when_free, phone.sign_in, studio.answer {
+  true
+}
 
 data Options is cli.Cli {
   listen: net.Address,  // where the studio and phones connect
