@@ -10,6 +10,8 @@ import ./support/driver { ask, call, expect_reply, id, studio_token }
 const piece_count = 12_000
 const crowd_size = 200
 
+type Caller { socket: net.Conn, connection: Connection, last_reply: MonotonicTime }
+
 fn main() {
   port = settings.port("PORT") else panic("PORT isn't set")
   server = driver.start_server(port, memory_limit: "268435456")  // 256 MiB
@@ -17,18 +19,25 @@ fn main() {
   preload_and_release(port, greedy)
 
   for request in ["REPORT", "STATUS", "PLAN", "MANIFEST"] {
-    answered = tasks.map_index(crowd_size + 1, n => {
-      is_patient = n == crowd_size
-      call(port, "PHONE {if is_patient { patient } else { greedy }}", phone => {
-        // The crowd asks once it has all signed in, and the other phone just afterward.
-        _ = tasks.sleep(if is_patient { 300ms } else { 200ms })
-        reply = ask(edit phone, if is_patient { "PLAN" } else { request })
-        if not reply.starts_with("OK ") { panic("{request} gave {reply}") }
-        Clock.monotonic()
-      })
+    // Everyone signs in before anyone asks, and the other phone asks last.
+    var callers = List<Caller>()
+    for _ in 0..crowd_size { callers.push(sign_in(port, greedy)) }
+    callers.push(sign_in(port, patient))
+    for at in 0..=crowd_size {
+      callers[at].connection.send(if at < crowd_size { "{request}\n" } else { "PLAN\n" })
+      callers[at].connection.flush()
+    }
+
+    tasks.each(edit callers, (at, caller) => {
+      reply = driver.next_line(edit caller.connection)
+      if not reply.starts_with("OK ") { panic("{request} gave {reply}") }
+      caller.last_reply = Clock.monotonic()
+      if at == crowd_size or request == "MANIFEST" {
+        for _ in 0..piece_count { _ = driver.next_line(edit caller.connection) }
+      }
     })
 
-    ahead = answered.count(time => time < answered[crowd_size])
+    ahead = callers.count(caller => caller.last_reply < callers[crowd_size].last_reply)
     if ahead > crowd_size / 2 {
       panic("a plan waited for {ahead} of another phone's {request}s")
     }
@@ -41,6 +50,13 @@ fn enroll(port: net.Port) -> Text {
   socket = net.connect("127.0.0.1", port)
   var phone = listener.wrap_outgoing(socket.id(), 60s)
   ask(edit phone, "ENROLL {1 << 40} 0").trim_prefix("OK ")
+}
+
+fn sign_in(port: net.Port, token: Str) -> Caller {
+  socket = net.connect("127.0.0.1", port)
+  var connection = listener.wrap_outgoing(socket.id(), 60s)
+  expect_reply(edit connection, "PHONE {token}", "OK")
+  Caller { socket, connection, last_reply: Clock.monotonic() }
 }
 
 fn preload_and_release(port: net.Port, token: Str) {
