@@ -85,13 +85,14 @@ So a new piece starts with its folder's chance, and its own history gradually ta
 - **Final.** Once the final build is named, neither its name nor its pieces can change.
 - **Reports.** Useful and wasted bytes add up exactly to the bytes confirmed, for one phone and for all. Every change keeps the running totals equal to what phones hold. Confirming a preload counts its bytes once, and the useful bytes are those of the preloads that are still held and still wanted.
 - **Enrolling.** A phone at a public address is only saved once the limit of 600 a minute has let it through. The counting is the server library's, and is only tested, as is which addresses share a count.
+- **Turns.** Apart from signing in and making a change, a phone's requests only read the disk's tables while they hold a place in line. How many places there are, and that phones share them fairly, is only tested.
 
 ### Where the proofs stop
 They're about calls that return, and take the store's tables and transactions on trust. Those on the totals, the ranking and the final build's pieces start from an empty data folder and follow every change, so they don't cover data that was damaged, or saved by an earlier version. A build's paths have to be distinct, which is proved of the one place that reads a build.
 
 Every change is also checked against the rules in src/state.stet as the server runs, and isn't saved if it breaks one. Each report checks its totals again.
 
-The rest is only tested: the protocol and its tokens, that a piece's bytes are the right ones, that a withdrawal is saved before the phone is told, and that what was acknowledged survives a crash or a bad disk. src/plans.tests compares random launches with a plain model. src/main.tests runs the server on a simulated machine, where it also compares a phone's replies with and without the withheld files. test/launch.stet runs the built server, and slow/largest.stet does so at the largest sizes. `ERR busy` for a full server or for too many wrong studio tokens is neither proved nor tested.
+The rest is only tested: the protocol and its tokens, that a piece's bytes are the right ones, that a withdrawal is saved before the phone is told, and that what was acknowledged survives a crash or a bad disk. src/plans.tests compares random launches with a plain model. src/main.tests runs the server on a simulated machine, where it also compares a phone's replies with and without the withheld files. test/launch.stet runs the built server, slow/largest.stet does so at the largest sizes, and test/crowd.stet with one phone on 200 connections. `ERR busy` for a full server or for too many wrong studio tokens is neither proved nor tested.
 
 ## Where things are
 - **main, talk, protocol, studio** and **phone** start the server and answer requests, and **piece_files** keeps the pieces' bytes.

@@ -543,6 +543,28 @@ test "of two releases at once only one happens, and no build can follow it" {
   })
 }
 
+test "connections that don't read their replies hold up neither their own phone nor another" {
+  files = List.filled_by(2_000, n => "{n}=trees")
+  with_server(() => {
+    expect put("trees") == "OK"
+    expect send("studio", build_request("rc1", files.map(it => it[..]))) == "OK"
+    release("rc1")
+    token = enroll("ann", 0)
+    _ = enroll("bo", 0)
+
+    var sockets = List<net.Conn>()
+    for _ in 0..20 {
+      socket = net.connect("127.0.0.1", 8090)
+      expect Net.write(socket, "PHONE {token}\nMANIFEST\n") is :sent
+      sockets.push(socket)
+    }
+
+    wait(1s)
+    for phone in ["ann", "bo"] { expect send(phone, "STATUS") == "OK incomplete 1 5" }
+    expect sockets.size == 20
+  })
+}
+
 // ## Reports
 
 fn expect_report(connection: Str, confirmed: Int, useful: Int, wasted: Int) {

@@ -5,6 +5,7 @@ import server/listener
 import server/rate
 import server/rules
 import server/saved_state
+import server/slots
 import server/store
 import ./allowance { Allowance, NightlyBytes, UtcOffset }
 import ./fleet { Delivery }
@@ -20,6 +21,12 @@ const enrollments = rate.Rate { name: "enrollments", n: 600, per: 1m }
 
 // Other writers wait for a change, so a long list is withdrawn in several.
 const withdrawals_per_change = 2_000
+
+// The server has one core, so more would only help while they wait for the disk.
+const replies_at_once = 8
+
+// By then, a phone has probably given up.
+const max_wait = 60s
 
 pub fn enroll(
   edit connection: listener.Connection,
@@ -73,19 +80,10 @@ pub fn answer(
       database.change(rules.no_caller(), (state, _) => state.fleet.set_allowance(id, per_night))
       connection.send("OK\n")
     }
-    :status => connection.send(describe_status(id))
-    :report => {
-      report = store.read_state(database.state(), it => it.fleet.report_on_phone(it.catalog, id))
-      connection.send(protocol.report_line(report))
-    }
-    :manifest => {
-      connection.reserve_memory(protocol.listing_memory)
-      connection.send(list_manifest())
-    }
-    :plan => {
-      connection.reserve_memory(protocol.listing_memory)
-      connection.send(withdraw_and_plan(id))
-    }
+    :status => reply_in_turn(edit connection, id, () => describe_status(id))
+    :report => reply_in_turn(edit connection, id, () => describe_report(id))
+    :manifest => reply_in_turn(edit connection, id, () => list_manifest())
+    :plan => reply_in_turn(edit connection, id, () => withdraw_and_plan(id))
     :fetch(digest) => {
       // Only a wanted piece's file is looked for, or a failure would show which others exist.
       size = database.state().catalog.size_if_wanted(digest) else fail Refusal.unavailable
@@ -105,6 +103,26 @@ pub fn answer(
       connection.send("OK\n")
     }
   }
+}
+
+// Only a few replies that go through the whole game are made at once. A phone has one place in the
+// line however many connections it opens, and addresses take turns.
+fn reply_in_turn<E>(edit connection: listener.Connection, id: PhoneId, make: fn() -> Text fails E) {
+  reply = in_slot("phone {Int(id)}", 1, () => in_slot("replies", replies_at_once, () => {
+    connection.reserve_memory(protocol.listing_memory)
+    make()
+  }))
+
+  connection.send(reply)  // The turn is over by now, since the phone may be slow to read.
+}
+
+fn in_slot<E>(key: Str, slot_count: Int, make: fn() -> Text fails E) -> Text {
+  slots.run_when_free(key, () => slot_count, max_wait, () => make()) else fail Refusal.busy
+}
+
+fn describe_report(id: PhoneId) -> Text {
+  report = store.read_state(database.state(), it => it.fleet.report_on_phone(it.catalog, id))
+  protocol.report_line(report)
 }
 
 fn describe_status(id: PhoneId) -> Text {

@@ -2,7 +2,7 @@
 pub type Refusal =
   | bad          // The request is malformed, or a number is out of range.
   | denied       // The token is wrong.
-  | busy         // This address has tried too often.
+  | busy         // This address has tried too often, or the server has too much to do.
   | mismatch     // The uploaded bytes don't have the digest that was given.
   | exists       // A different build already has that name.
   | unknown      // No build has that name.
