@@ -29,22 +29,24 @@ data Options is cli.Cli {
   data: cli.File?,      // the folder for builds and phones' records (data by default)
 }
 
-fn main() {
+fn main() { run(talk.options) }
+
+fn run(limits: listener.Options) {
   system.private_file_modes()  // so that this machine's other users can't read an unreleased game
   options = cli.read<Options>("preload")
   tokens = config.tokens_from_env("STUDIO_TOKENS")
   data: Path = options.data?.path() else "data"
   with saved_state.Store = saved_state_disk.open_in(database, data) {
     files = PieceFiles.open("{data}/pieces")
-    database.upkeep().run(() => serve(options.listen, tokens, files))
+    database.upkeep().run(() => serve(options.listen, limits, tokens, files))
   }
 }
 
-fn serve(address: net.Address, tokens: config.Tokens, files: PieceFiles) {
+fn serve(address: net.Address, limits: listener.Options, tokens: config.Tokens, files: PieceFiles) {
   has_listened = listener.serve(
     address.host,
     address.port,
-    talk.options,
+    limits,
     port => Console.line("listening on {address.line_with_port(port)}"),
     connection => talk.handle_connection(edit connection, tokens, files),
     talk.send_goodbye,

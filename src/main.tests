@@ -13,10 +13,15 @@ with scenarios
 
 const studio_token = "0123456789abcdef0123456789abcdef"
 
+const server_settings: List<Text> = [
+  "--listen",
+  "127.0.0.1:8090",
+  "STUDIO_TOKENS=builder:{studio_token}",
+]
+
 // Starts the server, signs in the connection named "studio", and runs the scenario.
 fn with_server(scenario: fn()) {
-  settings = ["--listen", "127.0.0.1:8090", "STUDIO_TOKENS=builder:{studio_token}"]
-  scenarios.run(main, settings: settings.map(setting => setting[..]), () => {
+  scenarios.run(main, settings: server_settings.map(setting => setting[..]), () => {
     sign_in_studio()
     scenario()
   })
@@ -243,6 +248,27 @@ test "a public address may enroll 600 phones a minute, and holds up nobody else"
 test "a proxy at a private address may enroll any number of phones" {
   set_time_limit(120s)
   with_server(() => { expect refusals_from("10.1.2.3", 608) == 0 })
+}
+
+// ## A full server
+
+fn with_four_places(scenario: fn()) {
+  scenarios.run(
+    () => {
+      run(listener.Options { ..talk.options, max_connections: 4 }) catch e { panic("{e}") }
+      0
+    },
+    settings: server_settings.map(setting => setting[..]),
+    () => scenario(),
+  )
+}
+
+test "phones that have gone silent don't keep the studio out of a full server" {
+  with_four_places(() => {
+    for n in 0..4 { _ = enroll("phone {n}", 100) }
+    wait(20s)
+    sign_in_studio()
+  })
 }
 
 // ## Plans
