@@ -271,6 +271,32 @@ test "phones that have gone silent don't keep the studio out of a full server" {
   })
 }
 
+test "a full server gives away a phone's place wherever it went silent, but not the studio's" {
+  last_words =
+    each("", "ENR", "ENROLL 9 0\n", "ENROLL 9 0\nFET", "ENROLL 9 0\nFETCH {id("trees")}\n")
+  with_four_places(() => {
+    sign_in_studio()
+    publish("rc1", ["art=trees"])
+    for n in 0..3 { _ = write_bytes("silent {n}", last_words, 1s) }
+    wait(20s)
+    for n in 0..3 { _ = enroll("new {n}", 100) }
+    release("rc1")
+  })
+}
+
+test "a server that's full of phones at work turns a newcomer away, and keeps them" {
+  with_four_places(() => {
+    phones = ["ann", "bo", "cy", "di"]
+    for phone in phones { _ = enroll(phone, 100) }
+    for attempt in 0..10 {
+      wait(2s)
+      for phone in phones { expect send(phone, "STATUS") == "OK preloading 100" }
+      reply = write_bytes("newcomer {attempt}", "ENROLL 100 0\n", 1s)
+      expect reply.bytes() == "ERR busy\n" and reply.is_closed()
+    }
+  })
+}
+
 // ## Plans
 
 // A plan's line for the piece with these contents.
