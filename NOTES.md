@@ -28,6 +28,7 @@ SPEC.md is a brief, so these were decided without the owner.
 - Unused allowance isn't carried over. Changing the allowance, or setting the server's clock back, doesn't reset what was spent tonight.
 - A phone's time zone is fixed when it enrolls. Each ENROLL makes a new phone.
 - The addresses of one IPv6 /48 share a limit on enrollments. A private address has none, since it's probably a proxy.
+- A connection is closed after five minutes without a request. When the server is full, a newcomer takes the place of a phone that has been silent for five seconds, or else gets `ERR busy`. The studio keeps its place once it has signed in.
 - STATUS, PLAN, REPORT and MANIFEST wait in line: one at a time for a phone, and eight at a time for the server, with addresses taking turns. One that waits a minute for either gets `ERR busy`.
 - A piece is a preload if it was last sent before release, even if it's confirmed afterward.
 - A preload is useful if the phone still holds it and it's in the final build. Otherwise it's wasted, so a piece that's dropped and preloaded again is useful once and wasted once.

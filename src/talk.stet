@@ -17,6 +17,7 @@ pub const options: listener.Options = listener.Options {
   read_timeout: 60s,
   shutdown_timeout: 4s,
   memory_per_connection: 256 << 10,
+  evict_when_full: :any_idle,  // A phone that loses its connection can sign in again.
 }
 
 type Caller = stranger | studio | phone(PhoneId)
@@ -82,6 +83,7 @@ fn greet(
         :try_later => fail Refusal.busy
       }
 
+      connection.evict_when_full = :never
       :studio
     }
     :phone(token) => :phone(phone.sign_in(edit connection, token))
