@@ -92,7 +92,7 @@ They're about calls that return, and take the store's tables and transactions on
 
 Every change is also checked against the rules in src/state.stet as the server runs, and isn't saved if it breaks one. Each report checks its totals again.
 
-The rest is only tested: the protocol and its tokens, that a piece's bytes are the right ones, that a withdrawal is saved before the phone is told, and that what was acknowledged survives a crash or a bad disk. src/plans.tests compares random launches with a plain model. src/main.tests runs the server on a simulated machine, where it also compares a phone's replies with and without the withheld files. test/launch.stet runs the built server, slow/largest.stet does so at the largest sizes, and test/crowd.stet with one phone on 200 connections. `ERR busy` for a full server or for too many wrong studio tokens is neither proved nor tested.
+The rest is only tested: the protocol and its tokens, that a piece's bytes are the right ones, that a withdrawal is saved before the phone is told, and that what was acknowledged survives a crash or a bad disk. src/plans.tests compares random launches with a plain model. src/main.tests runs the server on a simulated machine, where it also compares a phone's replies with and without the withheld files. test/launch.stet runs the built server, slow/largest.stet does so at the largest sizes, and test/crowd.stet with one phone on 200 connections. `ERR busy` after a minute's wait in line is neither proved nor tested.
 
 ## Where things are
 - **main, talk, protocol, studio** and **phone** start the server and answer requests, and **piece_files** keeps the pieces' bytes.

@@ -250,6 +250,15 @@ test "a proxy at a private address may enroll any number of phones" {
   with_server(() => { expect refusals_from("10.1.2.3", 608) == 0 })
 }
 
+test "a public address gets 30 guesses at a short token, and that doesn't lock the studio out" {
+  with_server(() => {
+    for _ in 0..30 { expect send_from("8.8.8.8", "STUDIO guess") == "ERR denied" }
+    expect send_from("8.8.8.8", "STUDIO guess") == "ERR busy"
+    expect send_from("8.8.8.9", "STUDIO guess") == "ERR denied"
+    expect send_from("8.8.8.8", "STUDIO {studio_token}") == "OK"
+  })
+}
+
 // ## A full server
 
 fn with_four_places(scenario: fn()) {
