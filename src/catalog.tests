@@ -1,0 +1,19 @@
+import ./builds { PiecePath }
+
+// A build of one file, whose contents are one byte.
+fn build_with(path: PiecePath, contents: u8, is_withheld: Bool = false) -> Build {
+  Build { entries: [Entry { path, digest: [contents; 32], is_withheld }] }
+}
+
+test "a withheld file that was moved under the first version stays withheld when it's edited" {
+  var catalog = Catalog()
+  for contents in [u8(1), 2] { catalog.record_upload([contents; 32], 10) }
+  catalog.publish("rc1", build_with("ending", 1, is_withheld: true))
+
+  // That version kept one history, and didn't mark the path that withheld bytes were moved to.
+  catalog.history.put(only_row, History().after(build_with("finale", 1)))
+  catalog.withheld_history.remove(only_row)
+
+  catalog.publish("rc2", build_with("finale", 2))
+  expect not catalog.wants([2; 32])
+}
