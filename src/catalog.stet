@@ -57,6 +57,17 @@ pub fn Catalog.publish(edit self, name: BuildName, build: Build) {
     }
   }
 
+  // So is one that replaces withheld bytes, even if the saved marks leave out its path.
+  claim if succeeds and is_new {
+    every earlier in (old self).open_history().estimates() {
+      every entry in build.entries {
+        if entry.path == earlier.path and (old @withheld).has(earlier.digest) {
+          @withheld.has(entry.digest)
+        }
+      }
+    }
+  }
+
   // Each of its pieces is in the target, and each that's open is in the ranking.
   claim if succeeds and is_new { @targets_build(name) and @ranks_open_pieces() }
   claim if succeeds and (old self).is_valid() { @is_valid() }
