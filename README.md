@@ -8,6 +8,8 @@ A TCP server that lets phones download most of a game before launch, while the s
 
 `STUDIO_TOKENS` is a comma-separated list of `name:token` pairs. The server doesn't speak TLS, so put a TLS proxy in front of it on any network that you don't trust. Back up the whole data folder, since the pieces are in data/pieces and not in the store.
 
+Data from the first version opens as it is. That version could lose track of a withheld file that was moved, and only its last candidate's marks are repaired, so check FORECAST after upgrading. You can't go back to it afterward.
+
 Once it's listening, here is a small launch in bash, with the studio on one connection and a phone on another:
 
 ```bash

@@ -100,11 +100,15 @@ pub fn Catalog.publish(edit self, name: BuildName, build: Build) {
   if @is_released() { fail Refusal.released }
   sizes = @sizes_in(build)
   @builds.insert(name, build)
+
+  // Data from the first version may have withheld files in the open history, at unmarked paths.
+  past = @history.get(only_row) else History()
+  @withheld.mark_paths(past.estimates())
   @withheld.add_marks(build)
 
   open = Build { entries: build.entries.filter(entry => not @withheld.has(entry.digest)) }
   hidden = Build { entries: build.entries.filter(entry => @withheld.has(entry.digest)) }
-  history = (@history.get(only_row) else History()).after(open)
+  history = past.after(open)
   prove every digest: Digest {
     history.has_piece(digest) == (sizes.has(digest) and not @withheld.has(digest))
   }

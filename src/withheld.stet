@@ -3,6 +3,7 @@
 // to mark it.
 import server/store
 import ./builds { Build }
+import ./forecast { Estimate }
 import ./pieces { Digest }
 
 data Mark {}
@@ -48,6 +49,21 @@ pub fn Withheld.add_marks(edit self, build: Build) {
 
   for entry in build.entries {
     if @has(entry.digest) and not @paths.has(entry.path) { @paths.insert(entry.path, Mark {}) }
+  }
+}
+
+// Marks the paths of those files whose bytes are withheld.
+pub fn Withheld.mark_paths(edit self, files: [Estimate]) {
+  claim every file in files {
+    if @has(file.digest) { @has_path(file.path) }
+  }
+
+  claim every path: Text {
+    if (old self).has_path(path) { @has_path(path) }
+  }
+
+  for file in files {
+    if @has(file.digest) and not @paths.has(file.path) { @paths.insert(file.path, Mark {}) }
   }
 }
 
