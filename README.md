@@ -84,7 +84,7 @@ So a new piece starts with its folder's chance, and its own history gradually ta
 - **Secrecy.** Before release, a phone's plan, status, report and the outcome of its fetches are the same whatever is withheld, and it gets no manifest. Two builds with the same open files look the same to phones. That doesn't cover how long a reply takes, and a phone that has preloaded a piece can see that it was either cut or withheld. That the handlers send nothing but these answers is only tested.
 - **Allowance.** A fetch before release is charged in full. If the piece is open and the phone lacks it, the fetch is granted exactly when it fits what's left of the night's allowance. A request gets at most one piece, and only once its charge has been saved. Nothing is charged until a file has been opened. Confirming, dropping and withdrawing leave every allowance alone, and no change lowers what a phone has spent until a later night. A night runs from noon to noon, by the server's clock and the phone's time zone.
 - **Steadiest first.** The ranking has every open piece of the latest candidate, once, by its best chance. A plan before release fits what's left of the allowance, and lists the steadiest pieces first. It leaves out a piece only if the phone holds it, or if pieces at least as steady leave it no room. After release, it lists every piece that the phone lacks. The chances themselves, and the order of equal ones, are only tested.
-- **Final.** Once the final build is named, neither its name nor its pieces can change.
+- **Final.** Once the final build is named, neither its name nor its pieces can change, and no fetch of any other piece is granted.
 - **Reports.** Useful and wasted bytes add up exactly to the bytes confirmed, for one phone and for all. Every change keeps the running totals equal to what phones hold. Confirming a preload counts its bytes once, and the useful bytes are those of the preloads that are still held and still wanted.
 - **Enrolling.** A phone at a public address is only saved once the limit of 600 a minute has let it through. The counting is the server library's, and is only tested, as is which addresses share a count.
 - **Turns.** Apart from signing in and making a change, a phone's requests only read the disk's tables while they hold a place in line. How many places there are, and that phones share them fairly, is only tested.

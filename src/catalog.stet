@@ -68,7 +68,8 @@ pub fn Catalog.publish(edit self, name: BuildName, build: Build) {
     }
   }
 
-  // Each of its pieces is in the target, and each that's open is in the ranking.
+  // The name stands for this build, its pieces are the target, and each that's open is ranked.
+  claim if succeeds { @builds.row(name) == build }
   claim if succeeds and is_new { @targets_build(name) and @ranks_open_pieces() }
   claim if succeeds and (old self).is_valid() { @is_valid() }
 
@@ -141,7 +142,7 @@ fn offer_for(estimate: Estimate, size: PieceSize) -> Offer {
 
 // Names any published build as the final one. Naming it again changes nothing.
 pub fn Catalog.release(edit self, name: BuildName) {
-  // Every piece of the named build becomes part of the target.
+  // The named build's pieces become the target.
   claim if succeeds and not (old self).is_released() {
     @final_name == name and @targets_build(name)
   }
@@ -182,10 +183,11 @@ pub spec fn Catalog.ranks_open_pieces(self) -> Bool {
     })
 }
 
-// Whether phones are working toward every piece of the final build.
+// Whether phones are working toward every piece of this build, and no other.
 spec fn Catalog.targets_build(self, name: BuildName) -> Bool {
   @builds.row(name) is some(build)
-    and every entry in build.entries { @target().sizes.has(entry.digest) }
+    and (every entry in build.entries { @target().sizes.has(entry.digest) })
+    and (every digest, _ in @target().sizes { build.entries.any(entry => entry.digest == digest) })
 }
 
 // state.stet proves that every change keeps this true.
