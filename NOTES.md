@@ -7,9 +7,12 @@ SPEC.md is a brief, so these were decided without the owner.
 - **Can a mark be lifted before release?** No. It sticks to the path and the bytes, and passes to every path at which a build has withheld bytes. So a file stays withheld when later builds forget the mark, move it, copy it or edit it. But one that's moved and edited in the same build looks like a new file, and has to be marked again.
 - **What if an ordinary file has the same bytes as a withheld one, as a placeholder may?** The server can't tell that from a copy, so that path is withheld until release too, whatever it holds later. FORECAST shows it. That costs some preloading, where the other choice could give the game away.
 - **What if a piece is marked after phones have preloaded it?** It's withdrawn in their next plan before release, and those bytes count as wasted. If release comes first and the piece is in the final build, they keep it, and it's useful. The server can't make a phone forget it.
+- **Do the marks in a refused build count?** No. After `MISSING`, phones can go on preloading a newly marked piece until the uploads are done and the build is accepted. To withhold it at once, publish the last candidate under a new name with the mark. The alternative is that a refused request changes something for good.
+- **What if the server's clock was wrongly ahead?** A phone that enrolled or fetched meanwhile gets no new allowance until the true date catches up. The alternative is to renew it when the clock goes back, which could send a phone two allowances in one night.
 - **When is a night?** From noon to noon in the phone's own time zone. The phone chooses its allowance.
 - **Should a piece that will probably change be preloaded?** Yes, if there's room once the steadier ones are in, since the spec says to fill the allowance.
 - **Who may preload?** Anyone who can reach the server, since the spec has no players' accounts. So whatever isn't withheld is public, and a dishonest phone can skew the studio's report by confirming what it didn't keep.
+- **Who limits callers behind a proxy?** The proxy has to. The server sees only its address, so a private one may enroll any number of phones, which are never removed, and a public one gets 600 a minute in all. Callers that keep talking can also fill every connection, and the studio then gets `ERR busy` too. The alternatives are players' accounts, and a port of the studio's own.
 - **When may old data go?** Nothing is removed, since any candidate may be released and any phone may come back. One data folder serves one launch.
 
 ## Rules that must always hold
@@ -23,7 +26,7 @@ SPEC.md is a brief, so these were decided without the owner.
 8. Before release, a phone's replies are what they'd be if the withheld files weren't in the builds.
 
 ## Other rules
-- Every fetch before release is charged to the allowance when it begins, even one that breaks off or is repeated. A download can't be resumed. A piece whose file is missing or the wrong size gets `ERR down` and isn't charged, and the studio mends it with another PUT.
+- Every fetch before release is charged to the allowance when it begins, even one that breaks off or is repeated. A download can't be resumed. A piece whose file is missing or the wrong size gets `ERR down` and isn't charged, and the studio mends it with another PUT. Other damage to a file is only found by the phone's check of the digest.
 - A piece that's larger than a phone's allowance waits for release. After release there's no allowance.
 - Unused allowance isn't carried over. Changing the allowance, or setting the server's clock back, doesn't reset what was spent tonight.
 - A phone's time zone is fixed when it enrolls. Each ENROLL makes a new phone.
@@ -39,4 +42,4 @@ SPEC.md is a brief, so these were decided without the owner.
 - A piece at several paths has the best of their chances, and equal chances go in the order of paths.
 - A file that's moved keeps its history. A file or a folder that's absent from a build loses its history. A file's folder is the one that it's directly in. A file that becomes withheld counts as cut from its folder, and starts a new history.
 - Sending a build again under the same name changes nothing, but the same files under a new name count as a build that everything survived.
-- A build's name is 1 to 64 visible ASCII characters. A path is relative, and has no backslash, control character, empty name, `.` or `..`.
+- A build's name is 1 to 64 visible ASCII characters. A path is relative, and has no backslash, control character, empty name, `.` or `..`. Paths aren't checked against a phone's file system, so a build may have both `a` and `a/b`.
