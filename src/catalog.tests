@@ -1,3 +1,4 @@
+import sha256
 import ./builds { PiecePath }
 
 // A build of one file, whose contents are one byte.
@@ -16,4 +17,18 @@ test "a withheld file that was moved under the first version stays withheld when
 
   catalog.publish("rc2", build_with("finale", 2))
   expect not catalog.wants([2; 32])
+}
+
+test "a stub that the first version withheld for being empty is open once it has bytes" {
+  stub = Entry { path: "art/map", digest: sha256.sha256(""), is_withheld: false }
+  ending = Entry { ..stub, path: "story/end", is_withheld: true }
+  var catalog = Catalog()
+  catalog.record_upload(stub.digest, 0)
+  catalog.record_upload([1; 32], 10)
+  catalog.publish("rc1", Build { entries: [ending] })
+  catalog.history.put(only_row, History().after(Build { entries: [stub, ending] }))
+  catalog.withheld_history.remove(only_row)
+
+  catalog.publish("rc2", build_with("art/map", 1))
+  expect catalog.wants([1; 32])
 }
