@@ -2,7 +2,7 @@
 import server/store
 import ./builds { Build, BuildName, Entry }
 import ./forecast { Estimate, History }
-import ./pieces { Digest, PieceSize }
+import ./pieces { Digest, PieceSize, empty_digest }
 import ./ranking { Offer, Ranking }
 import ./refusal { Refusal }
 import ./withheld { Withheld }
@@ -49,22 +49,45 @@ pub fn Catalog.publish(edit self, name: BuildName, build: Build) {
   spec is_new = not (old self).has_build(name)
 
   // From the moment that a new build is published, a file is withheld if the build marks it, or if
-  // its path has ever had withheld bytes.
+  // its path was marked before.
   claim if succeeds and is_new {
     every entry in build.entries {
-      (if entry.is_withheld or (old @withheld).has_path(entry.path) { @withheld.has(entry.digest) })
-        and (if @withheld.has(entry.digest) { @withheld.has_path(entry.path) })
+      if entry.is_withheld or (old @withheld).has_path(entry.path) { @withheld.has(entry.digest) }
     }
   }
 
-  // So is one that replaces withheld bytes, even if the saved marks leave out its path.
+  // A path is marked if the build marks it, whatever it holds, or if it has withheld bytes that
+  // aren't empty.
   claim if succeeds and is_new {
-    every earlier in (old self).open_history().estimates() {
-      every entry in build.entries {
-        if entry.path == earlier.path and (old @withheld).has(earlier.digest) {
-          @withheld.has(entry.digest)
-        }
+    every entry in build.entries {
+      if entry.is_withheld or @is_secret(entry.digest) { @withheld.has_path(entry.path) }
+    }
+  }
+
+  // No other path is marked, so being empty never costs a file its later preloading.
+  claim every path: Text {
+    if @withheld.has_path(path) and not (old @withheld).has_path(path) {
+      build.entries.any(it => it.path == path and (it.is_withheld or @is_secret(it.digest)))
+        or (old self).had_secret_at(path)
+    }
+  }
+
+  // Bytes only become withheld at a marked path.
+  claim every digest: Digest {
+    if @withheld.has(digest) and not (old @withheld).has(digest) {
+      any entry in build.entries {
+        entry.digest == digest
+          and (entry.is_withheld
+            or (old @withheld).has_path(entry.path)
+            or (old self).had_secret_at(entry.path))
       }
+    }
+  }
+
+  // A file that replaces a secret is withheld, even if the saved marks leave out its path.
+  claim if succeeds and is_new {
+    every entry in build.entries {
+      if (old self).had_secret_at(entry.path) { @withheld.has(entry.digest) }
     }
   }
 
@@ -181,6 +204,16 @@ pub spec fn Catalog.ranks_open_pieces(self) -> Bool {
     and (every digest, _ in @target().sizes {
       @withheld.has(digest) or offers.any(offer => offer.digest == digest)
     })
+}
+
+// Empty bytes are no secret, even while they're withheld.
+spec fn Catalog.is_secret(self, digest: Digest) -> Bool {
+  @withheld.has(digest) and digest != empty_digest
+}
+
+// Only the first version's data can have a secret in the open history.
+spec fn Catalog.had_secret_at(self, path: Text) -> Bool {
+  any file in @open_history().estimates() { file.path == path and @is_secret(file.digest) }
 }
 
 // Whether phones are working toward every piece of this build, and no other.

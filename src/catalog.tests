@@ -32,3 +32,44 @@ test "a stub that the first version withheld for being empty is open once it has
   catalog.publish("rc2", build_with("art/map", 1))
   expect catalog.wants([1; 32])
 }
+
+// A file has this many bytes. With so few sizes, files are often empty or the same.
+type FileSize = Int where 0 <= it <= 3
+type PathNumber = Int where 0 <= it < 3
+data Candidate { sizes: [FileSize; 3], marked: PathNumber? }
+
+fn digest_of(size: FileSize) -> Digest { sha256.sha256("x".repeat(size)) }
+
+test "a stub costs no file its preloading, and a marked path is never preloaded" (
+  candidates: [Candidate; 4],
+) {
+  var catalog = Catalog(), marked_paths = Set<Text>()
+  for size in 0..=3 { catalog.record_upload(digest_of(size), size) }
+
+  // This one gets the same builds, but without the empty files that aren't marked.
+  var without_stubs = copy catalog
+  for number, candidate in candidates {
+    var entries = List<Entry>()
+    for at, size in candidate.sizes {
+      entries.push(Entry {
+        path: "{at}",
+        digest: digest_of(size),
+        is_withheld: candidate.marked == at,
+      })
+    }
+
+    catalog.publish("rc{number}", Build { entries })
+    without_stubs.publish("rc{number}", Build {
+      entries: entries.filter(entry => entry.is_withheld or entry.digest != digest_of(0)),
+    })
+
+    for size in 1..=3 {
+      expect catalog.wants(digest_of(size)) == without_stubs.wants(digest_of(size))
+    }
+
+    for entry in entries {
+      if entry.is_withheld { marked_paths.add(entry.path) }
+      if marked_paths.has(entry.path) { expect not catalog.wants(entry.digest) }
+    }
+  }
+}

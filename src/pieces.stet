@@ -1,10 +1,13 @@
 // A piece is one file of a game, known by the SHA-256 of its bytes.
 import codec
+import sha256
 
 pub const max_piece_size = 1 << 30
 
 pub type Digest = [u8; 32]
 pub type PieceSize = Int where 0 <= it <= max_piece_size
+
+pub const empty_digest: Digest = sha256.sha256("")
 
 pub data Piece { digest: Digest, size: PieceSize }
 

@@ -1,4 +1,5 @@
 // Runs random launches against a plain model that's written from SPEC.md and NOTES.md.
+import sha256
 import server/saved_state
 import ./allowance { Allowance }
 import ./builds { Build, Entry }
@@ -43,7 +44,7 @@ data Launch {
   phones: List<ModelPhone> = [ModelPhone {}, ModelPhone {}],
 }
 
-fn digest_of(piece: Number) -> Digest { [u8(piece); 32] }
+fn digest_of(piece: Number) -> Digest { sha256.sha256("x".repeat(piece)) }
 
 fn id_of(who: Who) -> PhoneId { PhoneId(who + 1) }
 
@@ -102,10 +103,12 @@ fn Launch.publish(edit self, first: Number, second: Number?, third: File?) {
   @builds.push(contents)
   @target = contents
 
-  // A file is secret if it's marked, or shares its path or its bytes with one that's secret.
+  // A file is secret if it's marked, or shares its path or its bytes with one that's secret. But
+  // empty bytes pass no mark to a path.
   for _ in entries {
     for at, entry in entries {
-      if entry.is_withheld or @secret_paths.has(entry.path) or @secrets.has(contents[at]) {
+      shares_secret = contents[at] > 0 and @secrets.has(contents[at])
+      if entry.is_withheld or @secret_paths.has(entry.path) or shares_secret {
         @secret_paths.push_unique(entry.path)
         @secrets.push_unique(contents[at])
       }
@@ -176,7 +179,10 @@ fn Launch.ask_for_plan(edit self, who: Who) -> Plan {
 // All that's planned can be fetched, and then there's nothing more that could be.
 fn Launch.follow_plan(edit self, who: Who) {
   plan = @ask_for_plan(who)
-  for digest in plan.to_drop { @lose(who, Int(digest[0])) }
+  for piece in 0..=4 {
+    if plan.to_drop.has(digest_of(piece)) { @lose(who, piece) }
+  }
+
   for piece in plan.to_fetch {
     expect @may_fetch(who, piece.size)
     @fetch(who, piece.size)
