@@ -4,8 +4,8 @@
 SPEC.md is a brief, so these were decided without the owner.
 
 - **What is a piece?** The bytes at one path of a build, known by their SHA-256. The studio cuts its own files into pieces. Phones hold pieces by content, so a file that's moved or repeated is downloaded once.
-- **Can a mark be lifted before release?** No. It sticks to the path and the bytes, and passes to every path at which a build has withheld bytes. So a file stays withheld when later builds forget the mark, move it, copy it or edit it. But one that's moved and edited in the same build looks like a new file, and has to be marked again.
-- **What if an ordinary file has the same bytes as a withheld one, as a placeholder may?** The server can't tell that from a copy, so that path is withheld until release too, whatever it holds later. FORECAST shows it. That costs some preloading, where the other choice could give the game away.
+- **Can a mark be lifted before release?** No. It sticks to the path and the bytes, and passes to every path at which a build has withheld bytes that aren't empty. So a file stays withheld when later builds forget the mark, move it, copy it or edit it. But one that's moved and edited in the same build looks like a new file, and has to be marked again.
+- **What if an ordinary file has the same bytes as a withheld one, as a placeholder may?** Unless it's empty, the server can't tell that from a copy, so that path is withheld until release too, whatever it holds later. FORECAST shows it. That costs some preloading, where the other choice could give the game away.
 - **What if a piece is marked after phones have preloaded it?** It's withdrawn in their next plan before release, and those bytes count as wasted. If release comes first and the piece is in the final build, they keep it, and it's useful. The server can't make a phone forget it.
 - **Do the marks in a refused build count?** No. After `MISSING`, phones can go on preloading a newly marked piece until the uploads are done and the build is accepted. To withhold it at once, publish the last candidate under a new name with the mark. The alternative is that a refused request changes something for good.
 - **What if the server's clock was wrongly ahead?** A phone that enrolled or fetched meanwhile gets no new allowance until the true date catches up. The alternative is to renew it when the clock goes back, which could send a phone two allowances in one night.
@@ -24,8 +24,11 @@ SPEC.md is a brief, so these were decided without the owner.
 6. Once the final build is named, it never changes.
 7. What the server has acknowledged survives a crash, and a request that's repeated isn't counted twice in a report or a forecast.
 8. Before release, a phone's replies are what they'd be if the withheld files weren't in the builds.
+9. A file that the studio has marked withheld is never preloaded, whatever it held when it was marked.
+10. Being empty never costs a file its later preloading.
 
 ## Other rules
+- Empty bytes pass no mark to a path. Once any withheld file has been empty, every file is withheld for as long as it's empty. When an unmarked one gets bytes that aren't withheld, it's open, with the history of a new file.
 - Every fetch before release is charged to the allowance when it begins, even one that breaks off or is repeated. A download can't be resumed. A piece whose file is missing or the wrong size gets `ERR down` and isn't charged, and the studio mends it with another PUT. Other damage to a file is only found by the phone's check of the digest.
 - A piece that's larger than a phone's allowance waits for release. After release there's no allowance.
 - Unused allowance isn't carried over. Changing the allowance, or setting the server's clock back, doesn't reset what was spent tonight.

@@ -80,7 +80,7 @@ So a new piece starts with its folder's chance, and its own history gradually ta
 
 ## What's proved
 - **Ready.** A phone's status is ready exactly when a final build has been named and the phone has confirmed every piece of it. Only a piece that was fetched, and not withdrawn since, can become confirmed. That the phone really stored it is taken on its word.
-- **Withheld.** When a build is published, a file is withheld if the build marks it, if its bytes are withheld, or if its path has ever had withheld bytes. No mark is ever removed. Before release, no plan offers a withheld piece, and no fetch of one is granted. A download that's under way asks whether its piece is still wanted before each further write. That it asks the latest data, and so stops once the piece is marked or cut, is only tested. What's already in a buffer can't be called back.
+- **Withheld.** When a build is published, a file is withheld exactly when its path is marked or its bytes are withheld, and bytes only become withheld at a marked path. A path becomes marked if a build marks it, whatever it holds, or if it has withheld bytes that aren't empty, and in no other way. No mark is ever removed. Before release, no plan offers a withheld piece, and no fetch of one is granted. A download that's under way asks whether its piece is still wanted before each further write. That it asks the latest data, and so stops once the piece is marked or cut, is only tested. What's already in a buffer can't be called back.
 - **Secrecy.** Before release, a phone's plan, status, report and the outcome of its fetches are the same whatever is withheld, and it gets no manifest. Two builds with the same open files look the same to phones. That doesn't cover how long a reply takes, and a phone that has preloaded a piece can see that it was either cut or withheld. That the handlers send nothing but these answers is only tested.
 - **Allowance.** A fetch before release is charged in full. If the piece is open and the phone lacks it, the fetch is granted exactly when it fits what's left of the night's allowance. A request gets at most one piece, and only once its charge has been saved. Nothing is charged until a file has been opened. Confirming, dropping and withdrawing leave every allowance alone, and no change lowers what a phone has spent until a later night. A night runs from noon to noon, by the server's clock and the phone's time zone.
 - **Steadiest first.** The ranking has every open piece of the latest candidate, once, by its best chance. A plan before release fits what's left of the allowance, and lists the steadiest pieces first. It leaves out a piece only if the phone holds it, or if pieces at least as steady leave it no room. After release, it lists every piece that the phone lacks. The chances themselves, and the order of equal ones, are only tested.

@@ -1,10 +1,10 @@
 // The pieces that mustn't be preloaded. A mark passes from a path to its bytes, and from those
 // to every path that has them, so it isn't lost when later builds move the file, edit it or forget
-// to mark it.
+// to mark it. Empty bytes can be withheld too, but they're no secret, so they pass no mark on.
 import server/store
 import ./builds { Build }
 import ./forecast { Estimate }
-import ./pieces { Digest }
+import ./pieces { Digest, empty_digest }
 
 data Mark {}
 
@@ -21,18 +21,26 @@ pub fn Withheld.has(self, digest: Digest) -> Bool { @digests.has(digest) }
 
 pub spec fn Withheld.has_path(self, path: Text) -> Bool { @paths.row(path) is not none }
 
+fn Withheld.passes_mark(self, digest: Digest) -> Bool { digest != empty_digest and @has(digest) }
+
 pub fn Withheld.add_marks(edit self, build: Build) {
   // Whatever this build marks is withheld, and so are new bytes at a path that was marked before.
   claim every entry in build.entries {
     if entry.is_withheld or (old self).has_path(entry.path) { @has(entry.digest) }
   }
 
-  // Every path that has withheld bytes is marked, so the file's next version is withheld too.
+  // A path that the build marks, or that has a secret, is marked, so its next version is withheld.
   claim every entry in build.entries {
-    if @has(entry.digest) { @has_path(entry.path) }
+    if entry.is_withheld or @passes_mark(entry.digest) { @has_path(entry.path) }
   }
 
-  // Nothing else is withheld.
+  // No other path is marked, and nothing else is withheld.
+  claim every path: Text {
+    if @has_path(path) and not (old self).has_path(path) {
+      build.entries.any(it => it.path == path and (it.is_withheld or @passes_mark(it.digest)))
+    }
+  }
+
   claim every digest: Digest {
     if @has(digest) and not (old self).has(digest) {
       any entry in build.entries {
@@ -48,22 +56,29 @@ pub fn Withheld.add_marks(edit self, build: Build) {
   }
 
   for entry in build.entries {
-    if @has(entry.digest) and not @paths.has(entry.path) { @paths.insert(entry.path, Mark {}) }
+    is_marked = entry.is_withheld or @passes_mark(entry.digest)
+    if is_marked and not @paths.has(entry.path) { @paths.insert(entry.path, Mark {}) }
   }
 }
 
-// Marks the paths of those files whose bytes are withheld.
+// Marks the paths of those files whose bytes are withheld, and aren't empty.
 pub fn Withheld.mark_paths(edit self, files: [Estimate]) {
   claim every file in files {
-    if @has(file.digest) { @has_path(file.path) }
+    if @passes_mark(file.digest) { @has_path(file.path) }
   }
 
   claim every path: Text {
     if (old self).has_path(path) { @has_path(path) }
   }
 
+  claim every path: Text {
+    if @has_path(path) and not (old self).has_path(path) {
+      files.any(file => file.path == path and @passes_mark(file.digest))
+    }
+  }
+
   for file in files {
-    if @has(file.digest) and not @paths.has(file.path) { @paths.insert(file.path, Mark {}) }
+    if @passes_mark(file.digest) and not @paths.has(file.path) { @paths.insert(file.path, Mark {}) }
   }
 }
 
