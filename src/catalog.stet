@@ -126,8 +126,10 @@ pub fn Catalog.publish(edit self, name: BuildName, build: Build) {
   @builds.insert(name, build)
 
   // Data from the first version may have withheld files in the open history, at unmarked paths.
-  past = @history.get(only_row) else History()
+  // Those that have a secret get marked, and stubs are forgotten, so that they open as new files.
+  var past = @history.get(only_row) else History()
   @withheld.mark_paths(past.estimates())
+  if @withheld.has(empty_digest) { past = past.without(empty_digest) }
   @withheld.add_marks(build)
 
   open = Build { entries: build.entries.filter(entry => not @withheld.has(entry.digest)) }
@@ -211,9 +213,9 @@ spec fn Catalog.is_secret(self, digest: Digest) -> Bool {
   @withheld.has(digest) and digest != empty_digest
 }
 
-// Only the first version's data can have a secret in the open history.
+// Only the first version's data can have a secret in this history.
 spec fn Catalog.had_secret_at(self, path: Text) -> Bool {
-  any file in @open_history().estimates() { file.path == path and @is_secret(file.digest) }
+  any file in @saved_history().estimates() { file.path == path and @is_secret(file.digest) }
 }
 
 // Whether phones are working toward every piece of this build, and no other.
@@ -245,7 +247,13 @@ pub spec fn Catalog.uploaded_size(self, digest: Digest) -> PieceSize? { @uploads
 
 pub spec fn Catalog.has_build(self, name: BuildName) -> Bool { @builds.row(name) is not none }
 
-pub spec fn Catalog.open_history(self) -> History { @history.row(only_row) else History() }
+spec fn Catalog.saved_history(self) -> History { @history.row(only_row) else History() }
+
+// This leaves out the withheld stubs that the first version saved with the open files.
+pub spec fn Catalog.open_history(self) -> History {
+  history = @saved_history()
+  if @withheld.has(empty_digest) { history.without(empty_digest) } else { history }
+}
 
 pub spec fn Catalog.open_size(self, digest: Digest) -> PieceSize? {
   if @withheld.has(digest) { none } else { @target().sizes.get(digest) }

@@ -19,7 +19,7 @@ test "a withheld file that was moved under the first version stays withheld when
   expect not catalog.wants([2; 32])
 }
 
-test "a stub that the first version withheld for being empty is open once it has bytes" {
+test "a stub that the first version withheld for being empty is a new file once it has bytes" {
   stub = Entry { path: "art/map", digest: sha256.sha256(""), is_withheld: false }
   ending = Entry { ..stub, path: "story/end", is_withheld: true }
   var catalog = Catalog()
@@ -31,6 +31,7 @@ test "a stub that the first version withheld for being empty is open once it has
 
   catalog.publish("rc2", build_with("art/map", 1))
   expect catalog.wants([1; 32])
+  expect catalog.estimates().map(estimate => estimate.chance) == [5_000]
 }
 
 // A file has this many bytes. With so few sizes, files are often empty or the same.

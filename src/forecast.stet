@@ -78,6 +78,18 @@ fn History.folders_after(self, build: Build) -> Map<Text, Record> {
   folders
 }
 
+// Forgets the files that have this piece, and any folder that has no others.
+pub fn History.without(self, digest: Digest) -> History {
+  claim if not @has_piece(digest) { identical(result, self) }
+
+  if not @files.any((_, file) => file.digest == digest) { return self }
+  var history = copy self
+  history.files.retain((_, file) => file.digest != digest)
+  folders = Set.of(history.files.map((path, _) => Text(folder_of(path))))
+  history.folders.retain((folder, _) => folders.has(folder))
+  history
+}
+
 fn folder_of(path: Str) -> Str { path[..path.find_last('/') else 0] }
 
 pub data Estimate { path: PiecePath, digest: Digest, chance: Chance }
