@@ -138,6 +138,34 @@ test "a build can't be empty or too large, repeat a path, leave its folder or mi
   with_server(() => { expect send("studio", request) == "ERR bad" })
 }
 
+test "a build that has a file and a folder of one name is refused, and changes nothing" {
+  with_server(() => {
+    for contents in ["one", "two"] { expect put(contents) == "OK" }
+    request = build_request("rc1", ["maps/forest/1=one", "maps.txt=two", "maps=one"])
+    reply = write_bytes("studio", "{request}\n", 1s)
+    expect reply.bytes() == "ERR bad\n" and reply.is_closed()
+
+    close("studio")
+    sign_in_studio()
+    expect send("studio", "RELEASE rc1") == "ERR unknown"
+    expect send("studio", "FORECAST") == "OK 0"
+  })
+}
+
+test "a file and a folder of one name are refused before any piece is asked for" {
+  with_server(() => {
+    expect put("one") == "OK"
+    expect send("studio", build_request("rc1", ["a=one", "!a/b=never uploaded"])) == "ERR bad"
+  })
+}
+
+test "a file's name may be close to a folder's, and it may become a folder in a later build" {
+  with_server(() => {
+    publish("rc1", ["map=one", "Maps=one", "maps.txt=one", "maps/1=one"])
+    publish("rc2", ["map/1=one"])
+  })
+}
+
 test "the forecast learns from each build once, however often it's sent" {
   with_server(() => {
     expect send("studio", "FORECAST") == "OK 0"
