@@ -14,10 +14,19 @@ pub data Build { entries: List<Entry> }
 
 pub spec fn Build.has_distinct_paths(self) -> Bool { @entries.all_distinct(entry => entry.path) }
 
+// Whether no file is where another needs a folder. A build that's already saved may break this.
+pub spec fn Build.leaves_room_for_folders(self) -> Bool {
+  every file in @entries {
+    every other in @entries { not other.path.starts_with(file.path.bytes + ['/']) }
+  }
+}
+
 // Returns none if two entries have the same path.
 pub fn Build.of(entries: [Entry]) -> Build? {
   claim if result is some(build) {
-    is_permutation(build.entries, entries) and build.has_distinct_paths()
+    is_permutation(build.entries, entries)
+      and build.has_distinct_paths()
+      and build.leaves_room_for_folders()
   }
 
   sorted = entries.sorted_by(entry => entry.path[..])

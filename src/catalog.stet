@@ -44,7 +44,7 @@ pub data MissingPieces { digests: List<Digest> }
 
 // Makes this build the latest candidate. A repeat of an earlier request changes nothing.
 pub fn Catalog.publish(edit self, name: BuildName, build: Build) {
-  proved require build.has_distinct_paths()
+  proved require build.has_distinct_paths() and build.leaves_room_for_folders()
 
   spec is_new = not (old self).has_build(name)
 

@@ -104,6 +104,7 @@ pub fn publishing_tells_nothing(
   second: Build,
 ) -> ProofOnly<Bool> fails nothing {
   proved require first.has_distinct_paths() and second.has_distinct_paths()
+  proved require first.leaves_room_for_folders() and second.leaves_room_for_folders()
 
   claim result
 

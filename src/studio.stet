@@ -46,7 +46,7 @@ fn read_build(edit connection: listener.Connection, count: EntryCount) -> Build 
 }
 
 fn publish(name: BuildName, build: Build) -> Text {
-  proved require build.has_distinct_paths()
+  proved require build.has_distinct_paths() and build.leaves_room_for_folders()
 
   database.change(
     rules.no_caller(),
