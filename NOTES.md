@@ -26,6 +26,7 @@ SPEC.md is a brief, so these were decided without the owner.
 8. Before release, a phone's replies are what they'd be if the withheld files weren't in the builds.
 9. A file that the studio has marked withheld is never preloaded, whatever it held when it was marked.
 10. Being empty never costs a file its later preloading.
+11. No newly accepted build has a file where another of its files needs a folder.
 
 ## Other rules
 - Empty bytes pass no mark to a path. Once any withheld file has been empty, every file is withheld for as long as it's empty. When an unmarked one gets bytes that aren't withheld, it's open, with the history of a new file.
@@ -45,4 +46,5 @@ SPEC.md is a brief, so these were decided without the owner.
 - A piece at several paths has the best of their chances, and equal chances go in the order of paths.
 - A file that's moved keeps its history. A file or a folder that's absent from a build loses its history. A file's folder is the one that it's directly in. A file that becomes withheld counts as cut from its folder, and starts a new history.
 - Sending a build again under the same name changes nothing, but the same files under a new name count as a build that everything survived.
-- A build's name is 1 to 64 visible ASCII characters. A path is relative, and has no backslash, control character, empty name, `.` or `..`. Paths aren't checked against a phone's file system, so a build may have both `a` and `a/b`.
+- A build's name is 1 to 64 visible ASCII characters. A path is relative, and has no backslash, control character, empty name, `.` or `..`. Paths are compared as exact bytes, so a build may have both `a` and `A`.
+- A build in which one path, followed by `/`, begins another gets `ERR bad`, ahead of `MISSING`. A file may become a folder in a later build. Such a build that's already saved can still be released, but sending it again gets `ERR bad`.

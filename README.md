@@ -68,7 +68,7 @@ A request is one line of words. A *piece* is a file's bytes, and its *digest* is
 
 A refusal is `ERR word`, and src/refusal.stet explains each word. `ERR down` means that the server couldn't read or save its data, so the request may or may not have taken effect, and can be sent again. The connection is closed after `bad`, `denied`, `busy` and `down`.
 
-A build has 1 to 50,000 files, a path at most 255 bytes, a piece at most 1 GiB, and an allowance at most 1 TiB. A public address may enroll 600 phones a minute.
+A build has 1 to 50,000 files, a path at most 255 bytes, a piece at most 1 GiB, and an allowance at most 1 TiB. A build gets `ERR bad` if it repeats a path, or has a file where another needs a folder, as with `maps` and `maps/1`. A public address may enroll 600 phones a minute.
 
 ## The estimate
 A chance is that of surviving the next build. Each comparison of two builds adds an outcome to the record of every file and folder, and makes the earlier outcomes count a tenth less. A folder's outcome is the share of its files that survived.
@@ -84,13 +84,14 @@ So a new piece starts with its folder's chance, and its own history gradually ta
 - **Secrecy.** Before release, a phone's plan, status, report and the outcome of its fetches are the same whatever is withheld, and it gets no manifest. Two builds with the same open files look the same to phones. That doesn't cover how long a reply takes, and a phone that has preloaded a piece can see that it was either cut or withheld. That the handlers send nothing but these answers is only tested.
 - **Allowance.** A fetch before release is charged in full. If the piece is open and the phone lacks it, the fetch is granted exactly when it fits what's left of the night's allowance. A request gets at most one piece, and only once its charge has been saved. Nothing is charged until a file has been opened. Confirming, dropping and withdrawing leave every allowance alone, and no change lowers what a phone has spent until a later night. A night runs from noon to noon, by the server's clock and the phone's time zone.
 - **Steadiest first.** The ranking has every open piece of the latest candidate, once, by its best chance. A plan before release fits what's left of the allowance, and lists the steadiest pieces first. It leaves out a piece only if the phone holds it, or if pieces at least as steady leave it no room. After release, it lists every piece that the phone lacks. The chances themselves, and the order of equal ones, are only tested.
+- **Paths.** No newly published build repeats a path, or has a file where another of its files needs a folder. That check refuses no other build.
 - **Final.** Once the final build is named, neither its name nor its pieces can change, and no fetch of any other piece is granted.
 - **Reports.** Useful and wasted bytes add up exactly to the bytes confirmed, for one phone and for all. Every change keeps the running totals equal to what phones hold. Confirming a preload counts its bytes once, and the useful bytes are those of the preloads that are still held and still wanted.
 - **Enrolling.** A phone at a public address is only saved once the limit of 600 a minute has let it through. The counting is the server library's, and is only tested, as is which addresses share a count.
 - **Turns.** Apart from signing in and making a change, a phone's requests only read the disk's tables while they hold a place in line. How many places there are, and that phones share them fairly, is only tested.
 
 ### Where the proofs stop
-They're about calls that return, and take the store's tables and transactions on trust. Those on the totals, the ranking and the final build's pieces start from an empty data folder and follow every change, so they don't cover data that was damaged, or saved by an earlier version. A build's paths have to be distinct, which is proved of the one place that reads a build.
+They're about calls that return, and take the store's tables and transactions on trust. Those on the totals, the ranking and the final build's pieces start from an empty data folder and follow every change, so they don't cover data that was damaged, or saved by an earlier version.
 
 Every change is also checked against the rules in src/state.stet as the server runs, and isn't saved if it breaks one. Each report checks its totals again.
 

@@ -21,7 +21,7 @@ pub spec fn Build.leaves_room_for_folders(self) -> Bool {
   }
 }
 
-// Returns none if two entries have the same path.
+// Returns none if two entries have the same path, or if one is at a folder of another.
 pub fn Build.of(entries: [Entry]) -> Build? {
   claim if result is some(build) {
     is_permutation(build.entries, entries)
@@ -29,12 +29,56 @@ pub fn Build.of(entries: [Entry]) -> Build? {
       and build.leaves_room_for_folders()
   }
 
+  spec given = Build { entries }
+  claim if given.has_distinct_paths() and given.leaves_room_for_folders() { result is not none }
+
   sorted = entries.sorted_by(entry => entry.path[..])
   for at in 1..sorted.size {
     if sorted[at - 1].path == sorted[at].path { return none }
   }
 
+  if sorted.any(entry => has_folder(sorted, entry.path)) { return none }
   Build { entries: sorted }
+}
+
+// A folder's files needn't come right after its name, since "a.txt" is between "a" and "a/b".
+fn has_folder(sorted: [Entry], folder: Str) -> Bool {
+  proved require every later in 0..sorted.size {
+    every earlier in 0..later { sorted[earlier].path <= sorted[later].path }
+  }
+
+  claim result == sorted.any(entry => entry.path.starts_with(folder.bytes + ['/']))
+
+  prefix = "{folder}/"
+  first = sorted.partition_point(entry => entry.path < prefix)
+  prove every entry in sorted {
+    if entry.path.starts_with(prefix) {
+      first < sorted.size and sorted[first].path.starts_with(prefix)
+    }
+  } by {
+    prefix_comes_first(prefix, sorted.get(first)?.path else "", entry.path)
+  }
+
+  sorted.get(first) is some(entry) and entry.path.starts_with(prefix)
+}
+
+// In order, the texts that have a prefix come together, starting at the prefix itself.
+proof fn prefix_comes_first(prefix: [u8], between: [u8], text: [u8]) {
+  claim if text.starts_with(prefix) { not text.less(prefix) }
+  claim if text.starts_with(prefix) and not between.less(prefix) and not text.less(between) {
+    between.starts_with(prefix)
+  }
+
+  if text.starts_with(prefix) {
+    less_past(text, prefix, prefix.size)
+    size = min(between.size, prefix.size)
+    if between[..size] == prefix[..size] {
+      less_past(between, prefix, size)
+    } else {
+      less_before(between, prefix, size)
+      less_before(text, between, size)
+    }
+  }
 }
 
 fn is_build_name(text: Str) -> Bool { 1 <= text.size <= 64 and text.bytes.all(c => c is '!'..='~') }

@@ -34,6 +34,15 @@ test "a stub that the first version withheld for being empty is a new file once 
   expect catalog.estimates().map(estimate => estimate.chance) == [5_000]
 }
 
+test "a saved build that has a file and a folder of one name can still be read and released" {
+  entries = build_with("a", 1).entries + build_with("a/b", 1).entries
+  var catalog = Catalog()
+  catalog.record_upload([1; 32], 10)
+  catalog.builds.insert("rc1", Build { entries })
+  catalog.release("rc1")
+  expect catalog.final_build().entries == entries
+}
+
 // A file has this many bytes. With so few sizes, files are often empty or the same.
 type FileSize = Int where 0 <= it <= 3
 type PathNumber = Int where 0 <= it < 3
