@@ -79,7 +79,7 @@ A chance is that of surviving the next build. Each comparison of two builds adds
 So a new piece starts with its folder's chance, and its own history gradually takes over. Open and withheld files are tracked apart, even in one folder, so that a plan says nothing about the withheld ones.
 
 ## What's proved
-- **Ready.** A phone's status is ready exactly when a final build has been named and the phone has confirmed every piece of it. Only a piece that was fetched, and not withdrawn since, can become confirmed. That the phone really stored it is taken on its word.
+- **Ready.** A phone's status is ready exactly when a final build has been named and the phone has confirmed every piece of it. STATUS is only answered with `OK ready` once that phone's status has been found to be ready. Only a piece that was fetched, and not withdrawn since, can become confirmed. That the phone really stored it is taken on its word.
 - **Withheld.** When a build is published, a file is withheld exactly when its path is marked or its bytes are withheld, and bytes only become withheld at a marked path. A path becomes marked if a build marks it, whatever it holds, or if it has withheld bytes that aren't empty, and in no other way. No mark is ever removed. Before release, no plan offers a withheld piece, and no fetch of one is granted. A download that's under way asks whether its piece is still wanted before each further write. That it asks the latest data, and so stops once the piece is marked or cut, is only tested. What's already in a buffer can't be called back.
 - **Secrecy.** Before release, a phone's plan, status, report and the outcome of its fetches are the same whatever is withheld, and it gets no manifest. Two builds with the same open files look the same to phones. That doesn't cover how long a reply takes, and a phone that has preloaded a piece can see that it was either cut or withheld. That the handlers send nothing but these answers is only tested.
 - **Allowance.** A fetch before release is charged in full. If the piece is open and the phone lacks it, the fetch is granted exactly when it fits what's left of the night's allowance. A request gets at most one piece, and only once its charge has been saved. Nothing is charged until a file has been opened. Confirming, dropping and withdrawing leave every allowance alone, and no change lowers what a phone has spent until a later night. A night runs from noon to noon, by the server's clock and the phone's time zone.
@@ -88,14 +88,14 @@ So a new piece starts with its folder's chance, and its own history gradually ta
 - **Final.** Once the final build is named, neither its name nor its pieces can change, and no fetch of any other piece is granted.
 - **Reports.** Useful and wasted bytes add up exactly to the bytes confirmed, for one phone and for all. Every change keeps the running totals equal to what phones hold. Confirming a preload counts its bytes once, and the useful bytes are those of the preloads that are still held and still wanted.
 - **Enrolling.** A phone at a public address is only saved once the limit of 600 a minute has let it through. The counting is the server library's, and is only tested, as is which addresses share a count.
-- **Turns.** Apart from signing in and making a change, a phone's requests only read the disk's tables while they hold a place in line. How many places there are, and that phones share them fairly, is only tested.
+- **Turns.** Apart from signing in and making a change, a phone's requests only read the disk's tables while they hold a place in line. One that gets no place is refused. How many places there are, that phones share them fairly, and that the refusal is `ERR busy` after a minute, is only tested.
 
 ### Where the proofs stop
 They're about calls that return, and take the store's tables and transactions on trust. Those on the totals, the ranking and the final build's pieces start from an empty data folder and follow every change, so they don't cover data that was damaged, or saved by an earlier version.
 
 Every change is also checked against the rules in src/state.stet as the server runs, and isn't saved if it breaks one. Each report checks its totals again.
 
-The rest is only tested: the protocol and its tokens, that a piece's bytes are the right ones, that a withdrawal is saved before the phone is told, and that what was acknowledged survives a crash or a bad disk. src/plans.tests compares random launches with a plain model. src/main.tests runs the server on a simulated machine, where it also compares a phone's replies with and without the withheld files. test/launch.stet runs the built server, slow/largest.stet does so at the largest sizes, and test/crowd.stet with one phone on 200 connections. `ERR busy` after a minute's wait in line is neither proved nor tested.
+The rest is only tested: the protocol and its tokens, that a piece's bytes are the right ones, that a withdrawal is saved before the phone is told, and that what was acknowledged survives a crash or a bad disk. src/plans.tests compares random launches with a plain model. src/main.tests runs the server on a simulated machine, where it also compares a phone's replies with and without the withheld files. test/launch.stet runs the built server, slow/largest.stet does so at the largest sizes, and test/crowd.stet with one phone on 200 connections.
 
 ## Where things are
 - **main, talk, protocol, studio** and **phone** start the server and answer requests, and **piece_files** keeps the pieces' bytes.

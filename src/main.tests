@@ -342,9 +342,14 @@ test "a public address gets 30 guesses at a short token, and that doesn't lock t
 // ## A full server
 
 fn with_four_places(scenario: fn()) {
+  with_limits(listener.Options { ..talk.options, max_connections: 4 }, () => scenario())
+}
+
+// Unlike one that `main` starts, this server shares its waiting lines with the test.
+fn with_limits(limits: listener.Options, scenario: fn()) {
   scenarios.run(
     () => {
-      run(listener.Options { ..talk.options, max_connections: 4 }) catch e { panic("{e}") }
+      run(limits) catch e { panic("{e}") }
       0
     },
     settings: server_settings.map(setting => setting[..]),
@@ -703,6 +708,40 @@ test "connections that don't read their replies hold up neither their own phone 
     wait(1s)
     for phone in ["ann", "bo"] { expect send(phone, "STATUS") == "OK incomplete 1 5" }
     expect sockets.size == 20
+  })
+}
+
+// Takes all of a line's places, and keeps them while the scenario runs.
+fn with_line_blocked(line: Str, places: Int, scenario: concurrent fn()) {
+  tasks.cancel_when(
+    () => {
+      wait(1s)
+      scenario()
+    },
+    () => {
+      _ = tasks.map_index(
+        places,
+        _ => slots.run_when_free(line, () => places, 1s, () => tasks.sleep(1h)),
+      )
+    },
+  )
+}
+
+test "a request that gets no turn for a minute is refused, and can be sent again" {
+  request = each("STATUS", "PLAN", "REPORT", "MANIFEST")
+  (line, places) = each(("replies", 8), ("phone 1", 1))
+  with_limits(talk.options, () => {
+    sign_in_studio()
+    publish("rc1", ["a=one"])
+    release("rc1")
+    token = enroll("ann", 100)
+    with_line_blocked(line, places, () => {
+      expect write_bytes("ann", "{request}\n", 59s).bytes().is_empty()
+      reply = write_bytes("ann", "", 2s)
+      expect reply.bytes() == "ERR busy\n" and reply.is_closed()
+    })
+
+    expect send("ann again", "PHONE {token}\nSTATUS") == "OK\nOK incomplete 1 3"
   })
 }
 

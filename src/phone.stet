@@ -75,6 +75,11 @@ pub fn answer(
   // Nothing is charged, or recorded as sent, until there's a file to send.
   claim before saved_state.Database<State>.change<Delivery>(_, _) { io.open returned _ }
 
+  // A phone that asks for its status is only told that it's ready once it has been found to be.
+  claim before listener.Connection.send(_, reply) {
+    if request is :status and reply == "OK ready\n" { plans.status(_, id, _) returned :ready }
+  }
+
   match request {
     :set_allowance(per_night) => {
       database.change(rules.no_caller(), (state, _) => state.fleet.set_allowance(id, per_night))
@@ -117,6 +122,11 @@ fn reply_in_turn<E>(edit connection: listener.Connection, id: PhoneId, make: fn(
 }
 
 fn in_slot<E>(key: Str, slot_count: Int, make: fn() -> Text fails E) -> Text {
+  // A request that gets no turn is refused. No reply is made up for it.
+  claim if succeeds {
+    any slots.run_when_free<Text>(_, _, _, _, _) returned reply { reply == result }
+  }
+
   slots.run_when_free(key, () => slot_count, max_wait, () => make()) else fail Refusal.busy
 }
 
