@@ -4,15 +4,11 @@
 SPEC.md is a brief, so these were decided without the owner.
 
 - **What is a piece?** The bytes at one path of a build, known by their SHA-256. The studio cuts its own files into pieces. Phones hold pieces by content, so a file that's moved or repeated is downloaded once.
-- **Can a mark be lifted before release?** No. It sticks to the path and the bytes, and passes to every path at which a build has withheld bytes that aren't empty. So a file stays withheld when later builds forget the mark, move it, copy it or edit it. But one that's moved and edited in the same build looks like a new file, and has to be marked again.
-- **What if an ordinary file has the same bytes as a withheld one, as a placeholder may?** Unless it's empty, the server can't tell that from a copy, so that path is withheld until release too, whatever it holds later. FORECAST shows it. That costs some preloading, where the other choice could give the game away.
+- **Can a mark be lifted before release?** No. It sticks to the path and the bytes, and passes to every path at which a build has withheld bytes that aren't empty. So a file stays withheld when later builds forget the mark, move it, copy it or edit it. The exceptions are under "Settled by the owner".
 - **What if a piece is marked after phones have preloaded it?** It's withdrawn in their next plan before release, and those bytes count as wasted. If release comes first and the piece is in the final build, they keep it, and it's useful. The server can't make a phone forget it.
-- **Do the marks in a refused build count?** No. After `MISSING`, phones can go on preloading a newly marked piece until the uploads are done and the build is accepted. To withhold it at once, publish the last candidate under a new name with the mark. The alternative is that a refused request changes something for good.
-- **What if the server's clock was wrongly ahead?** A phone that enrolled or fetched meanwhile gets no new allowance until the true date catches up. The alternative is to renew it when the clock goes back, which could send a phone two allowances in one night.
 - **When is a night?** From noon to noon in the phone's own time zone. The phone chooses its allowance.
 - **Should a piece that will probably change be preloaded?** Yes, if there's room once the steadier ones are in, since the spec says to fill the allowance.
 - **Who may preload?** Anyone who can reach the server, since the spec has no players' accounts. So whatever isn't withheld is public, and a dishonest phone can skew the studio's report by confirming what it didn't keep.
-- **Who limits callers behind a proxy?** The proxy has to. The server sees only its address, so a private one may enroll any number of phones, which are never removed, and a public one gets 600 a minute in all. Callers that keep talking can also fill every connection, and the studio then gets `ERR busy` too. The alternatives are players' accounts, and a port of the studio's own.
 - **When may old data go?** Nothing is removed, since any candidate may be released and any phone may come back. One data folder serves one launch.
 
 ## Rules that must always hold
@@ -30,7 +26,7 @@ SPEC.md is a brief, so these were decided without the owner.
 
 ## Other rules
 - Empty bytes pass no mark to a path. Once any withheld file has been empty, every file is withheld for as long as it's empty. When an unmarked one gets bytes that aren't withheld, it's open, with the history of a new file.
-- Every fetch before release is charged to the allowance when it begins, even one that breaks off or is repeated. A download can't be resumed. A piece whose file is missing or the wrong size gets `ERR down` and isn't charged, and the studio mends it with another PUT. Other damage to a file is only found by the phone's check of the digest.
+- Every fetch before release is charged to the allowance when it begins, even one that breaks off or is repeated. A download can't be resumed. A piece whose file is missing or the wrong size gets `ERR down` and isn't charged, and the studio mends it with another PUT.
 - A piece that's larger than a phone's allowance waits for release. After release there's no allowance.
 - Unused allowance isn't carried over. Changing the allowance, or setting the server's clock back, doesn't reset what was spent tonight.
 - A phone's time zone is fixed when it enrolls. Each ENROLL makes a new phone.
@@ -48,3 +44,14 @@ SPEC.md is a brief, so these were decided without the owner.
 - Sending a build again under the same name changes nothing, but the same files under a new name count as a build that everything survived.
 - A build's name is 1 to 64 visible ASCII characters. A path is relative, and has no backslash, control character, empty name, `.` or `..`. Paths are compared as exact bytes, so a build may have both `a` and `A`.
 - A build in which one path, followed by `/`, begins another gets `ERR bad`, ahead of `MISSING`. A file may become a folder in a later build. Such a build that's already saved can still be released, but sending it again gets `ERR bad`.
+
+### Settled by the owner
+These stay as they are. README.md says what the studio can do about each.
+
+- A withheld file that's moved and edited in one build has to be marked again. So does one that's moved while it's empty.
+- A placeholder that isn't empty, and that a withheld file shares, withholds every path that has it until release.
+- Marks in a build that gets `MISSING` count only once it's accepted.
+- A server clock that was wrongly ahead delays the next allowance of phones that enrolled or fetched then.
+- Behind a proxy, the proxy has to limit enrollments and connections.
+- Damage that keeps a piece's size is only found by phones, and another PUT mends it.
+- At 50,000 pieces, the server makes about ten plans a second after release.

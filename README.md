@@ -8,7 +8,7 @@ A TCP server that lets phones download most of a game before launch, while the s
 
 `STUDIO_TOKENS` is a comma-separated list of `name:token` pairs. The server doesn't speak TLS, so put a TLS proxy in front of it on any network that you don't trust. Back up the whole data folder, since the pieces are in data/pieces and not in the store.
 
-Data from the first version opens as it is. That version could lose track of a withheld file that was moved, and only its last candidate's marks are repaired, so check FORECAST after upgrading. You can't go back to it afterward.
+Data from the first version opens as it is. That version could lose track of a withheld file that was moved, and only its last candidate's marks are repaired, so check FORECAST after upgrading. You can't go back to it afterward. A path that an earlier version marked for being empty stays marked. A build that one accepted with both `maps` and `maps/1` can still be released, though phones can't install it, so publish a corrected one.
 
 Once it's listening, here is a small launch in bash, with the studio on one connection and a phone on another:
 
@@ -78,6 +78,15 @@ A chance is that of surviving the next build. Each comparison of two builds adds
 
 So a new piece starts with its folder's chance, and its own history gradually takes over. Open and withheld files are tracked apart, even in one folder, so that a plan says nothing about the withheld ones.
 
+## Limits, and what the studio can do
+- **A mark can't follow every move.** A withheld file that's moved and edited in one build looks like a new file, and so does one that's moved while it's empty, once it has bytes. Mark it again in the build that moves it. It's safest to mark every secret in every build.
+- **A shared placeholder spreads a mark.** If a withheld file has a placeholder that isn't empty, every path that has the same bytes is withheld until release, whatever it holds later. Leave placeholders empty, or give withheld files their own. An empty file that isn't marked may show as withheld, but only until it has bytes.
+- **Marks in a build that gets `MISSING` count only once it's accepted.** Until then, phones can go on preloading a newly marked piece. Upload the pieces first, or to withhold one at once, publish the last candidate under a new name with the mark.
+- **A clock that was wrongly ahead delays allowances.** A phone that enrolled or fetched meanwhile gets no new allowance until the true date catches up. Keep the server's clock in sync, and check it before starting. Those phones still get everything at release.
+- **Behind a proxy, the server sees only one address.** A private one may enroll any number of phones, which are never removed, and a public one gets 600 a minute in all. Callers that keep talking can also fill every connection, and keep the studio out. Have the proxy limit enrollments and connections.
+- **Damage that keeps a piece's size is only found by phones,** when they check its digest. PUT the piece again to mend it.
+- **At 50,000 pieces, the server makes about ten plans a second after release.** Have phones spread their first PLAN over time and retry after `ERR busy`, or cut the game into fewer pieces.
+
 ## What's proved
 - **Ready.** A phone's status is ready exactly when a final build has been named and the phone has confirmed every piece of it. STATUS is only answered with `OK ready` once that phone's status has been found to be ready. Only a piece that was fetched, and not withdrawn since, can become confirmed. That the phone really stored it is taken on its word.
 - **Withheld.** When a build is published, a file is withheld exactly when its path is marked or its bytes are withheld, and bytes only become withheld at a marked path. A path becomes marked if a build marks it, whatever it holds, or if it has withheld bytes that aren't empty, and in no other way. No mark is ever removed. Before release, no plan offers a withheld piece, and no fetch of one is granted. A download that's under way asks whether its piece is still wanted before each further write. That it asks the latest data, and so stops once the piece is marked or cut, is only tested. What's already in a buffer can't be called back.
@@ -95,7 +104,7 @@ They're about calls that return, and take the store's tables and transactions on
 
 Every change is also checked against the rules in src/state.stet as the server runs, and isn't saved if it breaks one. Each report checks its totals again.
 
-The rest is only tested: the protocol and its tokens, that a piece's bytes are the right ones, that a withdrawal is saved before the phone is told, and that what was acknowledged survives a crash or a bad disk. src/plans.tests compares random launches with a plain model. src/main.tests runs the server on a simulated machine, where it also compares a phone's replies with and without the withheld files. test/launch.stet runs the built server, slow/largest.stet does so at the largest sizes, and test/crowd.stet with one phone on 200 connections.
+The rest is only tested: the protocol and its tokens, that a piece's bytes are the right ones, that a withdrawal is saved before the phone is told, and that what was acknowledged survives a crash or a bad disk. src/plans.tests compares random launches with a plain model, and src/catalog.tests compares random builds with and without their empty stubs. That a stub opens with the history of a new file is only tested. src/main.tests runs the server on a simulated machine, where it also compares a phone's replies with and without the withheld files. test/launch.stet runs the built server, slow/largest.stet does so at the largest sizes, and test/crowd.stet with one phone on 200 connections.
 
 ## Where things are
 - **main, talk, protocol, studio** and **phone** start the server and answer requests, and **piece_files** keeps the pieces' bytes.
