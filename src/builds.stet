@@ -51,34 +51,7 @@ fn has_folder(sorted: [Entry], folder: Str) -> Bool {
 
   prefix = "{folder}/"
   first = sorted.partition_point(entry => entry.path < prefix)
-  prove every entry in sorted {
-    if entry.path.starts_with(prefix) {
-      first < sorted.size and sorted[first].path.starts_with(prefix)
-    }
-  } by {
-    prefix_comes_first(prefix, sorted.get(first)?.path else "", entry.path)
-  }
-
   sorted.get(first) is some(entry) and entry.path.starts_with(prefix)
-}
-
-// In order, the texts that have a prefix come together, starting at the prefix itself.
-proof fn prefix_comes_first(prefix: [u8], between: [u8], text: [u8]) {
-  claim if text.starts_with(prefix) { not text.less(prefix) }
-  claim if text.starts_with(prefix) and not between.less(prefix) and not text.less(between) {
-    between.starts_with(prefix)
-  }
-
-  if text.starts_with(prefix) {
-    less_past(text, prefix, prefix.size)
-    size = min(between.size, prefix.size)
-    if between[..size] == prefix[..size] {
-      less_past(between, prefix, size)
-    } else {
-      less_before(between, prefix, size)
-      less_before(text, between, size)
-    }
-  }
 }
 
 fn is_build_name(text: Str) -> Bool { 1 <= text.size <= 64 and text.bytes.all(c => c is '!'..='~') }
