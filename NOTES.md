@@ -3,6 +3,7 @@
 ## Open questions
 SPEC.md is a brief, so these were decided without the owner.
 
+- **When has a byte been sent?** Once a FETCH or a PART that has it is granted. The server can't tell how much of a download arrived, so it takes the phone's word for any count up to that download's end, even if it broke off.
 - **What is a piece?** The bytes at one path of a build, known by their SHA-256. The studio cuts its own files into pieces. Phones hold pieces by content, so a file that's moved or repeated is downloaded once.
 - **Can a mark be lifted before release?** No. It sticks to the path and the bytes, and passes to every path at which a build has withheld bytes that aren't empty. So a file stays withheld when later builds forget the mark, move it, copy it or edit it. The exceptions are under "Settled by the owner".
 - **What if a piece is marked after phones have preloaded it?** It's withdrawn in their next plan before release, and those bytes count as wasted. If release comes first and the piece is in the final build, they keep it, and it's useful. The server can't make a phone forget it.
@@ -23,20 +24,23 @@ SPEC.md is a brief, so these were decided without the owner.
 9. A file that the studio has marked withheld is never preloaded, whatever it held when it was marked.
 10. Being empty never costs a file its later preloading.
 11. No newly accepted build has a file where another of its files needs a folder.
+12. A piece is held only once every one of its bytes has been sent to that phone and confirmed.
+13. Following `PLAN parts` never downloads or charges again a byte that the phone has confirmed and still has.
+14. A phone that never sends PART, `PLAN parts` or a HAVE with a count gets the replies that it would if they didn't exist.
 
 ## Other rules
 - Empty bytes pass no mark to a path. Once any withheld file has been empty, every file is withheld for as long as it's empty. When an unmarked one gets bytes that aren't withheld, it's open, with the history of a new file.
-- Every fetch before release is charged to the allowance when it begins, even one that breaks off or is repeated. A download can't be resumed. A piece whose file is missing or the wrong size gets `ERR down` and isn't charged, and the studio mends it with another PUT.
-- A piece that's larger than a phone's allowance waits for release. After release there's no allowance.
+- Every FETCH or PART before release is charged to the allowance in full when it begins, even one that breaks off or is repeated. A piece whose file is missing or the wrong size gets `ERR down`, ahead of any refusal but `unavailable`. It isn't charged, and the studio mends it with another PUT.
+- Plain PLAN leaves a piece that's larger than a phone's allowance for release. After release there's no allowance.
 - Unused allowance isn't carried over. Changing the allowance, or setting the server's clock back, doesn't reset what was spent tonight.
 - A phone's time zone is fixed when it enrolls. Each ENROLL makes a new phone.
 - The addresses of one IPv6 /48 share a limit on enrollments. A private address has none, since it's probably a proxy.
 - A connection is closed after five minutes without a request. When the server is full, a newcomer takes the place of a phone that has been silent for five seconds, or else gets `ERR busy`. The studio keeps its place once it has signed in.
-- STATUS, PLAN, REPORT and MANIFEST wait in line: one at a time for a phone, and eight at a time for the server, with addresses taking turns. One that waits a minute for either gets `ERR busy`.
-- A piece is a preload if it was last sent before release, even if it's confirmed afterward.
-- A preload is useful if the phone still holds it and it's in the final build. Otherwise it's wasted, so a piece that's dropped and preloaded again is useful once and wasted once.
+- STATUS, both kinds of PLAN, REPORT and MANIFEST wait in line: one at a time for a phone, and eight at a time for the server, with addresses taking turns. One that waits a minute for either gets `ERR busy`.
+- Bytes are preloads if the last download that had them began before release, even if they're confirmed afterward. So one piece may have both kinds. They enter the reports when they're confirmed, once.
+- Preloaded bytes are useful if the phone still has them and their piece is in the final build, even while it's unfinished. Otherwise they're wasted, so bytes that are dropped or started over, and preloaded again, are useful once and wasted once.
 - Before release, a report treats the latest candidate as final, but counts a withheld piece as wasted, like one that was cut.
-- A withdrawn piece stops counting as held before the phone is told, and stays in its plans until it's dropped or fetched again. If a later build restores it, the phone has to fetch it again.
+- A withdrawn piece, whole or begun, has a count of 0 before the phone is told. It stays in its plans until it's dropped, or a FETCH or a PART of it is granted. If a later build restores it, the phone has to download it from the start.
 - A phone that drops a piece of the final build is no longer ready.
 - Before release, a phone isn't told any path, and can't tell a withheld piece from one that doesn't exist. A piece that isn't in the final build is never sent after release.
 - A piece at several paths has the best of their chances, and equal chances go in the order of paths.
