@@ -110,7 +110,17 @@ pub fn Fleet.start_delivery(
     @phones.put(id, phone)
   }
 
-  @set_holding(id, digest, Holding { phone: id, digest, size, stage: :sent, is_preload })
+  @set_holding(id, digest, Holding {
+    phone: id,
+    digest,
+    size,
+    stage: :sent,
+    is_preload,
+    sent_end: size,
+    count: 0,
+    preloaded_bytes: 0,
+  })
+
   Delivery { digest, size }
 }
 
@@ -125,7 +135,7 @@ pub fn Fleet.confirm(edit self, id: PhoneId, digest: Digest) {
 
   holding = @holdings.get((id, digest)) else fail Refusal.unsent
   match holding.stage {
-    :sent => @set_holding(id, digest, Holding { ..holding, stage: :held })
+    :sent => @set_holding(id, digest, holding.confirmed_to(holding.size))
     :held => {}
     :withdrawn => fail Refusal.unsent
   }
@@ -150,14 +160,16 @@ pub fn Fleet.withdraw(edit self, catalog: Catalog, id: PhoneId, digests: [Digest
     }
 
     holding = @holdings.get((id, digest)) else continue
-    if not catalog.wants(digest) {
-      @set_holding(id, digest, Holding { ..holding, stage: :withdrawn })
-    }
+    if not catalog.wants(digest) { @set_holding(id, digest, holding.withdrawn()) }
   }
 }
 
 spec fn withdrawn_if(is_due: Bool, holding: Holding?) -> Holding? {
-  if is_due and holding is some(row) { Holding { ..row, stage: :withdrawn } } else { holding }
+  if is_due and holding is some(row) {
+    Holding { ..row, stage: :withdrawn, count: 0, preloaded_bytes: 0 }
+  } else {
+    holding
+  }
 }
 
 // The phone no longer has this piece, because it was withdrawn or because it was lost.
@@ -173,7 +185,7 @@ pub spec fn Fleet.rows_of(self, id: PhoneId) -> [Holding] {
 
 pub fn Fleet.holdings_of(self, id: PhoneId) -> List<Holding> {
   claim result == @rows_of(id)
-  claim result.sum(holding => holding.preloaded_bytes()) == @held_by(id)
+  claim result.sum(holding => holding.preloaded_bytes) == @held_by(id)
 
   rows = @holdings.all().under(id).to_list()
 
@@ -270,12 +282,12 @@ spec fn Fleet.confirmed_by(self, id: PhoneId) -> Int { @phones.row(id)?.ledger.c
 
 // The preloaded bytes that one phone holds.
 spec fn Fleet.held_by(self, id: PhoneId) -> Int {
-  @holdings.entries().sum(row => if row.0.0 == id { row.1.preloaded_bytes() } else { 0 })
+  @holdings.entries().sum(row => if row.0.0 == id { row.1.preloaded_bytes } else { 0 })
 }
 
 // The preloaded bytes of one piece, over all the phones that hold it.
 spec fn Fleet.held_of(self, digest: Digest) -> Int {
-  @holdings.entries().sum(row => if row.0.1 == digest { row.1.preloaded_bytes() } else { 0 })
+  @holdings.entries().sum(row => if row.0.1 == digest { row.1.preloaded_bytes } else { 0 })
 }
 
 // Every change to a holding is made here, so that the totals follow it.
@@ -288,12 +300,12 @@ fn Fleet.set_holding(edit self, id: PhoneId, digest: Digest, holding: Holding?) 
     other == id or @confirmed_by(other) == (old self).confirmed_by(other)
   }
 
-  spec was_held = (old @holdings).row((id, digest))?.preloaded_bytes() else 0
+  spec was_held = (old @holdings).row((id, digest))?.preloaded_bytes else 0
   claim @confirmed_by(id) - (old self).confirmed_by(id)
-    == max((holding?.preloaded_bytes() else 0) - was_held, 0)
+    == max((holding?.preloaded_bytes else 0) - was_held, 0)
 
   earlier = @holdings.get((id, digest))
-  change = (holding?.preloaded_bytes() else 0) - (earlier?.preloaded_bytes() else 0)
+  change = (holding?.preloaded_bytes else 0) - (earlier?.preloaded_bytes else 0)
   match holding {
     some(row) => @holdings.put((id, digest), row)
     none => @holdings.remove((id, digest))
@@ -314,7 +326,7 @@ pub fn Fleet.keeps_totals_of(self, before: Fleet) -> Bool {
   by_phone = @holdings.totals_match(
     before.holdings,
     key: holding => holding.phone,
-    amount: holding => holding.preloaded_bytes(),
+    amount: holding => holding.preloaded_bytes,
     totals: @phones,
     totals_before: before.phones,
     total: phone => phone.ledger.kept(),
@@ -322,12 +334,12 @@ pub fn Fleet.keeps_totals_of(self, before: Fleet) -> Bool {
   by_piece = @holdings.totals_match(
     before.holdings,
     key: holding => holding.digest,
-    amount: holding => holding.preloaded_bytes(),
+    amount: holding => holding.preloaded_bytes,
     totals: @kept_by_piece,
     totals_before: before.kept_by_piece,
     total: bytes => bytes,
   )
-  change = @holdings.total_change(before.holdings, holding => holding.preloaded_bytes())
+  change = @holdings.total_change(before.holdings, holding => holding.preloaded_bytes)
   by_phone and by_piece and change == @ledger.kept() - before.ledger.kept()
 }
 
@@ -336,7 +348,7 @@ pub fn Fleet.keeps_totals_of(self, before: Fleet) -> Bool {
 pub fn Fleet.report_on_phone(self, catalog: Catalog, id: PhoneId) -> Report {
   claim result.confirmed == @confirmed_by(id) and result.useful + result.wasted == result.confirmed
   claim result.useful
-    == @rows_of(id).sum(it => if catalog.wants(it.digest) { it.preloaded_bytes() } else { 0 })
+    == @rows_of(id).sum(it => if catalog.wants(it.digest) { it.preloaded_bytes } else { 0 })
 
   ledger.settle(@books_of_phone(catalog, id))
 }
@@ -357,7 +369,7 @@ fn Fleet.books_of_phone(self, catalog: Catalog, id: PhoneId) -> Books {
   }
 
   kept = @holdings_of(id)
-    .map(it => Kept { bytes: it.preloaded_bytes(), is_useful: catalog.wants(it.digest) })
+    .map(it => Kept { bytes: it.preloaded_bytes, is_useful: catalog.wants(it.digest) })
   Books { ledger: @phone(id).ledger, kept }
 }
 

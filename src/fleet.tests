@@ -3,6 +3,20 @@ import ./holdings { Stage }
 
 const trees = [u8(1); 32]
 
+// A row for a piece of this size, all of which has been sent to the first phone.
+fn sent_whole(size: PieceSize, is_preload: Bool) -> Holding {
+  Holding {
+    phone: PhoneId(1),
+    digest: trees,
+    size,
+    stage: :sent,
+    is_preload,
+    sent_end: size,
+    count: 0,
+    preloaded_bytes: 0,
+  }
+}
+
 // Whether the totals still add up after this edit, in a fleet whose one phone has been sent a
 // piece.
 fn adds_up_after(make_edit: fn(edit Fleet, PhoneId) fails Refusal) -> Bool {
@@ -30,18 +44,18 @@ test "no total can move without the holdings, and no holding without the totals"
   })
 
   expect not adds_up_after((fleet, id) => {
-    _ = fleet.holdings.update((id, trees), holding => { holding.stage = :held })
+    _ = fleet.holdings.update((id, trees), holding => { holding = holding.confirmed_to(10) })
   })
 }
 
 test "a piece that was withdrawn or never sent can't become held" {
   (stage, is_allowed) = each<(Stage?, Bool)>((:sent, true), (:withdrawn, false), (none, false))
   key = (PhoneId(1), trees)
-  held = Holding { phone: key.0, digest: trees, size: 10, stage: :held, is_preload: false }
+  sent = sent_whole(10, is_preload: false)
   var before = Fleet()
-  if stage is some(earlier) { before.holdings.put(key, Holding { ..held, stage: earlier }) }
+  if stage is some(earlier) { before.holdings.put(key, Holding { ..sent, stage: earlier }) }
   var after = copy before
-  after.holdings.put(key, held)
+  after.holdings.put(key, sent.confirmed_to(10))
   expect after.holds_only_what_was_sent(before) == is_allowed
 }
 
@@ -77,14 +91,7 @@ test "a piece can't be sent early unless it's open, and is charged in full as a 
   id = before.enroll("token", Allowance(100, 0, now))
 
   var after = copy before
-  after.holdings.put((id, trees), Holding {
-    phone: id,
-    digest: trees,
-    size,
-    stage: :sent,
-    is_preload,
-  })
-
+  after.holdings.put((id, trees), sent_whole(size, is_preload))
   _ = after.phones.update(id, phone => phone.allowance.spend(charge, now))
   expect after.sends_only_what_is_due(before, catalog, now) == is_allowed
 }
