@@ -5,7 +5,7 @@ import ./allowance { Allowance, NightlyBytes }
 import ./catalog { Catalog }
 import ./holdings { Holding, PhoneId }
 import ./ledger { Books, ByteCount, Kept, Ledger, Report }
-import ./pieces { Digest, Piece, PieceSize }
+import ./pieces { Digest, PartSize, Piece, PieceSize }
 import ./refusal { Refusal }
 
 data Phone { allowance: Allowance, ledger: Ledger = Ledger {} }
@@ -124,21 +124,32 @@ pub fn Fleet.start_delivery(
   Delivery { digest, size }
 }
 
-// Confirming a piece again changes nothing.
-pub fn Fleet.confirm(edit self, id: PhoneId, digest: Digest) {
-  // Whatever was sent can be confirmed, and a preload's bytes are then counted, once.
+// The phone has stored the piece's first `count` bytes, or with no count, all of them. Confirming
+// bytes again changes nothing.
+pub fn Fleet.confirm(edit self, id: PhoneId, digest: Digest, count: PartSize?) {
+  // Whatever was sent can be confirmed, and nothing else can.
   spec earlier = (old @holdings).row((id, digest))
-  claim if earlier?.stage == :sent { succeeds and @has_confirmed(id, digest) }
+  spec stored = count else (earlier?.size else 0)
+  claim succeeds == (earlier is some(it) and it.stage is not :withdrawn and stored <= it.sent_end)
+  claim if fails { identical(self, old self) }
+
+  // The count never falls, and the piece is held once its last byte has been confirmed.
+  spec count_before = (old self).count_of(id, digest)
+  claim if succeeds { @count_of(id, digest) == max(count_before, stored) }
+  claim if succeeds {
+    @has_confirmed(id, digest) == (@count_of(id, digest) == earlier?.size)
+  }
+
+  // New bytes are counted once, if the last download was a preload.
   claim @confirmed_by(id) - (old self).confirmed_by(id)
-    == if earlier is some(it) and it.stage is :sent and it.is_preload { it.size } else { 0 }
+    == if earlier?.is_preload == true { @count_of(id, digest) - count_before } else { 0 }
   claim @has_same_allowances(old self)
 
   holding = @holdings.get((id, digest)) else fail Refusal.unsent
-  match holding.stage {
-    :sent => @set_holding(id, digest, holding.confirmed_to(holding.size))
-    :held => {}
-    :withdrawn => fail Refusal.unsent
-  }
+  end = count else holding.size
+  if holding.stage is :withdrawn or end > holding.sent_end { fail Refusal.unsent }
+  confirmed = holding.confirmed_to(end)
+  if confirmed != holding { @set_holding(id, digest, confirmed) }
 }
 
 // Stops counting on pieces that are no longer wanted. This is saved before the phone is told, so
@@ -208,6 +219,10 @@ pub spec fn Fleet.has_confirmed(self, id: PhoneId, digest: Digest) -> Bool {
   @holdings.row((id, digest)) is some(holding) and holding.stage is :held
 }
 
+pub spec fn Fleet.count_of(self, id: PhoneId, digest: Digest) -> Int {
+  @holdings.row((id, digest))?.count else 0
+}
+
 fn Fleet.holds(self, id: PhoneId, digest: Digest) -> Bool {
   claim result == @has_confirmed(id, digest)
 
@@ -232,23 +247,28 @@ pub fn Fleet.missing(self, id: PhoneId, sizes: Map<Digest, PieceSize>) -> List<P
   missing
 }
 
-// Whether each piece that has become held was sent first, and not withdrawn in between.
+// Whether each byte that has been confirmed was sent first, and not withdrawn in between.
 pub fn Fleet.holds_only_what_was_sent(self, before: Fleet) -> Bool {
   @holdings.all_changes(before.holdings, (_, earlier, later) => {
-    later?.stage != :held or earlier?.stage == :sent or earlier?.stage == :held
+    holding = later else return true
+    if holding.count == 0 and holding.stage is not :held { return true }
+    was = earlier else return false
+    was.stage is not :withdrawn and was.size == holding.size and holding.count <= was.sent_end
   })
 }
 
-// Whether each piece that has become sent was wanted, and before release was charged as a preload.
+// Whether each download that has begun was wanted, and before release was charged as a preload.
 pub fn Fleet.sends_only_what_is_due(self, before: Fleet, catalog: Catalog, now: Moment) -> Bool {
-  @holdings.all_changes(before.holdings, ((id, digest), _, later) => {
+  @holdings.all_changes(before.holdings, ((id, digest), earlier, later) => {
     holding = later else return true
     if holding.stage is not :sent { return true }
+    if earlier is some(was) and holding.only_confirms_more_of(was) { return true }
     if catalog.target().sizes.get(digest) != holding.size { return false }
     if catalog.is_released() { return not holding.is_preload }
 
     charge = @allowance(id).spent_tonight(now) - before.allowance(id).spent_tonight(now)
-    holding.is_preload and not catalog.withheld.has(digest) and charge >= holding.size
+    is_paid_for = charge >= holding.sent_end - holding.count
+    holding.is_preload and not catalog.withheld.has(digest) and is_paid_for
   })
 }
 

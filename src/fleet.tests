@@ -36,7 +36,8 @@ fn adds_up_after(make_edit: fn(edit Fleet, PhoneId) fails Refusal) -> Bool {
 }
 
 test "no total can move without the holdings, and no holding without the totals" {
-  expect adds_up_after((fleet, id) => fleet.confirm(id, trees))
+  expect adds_up_after((fleet, id) => fleet.confirm(id, trees, none))
+  expect adds_up_after((fleet, id) => fleet.confirm(id, trees, 4))
   expect not adds_up_after((fleet, _) => fleet.ledger.record(10))
   expect not adds_up_after((fleet, _) => fleet.kept_by_piece.put(trees, 10))
   expect not adds_up_after((fleet, id) => {
@@ -48,14 +49,14 @@ test "no total can move without the holdings, and no holding without the totals"
   })
 }
 
-test "a piece that was withdrawn or never sent can't become held" {
+test "a piece that was withdrawn or never sent can't become held, or begun" {
   (stage, is_allowed) = each<(Stage?, Bool)>((:sent, true), (:withdrawn, false), (none, false))
   key = (PhoneId(1), trees)
   sent = sent_whole(10, is_preload: false)
   var before = Fleet()
   if stage is some(earlier) { before.holdings.put(key, Holding { ..sent, stage: earlier }) }
   var after = copy before
-  after.holdings.put(key, sent.confirmed_to(10))
+  after.holdings.put(key, sent.confirmed_to(each(4, 10)))
   expect after.holds_only_what_was_sent(before) == is_allowed
 }
 

@@ -43,6 +43,11 @@ pub fn Holding.confirmed_to(self, count: PieceSize) -> Holding {
   }
 }
 
+// Whether this is the same download, with more of it confirmed.
+pub fn Holding.only_confirms_more_of(self, earlier: Holding) -> Bool {
+  @count > earlier.count and @sent_end == earlier.sent_end and @is_preload == earlier.is_preload
+}
+
 pub fn Holding.withdrawn(self) -> Holding {
   Holding { ..self, stage: :withdrawn, count: 0, preloaded_bytes: 0 }
 }

@@ -809,6 +809,85 @@ test "confirmations that arrive at once are each counted once" {
   })
 }
 
+// ## Parts
+
+const video = "abcdefghij"
+const video_and_map: List<Str> = ["video/intro={video}", "world/map=map"]
+
+// Publishes the video and the map as rc1, and enrolls the phone "ann". The scenario gets its token.
+fn with_video(per_night: Int, scenario: fn(Str)) {
+  with_server(() => {
+    publish("rc1", video_and_map)
+    scenario(enroll("ann", per_night))
+  })
+}
+
+fn have_first(phone: Str, contents: Str, count: Int) -> Text {
+  send(phone, "HAVE {id(contents)} {count}")
+}
+
+test "bytes enter the reports as they're confirmed, once, and the last one makes the piece held" {
+  with_video(100, _ => {
+    expect have_first("ann", video, 1) == "ERR unsent"
+    expect fetch("ann", video) == "OK 10\n{video}"
+    for count in [6, 6, 2] { expect have_first("ann", video, count) == "OK" }
+    expect have_first("ann", video, 11) == "ERR unsent"
+    for connection in ["ann", "studio"] { expect_report(connection, 6, useful: 6, wasted: 0) }
+    expect plan("ann") == [fetch_line(video), fetch_line("map")]
+
+    for count in [10, 2] { expect have_first("ann", video, count) == "OK" }
+    expect have_first("ann", video, 1 << 30) == "ERR unsent"
+    for connection in ["ann", "studio"] { expect_report(connection, 10, useful: 10, wasted: 0) }
+    expect fetch("ann", video) == "ERR held"
+  })
+}
+
+test "a begun piece is wasted once it's dropped, withdrawn or started over" {
+  ending = each("dropped", "withdrawn", "started over")
+  with_video(100, _ => {
+    _ = fetch("ann", video)
+    expect have_first("ann", video, 4) == "OK"
+    match ending {
+      "dropped" => expect send("ann", drop_line(video)) == "OK"
+      "withdrawn" => {
+        publish("rc2", ["world/map=map"])
+        expect plan("ann") == [drop_line(video), fetch_line("map")]
+        release("rc1")
+      }
+      else => expect fetch("ann", video) == "OK 10\n{video}"
+    }
+
+    for connection in ["ann", "studio"] { expect_report(connection, 4, useful: 0, wasted: 4) }
+    expect have_first("ann", video, 4) == if ending == "started over" { "OK" } else { "ERR unsent" }
+  })
+}
+
+test "bytes that were sent can still be confirmed after a cut, or after release" {
+  with_video(100, _ => {
+    _ = fetch("ann", video)
+    publish("rc2", ["world/map=map"])
+    expect have_first("ann", video, 4) == "OK"
+    expect_report("ann", 4, useful: 0, wasted: 4)
+    release("rc1")
+    expect have_first("ann", video, 7) == "OK"
+    expect_report("ann", 7, useful: 7, wasted: 0)
+  })
+}
+
+test "a malformed request about parts closes the connection" {
+  request = each(
+    "HAVE {id(video)} 0",
+    "HAVE {id(video)} -1",
+    "HAVE {id(video)} 1073741825",
+    "HAVE {id(video)} all",
+    "HAVE {id(video)} 1 1",
+  )
+  with_video(100, _ => {
+    reply = write_bytes("ann", "{request}\n", 1s)
+    expect reply.bytes() == "ERR bad\n" and reply.is_closed()
+  })
+}
+
 // ## What a phone can learn
 
 test "how a withheld file changes doesn't show in the order of a plan" {

@@ -99,8 +99,8 @@ pub fn answer(
       )
       piece.send(edit connection, delivery)
     }
-    :have(digest) => {
-      database.change(rules.no_caller(), (state, _) => state.fleet.confirm(id, digest))
+    :have(digest, count) => {
+      database.change(rules.no_caller(), (state, _) => state.fleet.confirm(id, digest, count))
       connection.send("OK\n")
     }
     :drop(digest) => {

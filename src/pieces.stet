@@ -6,6 +6,7 @@ pub const max_piece_size = 1 << 30
 
 pub type Digest = [u8; 32]
 pub type PieceSize = Int where 0 <= it <= max_piece_size
+pub type PartSize = Int where 1 <= it <= max_piece_size
 
 pub const empty_digest: Digest = sha256.sha256("")
 

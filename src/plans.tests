@@ -139,7 +139,7 @@ fn Launch.fetch(edit self, who: Who, piece: Number) {
 }
 
 fn Launch.confirm(edit self, who: Who, piece: Number) {
-  was_accepted = @change(state => state.fleet.confirm(id_of(who), digest_of(piece)))
+  was_accepted = @change(state => state.fleet.confirm(id_of(who), digest_of(piece), none))
   edit phone = @phones[who]
   if phone.unconfirmed.find_where(it => it.piece == piece) is some(at) {
     download = phone.unconfirmed.remove(at)

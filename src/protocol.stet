@@ -2,7 +2,7 @@
 import ./allowance { NightlyBytes, UtcOffset }
 import ./builds { BuildName, Entry, EntryCount, PiecePath }
 import ./ledger { Report }
-import ./pieces { Digest, PieceSize, parse_digest }
+import ./pieces { Digest, PartSize, PieceSize, parse_digest }
 
 pub const max_line_size = 1_024
 
@@ -27,7 +27,7 @@ pub type PhoneRequest =
   | status
   | plan
   | fetch(Digest)
-  | have(Digest)
+  | have(digest: Digest, count: PartSize?)  // No count means the whole piece.
   | drop(Digest)
   | manifest
   | report
@@ -62,7 +62,10 @@ pub fn parse_phone_request(line: [u8]) -> PhoneRequest? {
     ["MANIFEST"] => :manifest
     ["REPORT"] => :report
     ["FETCH", digest] => :fetch(try parse_digest(digest))
-    ["HAVE", digest] => :have(try parse_digest(digest))
+    ["HAVE", digest] => :have(try parse_digest(digest), none)
+    ["HAVE", digest, count] => {
+      :have(try parse_digest(digest), some(try PartSize.of(try count.to_int())))
+    }
     ["DROP", digest] => :drop(try parse_digest(digest))
     else => none
   }

@@ -10,7 +10,7 @@ pub type Refusal =
   | early        // The final build hasn't been named yet.
   | unavailable  // The piece is unknown, obsolete or withheld, and a phone can't tell which.
   | held         // The phone has already confirmed the piece.
-  | unsent       // The phone can't confirm a piece that it hasn't fetched, or that was withdrawn.
+  | unsent       // The phone can't confirm bytes that it wasn't sent, or that were withdrawn.
   | allowance    // The piece is larger than what's left of tonight's allowance.
 
 // A request may be followed by a body that wasn't read, which mustn't be taken for commands.
