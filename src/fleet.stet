@@ -5,7 +5,7 @@ import ./allowance { Allowance, NightlyBytes }
 import ./catalog { Catalog }
 import ./holdings { Holding, PhoneId }
 import ./ledger { Books, ByteCount, Kept, Ledger, Report }
-import ./pieces { Digest, PartSize, Piece, PieceSize }
+import ./pieces { Digest, PartSize, Piece, PieceSize, Span }
 import ./refusal { Refusal }
 
 data Phone { allowance: Allowance, ledger: Ledger = Ledger {} }
@@ -64,20 +64,31 @@ pub fn Fleet.keeps_spending_of(self, before: Fleet, now: Moment) -> Bool {
 
 // ## Pieces
 
-// Permission to send a piece. Only `start_delivery` makes one.
-pub type Delivery { pub readonly digest: Digest, pub readonly size: PieceSize }
+// Permission to send some of a piece, or all of it. Only `start_delivery` makes one.
+pub type Delivery {
+  pub readonly digest: Digest,
+  pub readonly offset: PieceSize,
+  pub readonly length: PieceSize,
+}
 
-// Before release, every try is charged to the allowance, since a download that breaks off uses the
-// phone's data too.
+// A span carries on from the phone's count. With none, the whole piece is sent, and the phone
+// starts over. Before release, every try is charged to the allowance, since a download that breaks
+// off uses the phone's data too.
 pub fn Fleet.start_delivery(
   edit self,
   catalog: Catalog,
   id: PhoneId,
   digest: Digest,
+  span: Span?,
   now: Moment,
 ) -> Delivery {
+  // What's sent is what was asked for, and is within a piece of the target.
   claim if succeeds {
-    result.digest == digest and catalog.target().sizes.get(digest) == result.size
+    result.digest == digest
+      and catalog.target().sizes.get(digest) is some(size)
+      and result.offset == (span?.offset else 0)
+      and result.length == (span?.length else size)
+      and result.offset + result.length <= size
   }
 
   // Before release, a withheld piece is never sent, and any other is charged in full to an
@@ -86,27 +97,57 @@ pub fn Fleet.start_delivery(
   claim if succeeds and not catalog.is_released() {
     (old @phones).row(id) is some(before)
       and @phones.row(id) is some(after)
-      and (result.size == 0 or after.allowance.spent_tonight(now) <= before.allowance.per_night)
-      and after.allowance.spent_tonight(now) == before.allowance.spent_tonight(now) + result.size
+      and (result.length == 0 or after.allowance.spent_tonight(now) <= before.allowance.per_night)
+      and after.allowance.spent_tonight(now) == before.allowance.spent_tonight(now) + result.length
   }
 
-  // A piece that the phone should have, and lacks, is refused only if there's no room for it.
+  // A piece that the phone should have, and lacks, is refused only if the span is out of place, or
+  // there's no room for it.
+  spec count_before = (old self).count_of(id, digest)
   claim if catalog.size_if_wanted(digest) is some(size) and (old @phones).row(id) is some(phone) {
-    succeeds
-      == (not (old self).has_confirmed(id, digest)
-        and (catalog.is_released() or size <= phone.allowance.left(now)))
+    if (old self).has_confirmed(id, digest) {
+      fails :held
+    } else if span is some(it) and (it.offset != count_before or it.offset + it.length > size) {
+      fails :range
+    } else if not catalog.is_released() and (span?.length else size) > phone.allowance.left(now) {
+      fails :allowance
+    } else {
+      succeeds
+    }
   }
 
-  // Sending a piece doesn't make the phone count as holding it.
-  claim if succeeds { not @has_confirmed(id, digest) }
+  claim if not catalog.wants(digest) { fails :unavailable }
+
+  // Sending bytes doesn't confirm them. The phone can then confirm up to their end, and no further.
+  claim if succeeds {
+    not @has_confirmed(id, digest) and @count_of(id, digest) == result.offset
+  }
+
+  claim if succeeds {
+    @holdings.row((id, digest)) is some(holding)
+      and holding.stage is :sent
+      and holding.sent_end == result.offset + result.length
+      and holding.is_preload == not catalog.is_released()
+  }
+
+  // A part wastes none of the preloaded bytes that the phone has, and starting over wastes all.
+  spec preloaded_before = (old @holdings).row((id, digest))?.preloaded_bytes else 0
+  claim if succeeds {
+    @holdings.row((id, digest))?.preloaded_bytes == if span is none { 0 } else { preloaded_before }
+  }
 
   size = catalog.size_if_wanted(digest) else fail Refusal.unavailable
-  if @holds(id, digest) { fail Refusal.held }
+  earlier = @holdings.get((id, digest))
+  if earlier?.stage == :held { fail Refusal.held }
+
+  resumed = if span is none { none } else { earlier }
+  (offset, length) = (span?.offset else 0, span?.length else size)
+  if offset != (resumed?.count else 0) or offset + length > size { fail Refusal.range }
 
   is_preload = not catalog.is_released()
   if is_preload {
     var phone = @phone(id)
-    phone.allowance.spend(size, now)
+    phone.allowance.spend(length, now)
     @phones.put(id, phone)
   }
 
@@ -116,12 +157,12 @@ pub fn Fleet.start_delivery(
     size,
     stage: :sent,
     is_preload,
-    sent_end: size,
-    count: 0,
-    preloaded_bytes: 0,
+    sent_end: offset + length,
+    count: offset,
+    preloaded_bytes: resumed?.preloaded_bytes else 0,
   })
 
-  Delivery { digest, size }
+  Delivery { digest, offset, length }
 }
 
 // The phone has stored the piece's first `count` bytes, or with no count, all of them. Confirming

@@ -28,7 +28,7 @@ fn adds_up_after(make_edit: fn(edit Fleet, PhoneId) fails Refusal) -> Bool {
   })
 
   id = before.enroll("token", Allowance(100, 0, now))
-  _ = before.start_delivery(catalog, id, trees, now)
+  _ = before.start_delivery(catalog, id, trees, none, now)
 
   var after = copy before
   make_edit(edit after, id)
@@ -57,6 +57,16 @@ test "a piece that was withdrawn or never sent can't become held, or begun" {
   if stage is some(earlier) { before.holdings.put(key, Holding { ..sent, stage: earlier }) }
   var after = copy before
   after.holdings.put(key, sent.confirmed_to(each(4, 10)))
+  expect after.holds_only_what_was_sent(before) == is_allowed
+}
+
+test "a phone's count can't pass the end of what it was sent" {
+  (count, is_allowed) = each((4, true), (5, false), (10, false))
+  sent = sent_whole(10, is_preload: true)
+  var before = Fleet()
+  before.holdings.put((sent.phone, trees), Holding { ..sent, sent_end: 4 })
+  var after = copy before
+  after.holdings.put((sent.phone, trees), sent.confirmed_to(count))
   expect after.holds_only_what_was_sent(before) == is_allowed
 }
 
@@ -93,6 +103,26 @@ test "a piece can't be sent early unless it's open, and is charged in full as a 
 
   var after = copy before
   after.holdings.put((id, trees), sent_whole(size, is_preload))
+  _ = after.phones.update(id, phone => phone.allowance.spend(charge, now))
+  expect after.sends_only_what_is_due(before, catalog, now) == is_allowed
+}
+
+test "a further part has to be charged in full, even if it comes with a confirmation" {
+  (count, sent_end, charge, is_allowed) =
+    each((3, 4, 0, true), (2, 7, 5, true), (2, 7, 4, false), (4, 7, 0, false))
+  now = Moment.epoch()
+  var catalog = Catalog(), before = Fleet()
+  catalog.record_upload(trees, 10)
+  catalog.publish("rc1", Build {
+    entries: [Entry { path: "a", digest: trees, is_withheld: false }],
+  })
+
+  id = before.enroll("token", Allowance(100, 0, now))
+  _ = before.start_delivery(catalog, id, trees, Span { offset: 0, length: 4 }, now)
+  before.confirm(id, trees, 2)
+
+  var after = copy before
+  after.holdings.put((id, trees), Holding { ..sent_whole(10, is_preload: true), sent_end, count })
   _ = after.phones.update(id, phone => phone.allowance.spend(charge, now))
   expect after.sends_only_what_is_due(before, catalog, now) == is_allowed
 }

@@ -535,19 +535,24 @@ const movie = "frame 01".repeat(1 << 17)
 // A new phone starts to download the movie, and pauses while the studio does something. Returns how
 // many of its bytes the phone gets in all.
 fn movie_bytes_received(meanwhile: fn()) -> Int {
+  bytes_received(enroll("new", movie.size), "FETCH {id(movie)}", movie, () => meanwhile())
+}
+
+// The same for any phone and download, which should bring the expected bytes.
+fn bytes_received(token: Str, request: Str, expected: Str, meanwhile: fn()) -> Int {
   socket = net.connect("127.0.0.1", 8090)
   var phone = listener.wrap_outgoing(socket.id(), 10s)
-  phone.send("ENROLL {movie.size} 0\nFETCH {id(movie)}\n")
-  expect phone.read_line(100).starts_with("OK ")
-  expect phone.read_line(100) == "OK {movie.size}"
+  phone.send("PHONE {token}\n{request}\n")
+  expect phone.read_line(100) == "OK"
+  expect phone.read_line(100) == "OK {expected.size}"
   meanwhile()
 
   var received = List<u8>()
-  while received.size < movie.size {
+  while received.size < expected.size {
     received.append(phone.read_some(movie.size) catch :aborted { break })
   }
 
-  expect movie.bytes.starts_with(received)
+  expect expected.bytes.starts_with(received)
   received.size
 }
 
@@ -826,6 +831,22 @@ fn have_first(phone: Str, contents: Str, count: Int) -> Text {
   send(phone, "HAVE {id(contents)} {count}")
 }
 
+// A request for part of a piece, which is also a plan's line for it.
+fn part_line(contents: Str, offset: Int, length: Int) -> Text {
+  "PART {id(contents)} {offset} {length}"
+}
+
+fn part(phone: Str, contents: Str, offset: Int, length: Int) -> Text {
+  send(phone, part_line(contents, offset, length))
+}
+
+// Gets part of a piece, and confirms it.
+fn download_part(phone: Str, contents: Str, offset: Int, length: Int) {
+  end = offset + length
+  expect part(phone, contents, offset, length) == "OK {length}\n{contents[offset..end]}"
+  expect have_first(phone, contents, end) == "OK"
+}
+
 test "bytes enter the reports as they're confirmed, once, and the last one makes the piece held" {
   with_video(100, _ => {
     expect have_first("ann", video, 1) == "ERR unsent"
@@ -874,6 +895,82 @@ test "bytes that were sent can still be confirmed after a cut, or after release"
   })
 }
 
+test "starting over wastes the bytes that were confirmed" {
+  with_video(100, _ => {
+    download_part("ann", video, 0, 4)
+    expect plan("ann") == [fetch_line(video), fetch_line("map")]
+    expect fetch("ann", video) == "OK 10\n{video}"
+    expect_report("ann", 4, useful: 0, wasted: 4)
+    expect part("ann", video, 4, 6) == "ERR range"
+    expect have("ann", video) == "OK"
+    for connection in ["ann", "studio"] { expect_report(connection, 14, useful: 10, wasted: 4) }
+    expect send("ann", "STATUS") == "OK preloading 86"
+  })
+}
+
+test "only the last download can be confirmed, and it decides whether bytes are preloads" {
+  with_video(100, _ => {
+    expect part("ann", video, 0, 6) == "OK 6\nabcdef"
+    release("rc1")
+    expect part("ann", video, 0, 3) == "OK 3\nabc"
+    expect have_first("ann", video, 6) == "ERR unsent"
+    expect have_first("ann", video, 3) == "OK"
+    expect_report("ann", 0, useful: 0, wasted: 0)
+  })
+}
+
+test "a part is refused as unavailable, then as held, then by its range, then by the allowance" {
+  with_video(3, _ => {
+    download("ann", "map")
+    expect part("ann", "unknown", 1 << 30, 1 << 30) == "ERR unavailable"
+    expect part("ann", "map", 1 << 30, 1 << 30) == "ERR held"
+    expect part("ann", video, 1 << 30, 1 << 30) == "ERR range"
+    expect part("ann", video, 0, 11) == "ERR range"
+    expect part("ann", video, 0, 10) == "ERR allowance"
+    expect have_first("ann", video, 1) == "ERR unsent"
+    publish("rc2", ["stub="])
+    expect part("ann", "map", 0, 1) == "ERR unavailable"
+    expect part("ann", "", 0, 1) == "ERR range"
+  })
+}
+
+test "of a phone's parts that are asked for at once, each that's granted is charged" {
+  with_video(12, token => {
+    download_part("ann", video, 0, 2)
+    connections = ["first", "second", "third"]
+    for it in connections { expect send(it, "PHONE {token}") == "OK" }
+    replies = simulate(only: [], () => tasks.map(connections, it => {
+      send(it, "{part_line(video, 2, 4)}\nHAVE {id(video)} 6")
+    }))
+
+    granted = replies.count(it => it == "OK 4\ncdefOK")
+    expect 1 <= granted <= 2
+    expect replies.count(it => it == "ERR range\nOK" or it == "ERR allowance\nOK") == 3 - granted
+    expect send("ann", "STATUS") == "OK preloading {10 - 4 * granted}"
+    for connection in ["ann", "studio"] { expect_report(connection, 6, useful: 6, wasted: 0) }
+  })
+}
+
+test "a long part has just its own bytes, and stops if its piece is cut or marked" {
+  files = each<List<Str>>(["moved={movie}"], ["!ending={movie}"], ["ending=intro"])
+  wanted = movie[3..movie.size - 2]
+  with_server(() => {
+    expect put("intro") == "OK"
+    publish("rc1", ["ending={movie}"])
+    token = enroll("ann", movie.size)
+    download_part("ann", movie, 0, 3)
+    received = bytes_received(token, part_line(movie, 3, wanted.size), wanted, () => {
+      expect send("studio", build_request("rc2", files)) == "OK"
+    })
+
+    expect if files[0].starts_with("moved") {
+      received == wanted.size
+    } else {
+      received < movie.size / 2
+    }
+  })
+}
+
 test "a malformed request about parts closes the connection" {
   request = each(
     "HAVE {id(video)} 0",
@@ -881,6 +978,11 @@ test "a malformed request about parts closes the connection" {
     "HAVE {id(video)} 1073741825",
     "HAVE {id(video)} all",
     "HAVE {id(video)} 1 1",
+    "PART {id(video)} 4 0",
+    "PART {id(video)} -1 2",
+    "PART {id(video)} 0 1073741825",
+    "PART {id(video)} 1073741825 1",
+    "PART {id(video)} 0",
   )
   with_video(100, _ => {
     reply = write_bytes("ann", "{request}\n", 1s)
@@ -1112,6 +1214,20 @@ test "whatever fails, a piece that was sent has been charged" {
 
     reconnect(token)
     if reply.starts_with("OK") { expect send("ann", "STATUS") == "OK preloading 2" }
+  })
+}
+
+test "whatever fails, an acknowledged count is kept, and a part that was sent has been charged" {
+  set_time_limit(120s)
+  with_video(100, token => {
+    expect part("ann", video, 0, 4) == "OK 4\nabcd"
+    (confirmed, sent) = simulate(() => (have_first("ann", video, 4), part("ann", video, 4, 3)))
+
+    reconnect(token)
+    if confirmed == "OK" { expect part("ann", video, 0, 1) == "ERR range" }
+    if sent.starts_with("OK 3") { expect send("ann", "STATUS") == "OK preloading 93" }
+    expect have_first("ann", video, 4) == "OK"
+    for connection in ["ann", "studio"] { expect_report(connection, 4, useful: 4, wasted: 0) }
   })
 }
 

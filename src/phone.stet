@@ -89,13 +89,13 @@ pub fn answer(
     :report => reply_in_turn(edit connection, id, () => describe_report(id))
     :manifest => reply_in_turn(edit connection, id, () => list_manifest())
     :plan => reply_in_turn(edit connection, id, () => withdraw_and_plan(id))
-    :fetch(digest) => {
+    :fetch(digest, span) => {
       // Only a wanted piece's file is looked for, or a failure would show which others exist.
       size = database.state().catalog.size_if_wanted(digest) else fail Refusal.unavailable
       piece = files.open_piece(digest, size)
       delivery = database.change(
         rules.no_caller(),
-        (state, tx) => state.fleet.start_delivery(state.catalog, id, digest, tx.now),
+        (state, tx) => state.fleet.start_delivery(state.catalog, id, digest, span, tx.now),
       )
       piece.send(edit connection, delivery)
     }

@@ -55,7 +55,7 @@ pub fn PieceFiles.open_piece(self, digest: Digest, size: PieceSize) -> OpenPiece
   OpenPiece { digest, file }
 }
 
-// Sends "OK", the piece's size, and then its bytes for as long as phones should have them.
+// Sends "OK", the delivery's length, and then its bytes for as long as phones should have them.
 pub fn OpenPiece.send(self, edit connection: listener.Connection, delivery: Delivery) {
   require delivery.digest == @digest
 
@@ -66,10 +66,10 @@ pub fn OpenPiece.send(self, edit connection: listener.Connection, delivery: Deli
     }
   }
 
-  connection.send("OK {delivery.size}\n")
+  connection.send("OK {delivery.length}\n")
 
   // From here on, an error line would be taken for part of the piece, so the connection is reset.
-  @file.read_with(chunk => {
+  @file.read_with(at: delivery.offset, max_bytes: delivery.length, chunk => {
     if not database.state().catalog.wants(delivery.digest) { fail listener.EndReason.aborted }
     connection.send(chunk)
   }) catch io.Error(e) {

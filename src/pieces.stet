@@ -12,6 +12,9 @@ pub const empty_digest: Digest = sha256.sha256("")
 
 pub data Piece { digest: Digest, size: PieceSize }
 
+// The bytes of a piece that a phone asks for. They may not all be there.
+pub data Span { offset: PieceSize, length: PartSize }
+
 pub fn parse_digest(text: Str) -> Digest? {
   bytes = try codec.from_hex(text)
   if bytes.size != 32 { return none }

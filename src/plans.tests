@@ -127,7 +127,7 @@ fn Launch.release(edit self, builds_back: Number) {
 fn Launch.fetch(edit self, who: Who, piece: Number) {
   now = @now
   was_sent = @change(state => {
-    _ = state.fleet.start_delivery(state.catalog, id_of(who), digest_of(piece), now)
+    _ = state.fleet.start_delivery(state.catalog, id_of(who), digest_of(piece), none, now)
   })
 
   expect was_sent == @may_fetch(who, piece)

@@ -9,7 +9,7 @@ import ./builds { Build, BuildName }
 import ./catalog { Catalog }
 import ./fleet { Delivery }
 import ./holdings { PhoneId }
-import ./pieces { Digest }
+import ./pieces { Digest, Span }
 import ./plans
 import ./refusal { Refusal }
 import ./state { State }
@@ -50,8 +50,8 @@ pub fn reports_tell_nothing(one: State, other: State, id: PhoneId) -> ProofOnly<
 
 type Reply = piece(Delivery) | refused(Refusal)
 
-fn fetch(edit state: State, id: PhoneId, digest: Digest, now: Moment) -> Reply {
-  delivery = state.fleet.start_delivery(state.catalog, id, digest, now) catch refusal {
+fn fetch(edit state: State, id: PhoneId, digest: Digest, span: Span?, now: Moment) -> Reply {
+  delivery = state.fleet.start_delivery(state.catalog, id, digest, span, now) catch refusal {
     return :refused(refusal)
   }
 
@@ -63,12 +63,13 @@ pub fn fetching_tells_nothing(
   edit other: State,
   id: PhoneId,
   digest: Digest,
+  span: Span?,
   now: Moment,
 ) -> ProofOnly<Bool> fails nothing {
   claim result
 
-  first = fetch(edit one, id, digest, now)
-  second = fetch(edit other, id, digest, now)
+  first = fetch(edit one, id, digest, span, now)
+  second = fetch(edit other, id, digest, span, now)
   proof_only(if look_alike(old one, old other) { first == second and look_alike(one, other) })
 }
 

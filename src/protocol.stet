@@ -2,7 +2,7 @@
 import ./allowance { NightlyBytes, UtcOffset }
 import ./builds { BuildName, Entry, EntryCount, PiecePath }
 import ./ledger { Report }
-import ./pieces { Digest, PartSize, PieceSize, parse_digest }
+import ./pieces { Digest, PartSize, PieceSize, Span, parse_digest }
 
 pub const max_line_size = 1_024
 
@@ -26,7 +26,7 @@ pub type PhoneRequest =
   | set_allowance(per_night: NightlyBytes)
   | status
   | plan
-  | fetch(Digest)
+  | fetch(digest: Digest, span: Span?)      // No span means the whole piece.
   | have(digest: Digest, count: PartSize?)  // No count means the whole piece.
   | drop(Digest)
   | manifest
@@ -61,13 +61,23 @@ pub fn parse_phone_request(line: [u8]) -> PhoneRequest? {
     ["PLAN"] => :plan
     ["MANIFEST"] => :manifest
     ["REPORT"] => :report
-    ["FETCH", digest] => :fetch(try parse_digest(digest))
+    ["FETCH", digest] => :fetch(try parse_digest(digest), none)
+    ["PART", digest, offset, length] => {
+      :fetch(try parse_digest(digest), some(try parse_span(offset, length)))
+    }
     ["HAVE", digest] => :have(try parse_digest(digest), none)
     ["HAVE", digest, count] => {
       :have(try parse_digest(digest), some(try PartSize.of(try count.to_int())))
     }
     ["DROP", digest] => :drop(try parse_digest(digest))
     else => none
+  }
+}
+
+fn parse_span(offset: Str, length: Str) -> Span? {
+  Span {
+    offset: try PieceSize.of(try offset.to_int()),
+    length: try PartSize.of(try length.to_int()),
   }
 }
 

@@ -9,9 +9,10 @@ pub type Refusal =
   | released     // The final build has already been named.
   | early        // The final build hasn't been named yet.
   | unavailable  // The piece is unknown, obsolete or withheld, and a phone can't tell which.
-  | held         // The phone has already confirmed the piece.
+  | held         // The phone has already confirmed all of the piece.
+  | range        // The part doesn't start at the phone's count, or would pass the piece's end.
   | unsent       // The phone can't confirm bytes that it wasn't sent, or that were withdrawn.
-  | allowance    // The piece is larger than what's left of tonight's allowance.
+  | allowance    // The piece or the part is larger than what's left of tonight's allowance.
 
 // A request may be followed by a body that wasn't read, which mustn't be taken for commands.
 pub fn Refusal.closes_connection(self) -> Bool { self is :bad | :denied | :busy }
