@@ -5,7 +5,7 @@ import ./allowance { Allowance, NightlyBytes }
 import ./catalog { Catalog }
 import ./holdings { Holding, PhoneId }
 import ./ledger { Books, ByteCount, Kept, Ledger, Report }
-import ./pieces { Digest, PartSize, Piece, PieceSize, Span }
+import ./pieces { Digest, Part, PartSize, Piece, PieceSize, Span }
 import ./refusal { Refusal }
 
 data Phone { allowance: Allowance, ledger: Ledger = Ledger {} }
@@ -264,25 +264,26 @@ pub spec fn Fleet.count_of(self, id: PhoneId, digest: Digest) -> Int {
   @holdings.row((id, digest))?.count else 0
 }
 
-fn Fleet.holds(self, id: PhoneId, digest: Digest) -> Bool {
-  claim result == @has_confirmed(id, digest)
-
-  @holdings.get((id, digest))?.stage == :held
-}
-
-// The pieces of a build that the phone hasn't confirmed.
-pub fn Fleet.missing(self, id: PhoneId, sizes: Map<Digest, PieceSize>) -> List<Piece> {
-  claim every piece in result {
-    sizes.has(piece.digest) and not @has_confirmed(id, piece.digest)
+// What remains of each of a build's pieces that the phone doesn't hold.
+pub fn Fleet.missing(self, id: PhoneId, sizes: Map<Digest, PieceSize>) -> List<Part> {
+  claim every part in result {
+    Piece { digest, size } = part.piece
+    sizes.get(digest) == size
+      and not @has_confirmed(id, digest)
+      and part.offset == @count_of(id, digest)
+      and part.offset + part.length == size
   }
 
   claim every digest, size in sizes {
-    @has_confirmed(id, digest) or result.has(Piece { digest, size })
+    @has_confirmed(id, digest) or result.any(part => part.piece == Piece { digest, size })
   }
 
-  var missing = List<Piece>()
+  var missing = List<Part>()
   for digest, size in sizes {
-    if not @holds(id, digest) { missing.push(Piece { digest, size }) }
+    holding = @holdings.get((id, digest))
+    if holding?.stage != :held {
+      missing.push(Piece { digest, size }.after(holding?.count else 0))
+    }
   }
 
   missing

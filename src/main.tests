@@ -916,6 +916,18 @@ test "only the last download can be confirmed, and it decides whether bytes are 
     expect have_first("ann", video, 6) == "ERR unsent"
     expect have_first("ann", video, 3) == "OK"
     expect_report("ann", 0, useful: 0, wasted: 0)
+    expect send("ann", "STATUS") == "OK incomplete 2 10"
+  })
+}
+
+test "a status counts only the remaining bytes of a begun piece, until it's dropped" {
+  with_video(100, _ => {
+    download_part("ann", video, 0, 4)
+    release("rc1")
+    expect send("ann", "STATUS") == "OK incomplete 2 9"
+    expect plan("ann") == [fetch_line(video), fetch_line("map")]
+    expect send("ann", drop_line(video)) == "OK"
+    expect send("ann", "STATUS") == "OK incomplete 2 13"
   })
 }
 

@@ -12,6 +12,14 @@ pub const empty_digest: Digest = sha256.sha256("")
 
 pub data Piece { digest: Digest, size: PieceSize }
 
+// Some of a piece's bytes, or all of them.
+pub data Part { piece: Piece, offset: PieceSize, length: PieceSize }
+
+// What's left of the piece after its first `count` bytes.
+pub fn Piece.after(self, count: PieceSize) -> Part {
+  Part { piece: self, offset: count, length: @size - count }
+}
+
 // The bytes of a piece that a phone asks for. They may not all be there.
 pub data Span { offset: PieceSize, length: PartSize }
 

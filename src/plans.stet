@@ -49,7 +49,7 @@ pub fn make(state: State, id: PhoneId, now: Moment) -> Plan {
     to_withdraw: unwanted.map(it => it.digest),
     to_drop: holdings.filter(it => it.stage is :withdrawn).map(it => it.digest),
     to_fetch: if is_released {
-      state.fleet.missing(id, target.sizes)
+      state.fleet.missing(id, target.sizes).map(part => part.piece)
     } else {
       choose(target.ranking, state.fleet.allowance(id).left(now), holdings)
     },
@@ -100,5 +100,5 @@ pub fn status(state: State, id: PhoneId, now: Moment) -> Status {
 
   if not state.catalog.is_released() { return :preloading(state.fleet.allowance(id).left(now)) }
   missing = state.fleet.missing(id, state.catalog.target().sizes)
-  if missing.is_empty() { :ready } else { :incomplete(missing.size, missing.sum(it => it.size)) }
+  if missing.is_empty() { :ready } else { :incomplete(missing.size, missing.sum(it => it.length)) }
 }
