@@ -733,7 +733,7 @@ fn with_line_blocked(line: Str, places: Int, scenario: concurrent fn()) {
 }
 
 test "a request that gets no turn for a minute is refused, and can be sent again" {
-  request = each("STATUS", "PLAN", "REPORT", "MANIFEST")
+  request = each("STATUS", "PLAN", "PLAN parts", "REPORT", "MANIFEST")
   (line, places) = each(("replies", 8), ("phone 1", 1))
   with_limits(talk.options, () => {
     sign_in_studio()
@@ -983,6 +983,122 @@ test "a long part has just its own bytes, and stops if its piece is cut or marke
   })
 }
 
+fn expect_parts(phone: Str, heading: Str, lines: [Text]) {
+  expect send(phone, "PLAN parts") == (["OK {heading} {lines.size}"] + lines).join("\n")
+}
+
+test "a piece that's larger than the allowance is preloaded over three nights, despite a crash" {
+  with_video(4, token => {
+    expect plan("ann") == [fetch_line("map")]
+    expect_parts("ann", "preloading", [part_line(video, 0, 4)])
+    expect part("ann", video, 0, 4) == "OK 4\nabcd"
+    expect have("ann", video) == "ERR unsent"
+    expect have_first("ann", video, 5) == "ERR unsent"
+    for count in [4, 4, 2] { expect have_first("ann", video, count) == "OK" }
+
+    kill()
+    start([])
+    reconnect(token)
+    expect send("ann", "STATUS") == "OK preloading 0"
+    expect_report("ann", 4, useful: 4, wasted: 0)
+
+    move_clock(day)
+    expect_parts("ann", "preloading", [part_line(video, 4, 4)])
+    download_part("ann", video, 4, 4)
+    move_clock(day)
+    expect_parts("ann", "preloading", [part_line(video, 8, 2), part_line("map", 0, 2)])
+  })
+}
+
+test "a piece that's begun before release is finished after it" {
+  with_video(4, _ => {
+    expect part("ann", video, 0, 4) == "OK 4\nabcd"
+    expect have_first("ann", video, 3) == "OK"
+    release("rc1")
+    expect send("ann", "STATUS") == "OK incomplete 2 10"
+    expect have_first("ann", video, 4) == "OK"
+    expect send("ann", "STATUS") == "OK incomplete 2 9"
+
+    expect_parts("ann", "released", [part_line(video, 4, 6), fetch_line("map")])
+    expect part("ann", video, 4, 6) == "OK 6\nefghij"
+    download("ann", "map")
+    expect have_first("ann", video, 9) == "OK"
+    expect send("ann", "STATUS") == "OK incomplete 1 1"
+    expect have("ann", video) == "OK"
+    expect send("ann", "STATUS") == "OK ready"
+    expect_report("ann", 4, useful: 4, wasted: 0)
+  })
+}
+
+// Asks for the video on a new connection, and hangs up after six of its bytes.
+fn break_off_fetch(token: Str) {
+  socket = net.connect("127.0.0.1", 8090)
+  var phone = listener.wrap_outgoing(socket.id(), 10s)
+  phone.send("PHONE {token}\nFETCH {id(video)}\n")
+  expect phone.read_line(100) == "OK" and phone.read_line(100) == "OK 10"
+  expect phone.read_exact(6) == "abcdef"
+}
+
+test "a download that broke off is resumed" {
+  with_video(100, token => {
+    break_off_fetch(token)
+    reconnect(token)
+    expect have_first("ann", video, 6) == "OK"
+    expect_parts("ann", "preloading", [part_line(video, 6, 4), fetch_line("map")])
+    download_part("ann", video, 6, 4)
+    expect send("ann", "STATUS") == "OK preloading 86"
+    expect_report("ann", 10, useful: 10, wasted: 0)
+    expect part("ann", video, 0, 1) == "ERR held"
+  })
+}
+
+test "a refused download changes nothing, and leaves the connection open" {
+  with_video(6, _ => {
+    download_part("ann", video, 0, 4)
+    for (offset, length) in [(0, 2), (5, 1), (4, 7)] {
+      expect part("ann", video, offset, length) == "ERR range"
+    }
+
+    expect part("ann", video, 4, 3) == "ERR allowance"
+    expect fetch("ann", video) == "ERR allowance"
+    expect have_first("ann", video, 5) == "ERR unsent"
+    expect send("ann", "STATUS") == "OK preloading 2"
+    expect_parts("ann", "preloading", [part_line(video, 4, 2)])
+  })
+}
+
+test "a piece that's marked halfway is withdrawn, and starts from 0 after release" {
+  with_video(100, _ => {
+    download_part("ann", video, 0, 4)
+    publish("rc2", ["!video/intro={video}", "world/map=map"])
+    for contents in [video, "never uploaded"] {
+      expect part("ann", contents, 4, 6) == "ERR unavailable"
+      expect part("ann", contents, 99, 1) == "ERR unavailable"
+    }
+
+    expect_report("ann", 4, useful: 0, wasted: 4)
+    expect_parts("ann", "preloading", [drop_line(video), fetch_line("map")])
+    expect have_first("ann", video, 4) == "ERR unsent"
+
+    release("rc2")
+    expect part("ann", video, 4, 6) == "ERR range"
+    expect_parts("ann", "released", [drop_line(video), fetch_line(video), fetch_line("map")])
+  })
+}
+
+test "a begun piece doesn't jump ahead of a steadier one, and an empty one needs no room" {
+  with_server(() => {
+    publish("rc1", ["world/map=map", "video/intro=old", "zero/stub="])
+    publish("rc2", ["world/map=map", "video/intro={video}", "zero/stub="])
+    _ = enroll("ann", 100)
+    download_part("ann", video, 0, 4)
+    expect send("ann", "ALLOWANCE 9") == "OK"
+    expect_parts("ann", "preloading", [fetch_line("map"), fetch_line(""), part_line(video, 4, 2)])
+    expect send("ann", "ALLOWANCE 6") == "OK"
+    expect_parts("ann", "preloading", [part_line("map", 0, 2), fetch_line("")])
+  })
+}
+
 test "a malformed request about parts closes the connection" {
   request = each(
     "HAVE {id(video)} 0",
@@ -995,6 +1111,8 @@ test "a malformed request about parts closes the connection" {
     "PART {id(video)} 0 1073741825",
     "PART {id(video)} 1073741825 1",
     "PART {id(video)} 0",
+    "PLAN part",
+    "PLAN parts 1",
   )
   with_video(100, _ => {
     reply = write_bytes("ann", "{request}\n", 1s)

@@ -11,7 +11,8 @@ import ./allowance { Allowance, NightlyBytes, UtcOffset }
 import ./fleet { Delivery }
 import ./holdings { PhoneId }
 import ./piece_files { OpenPiece, PieceFiles }
-import ./plans { Plan }
+import ./pieces { Part }
+import ./plans { Plan, PlanKind }
 import ./protocol { PhoneRequest }
 import ./refusal { Refusal }
 import ./state { State, database }
@@ -88,7 +89,7 @@ pub fn answer(
     :status => reply_in_turn(edit connection, id, () => describe_status(id))
     :report => reply_in_turn(edit connection, id, () => describe_report(id))
     :manifest => reply_in_turn(edit connection, id, () => list_manifest())
-    :plan => reply_in_turn(edit connection, id, () => withdraw_and_plan(id))
+    :plan(kind) => reply_in_turn(edit connection, id, () => withdraw_and_plan(id, kind))
     :fetch(digest, span) => {
       // Only a wanted piece's file is looked for, or a failure would show which others exist.
       size = database.state().catalog.size_if_wanted(digest) else fail Refusal.unavailable
@@ -149,10 +150,10 @@ fn list_manifest() -> Text {
   protocol.listing("OK", build.entries.map(entry => "{codec.hex(entry.digest)} {entry.path}"))
 }
 
-fn withdraw_and_plan(id: PhoneId) -> Text {
+fn withdraw_and_plan(id: PhoneId, kind: PlanKind) -> Text {
   loop {
     now = Clock.now()
-    plan = store.read_state(database.state(), state => plans.make(state, id, now))
+    plan = store.read_state(database.state(), state => plans.make(state, id, kind, now))
     if plan.to_withdraw.is_empty() { return list_plan(plan) }
 
     for digests in plan.to_withdraw.chunks(withdrawals_per_change) {
@@ -166,6 +167,15 @@ fn withdraw_and_plan(id: PhoneId) -> Text {
 
 fn list_plan(plan: Plan) -> Text {
   drops = plan.to_drop.map(digest => "DROP {codec.hex(digest)}")
-  fetches = plan.to_fetch.map(piece => "FETCH {codec.hex(piece.digest)} {piece.size}")
+  fetches = plan.to_fetch.map(part => request_for(part))
   protocol.listing(if plan.is_released { "OK released" } else { "OK preloading" }, drops + fetches)
+}
+
+fn request_for(part: Part) -> Text {
+  digest = codec.hex(part.piece.digest)
+  if part == part.piece.whole() {
+    "FETCH {digest} {part.length}"
+  } else {
+    "PART {digest} {part.offset} {part.length}"
+  }
 }

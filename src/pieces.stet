@@ -20,6 +20,8 @@ pub fn Piece.after(self, count: PieceSize) -> Part {
   Part { piece: self, offset: count, length: @size - count }
 }
 
+pub fn Piece.whole(self) -> Part { @after(0) }
+
 // The bytes of a piece that a phone asks for. They may not all be there.
 pub data Span { offset: PieceSize, length: PartSize }
 

@@ -1,33 +1,50 @@
 // Works out what a phone should delete and download next, and whether it's ready.
 import ./holdings { Holding, PhoneId }
-import ./pieces { Digest, Piece }
+import ./pieces { Digest, Part, Piece }
 import ./ranking { Ranking }
 import ./state { State }
+
+pub type PlanKind = whole_pieces | parts
 
 pub data Plan {
   is_released: Bool,
   to_withdraw: List<Digest>,  // These have to be withdrawn before the phone is told anything.
   to_drop: List<Digest>,
-  to_fetch: List<Piece>,
+  to_fetch: List<Part>,
 }
 
-pub fn make(state: State, id: PhoneId, now: Moment) -> Plan {
+pub fn make(state: State, id: PhoneId, kind: PlanKind, now: Moment) -> Plan {
   // Before release, a plan never offers a withheld piece.
   claim if state.catalog.is_valid() and not state.catalog.is_released() {
-    every piece in result.to_fetch { not state.catalog.withheld.has(piece.digest) }
+    every part in result.to_fetch { not state.catalog.withheld.has(part.piece.digest) }
   }
 
   // It's the ranking's choice for what's left of tonight's allowance, in the ranking's order.
   claim if not state.catalog.is_released() {
     left = state.fleet.allowance_of(id)?.left(now) else 0
-    result.to_fetch == choose(state.catalog.target().ranking, left, state.fleet.rows_of(id))
+    (ranking, holdings) = (state.catalog.target().ranking, state.fleet.rows_of(id))
+    result.to_fetch == match kind {
+      :whole_pieces => choose(ranking, left, holdings).map(piece => piece.whole())
+      :parts => choose_parts(ranking, left, holdings)
+    }
   }
 
-  // After release, it has every piece of the final build that the phone lacks.
+  // After release, it has every piece of the final build that the phone lacks, or what remains of
+  // it.
   claim if state.catalog.is_released() {
     every digest, size in state.catalog.target().sizes {
-      state.fleet.has_confirmed(id, digest) or result.to_fetch.has(Piece { digest, size })
+      offset = if kind is :parts { state.fleet.count_of(id, digest) } else { 0 }
+      state.fleet.has_confirmed(id, digest)
+        or result.to_fetch.any(
+          it => it.piece == Piece { digest, size }
+            and it.offset == offset
+            and it.length == size - offset
+        )
     }
+  }
+
+  claim if kind is :whole_pieces {
+    every part in result.to_fetch { part.offset == 0 and part.length == part.piece.size }
   }
 
   // Each piece that the phone shouldn't have is withdrawn, and is then listed until it's dropped.
@@ -44,15 +61,25 @@ pub fn make(state: State, id: PhoneId, now: Moment) -> Plan {
   is_released = state.catalog.is_released()
   unwanted =
     holdings.filter(it => it.stage is not :withdrawn and not state.catalog.wants(it.digest))
+  to_fetch = if is_released {
+    missing = state.fleet.missing(id, target.sizes)
+    match kind {
+      :whole_pieces => missing.map(part => part.piece.whole())
+      :parts => missing
+    }
+  } else {
+    budget = state.fleet.allowance(id).left(now)
+    match kind {
+      :whole_pieces => choose(target.ranking, budget, holdings).map(piece => piece.whole())
+      :parts => choose_parts(target.ranking, budget, holdings)
+    }
+  }
+
   Plan {
     is_released,
     to_withdraw: unwanted.map(it => it.digest),
     to_drop: holdings.filter(it => it.stage is :withdrawn).map(it => it.digest),
-    to_fetch: if is_released {
-      state.fleet.missing(id, target.sizes).map(part => part.piece)
-    } else {
-      choose(target.ranking, state.fleet.allowance(id).left(now), holdings)
-    },
+    to_fetch,
   }
 }
 
@@ -79,6 +106,25 @@ fn choose(ranking: Ranking, budget: Size, holdings: [Holding]) -> List<Piece> {
 
   held = Set.of(holdings.filter(it => it.stage is :held).map(it => it.digest))
   ranking.fill(budget, held).map(offer => Piece { digest: offer.digest, size: offer.size })
+}
+
+// Gives each piece in turn its remaining bytes, or as many as are left of the budget.
+fn choose_parts(ranking: Ranking, budget: Size, holdings: [Holding]) -> List<Part> {
+  by_digest = Map.of(holdings, it => (it.digest, it))
+  var parts = List<Part>(), left = budget
+  for offer in ranking.offers {
+    holding = by_digest.get(offer.digest)
+    if holding?.stage == :held { continue }
+
+    rest = Piece { digest: offer.digest, size: offer.size }.after(holding?.count else 0)
+    length = min(rest.length, left)
+    if length > 0 or offer.size == 0 {
+      parts.push(Part { ..rest, length })
+      left -= length
+    }
+  }
+
+  parts
 }
 
 spec fn is_as_steady(ranking: Ranking, piece: Piece, other: Piece) -> Bool {

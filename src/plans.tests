@@ -162,10 +162,10 @@ fn Launch.lose(edit self, who: Who, piece: Number) {
 
 // The phone deletes what it's told to at once, and doesn't tell the server.
 fn Launch.ask_for_plan(edit self, who: Who) -> Plan {
-  unwanted = make(@state, id_of(who), @now).to_withdraw
+  unwanted = make(@state, id_of(who), :whole_pieces, @now).to_withdraw
   expect @change(state => state.fleet.withdraw(state.catalog, id_of(who), unwanted))
 
-  plan = make(@state, id_of(who), @now)
+  plan = make(@state, id_of(who), :whole_pieces, @now)
   expect plan.to_withdraw.is_empty()
   for piece in 0..=4 {
     is_dropped = plan.to_drop.has(digest_of(piece))
@@ -183,7 +183,7 @@ fn Launch.follow_plan(edit self, who: Who) {
     if plan.to_drop.has(digest_of(piece)) { @lose(who, piece) }
   }
 
-  for piece in plan.to_fetch {
+  for piece in plan.to_fetch.map(part => part.piece) {
     expect @may_fetch(who, piece.size)
     @fetch(who, piece.size)
     @confirm(who, piece.size)

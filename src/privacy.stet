@@ -10,7 +10,7 @@ import ./catalog { Catalog }
 import ./fleet { Delivery }
 import ./holdings { PhoneId }
 import ./pieces { Digest, Span }
-import ./plans
+import ./plans { PlanKind }
 import ./refusal { Refusal }
 import ./state { State }
 
@@ -18,11 +18,16 @@ spec fn look_alike(one: State, other: State) -> Bool {
   one.catalog.looks_like(other.catalog) and one.fleet.looks_like(other.fleet)
 }
 
-pub fn plans_tell_nothing(one: State, other: State, id: PhoneId, now: Moment) -> ProofOnly<Bool>
-    fails nothing {
+pub fn plans_tell_nothing(
+  one: State,
+  other: State,
+  id: PhoneId,
+  kind: PlanKind,
+  now: Moment,
+) -> ProofOnly<Bool> fails nothing {
   claim result
 
-  (first, second) = (plans.make(one, id, now), plans.make(other, id, now))
+  (first, second) = (plans.make(one, id, kind, now), plans.make(other, id, kind, now))
   proof one.fleet.has_same_rows(other.fleet, id)
   prove if look_alike(one, other) { first.to_drop == second.to_drop }
   prove if look_alike(one, other) { first.to_withdraw == second.to_withdraw }

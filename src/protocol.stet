@@ -3,6 +3,7 @@ import ./allowance { NightlyBytes, UtcOffset }
 import ./builds { BuildName, Entry, EntryCount, PiecePath }
 import ./ledger { Report }
 import ./pieces { Digest, PartSize, PieceSize, Span, parse_digest }
+import ./plans { PlanKind }
 
 pub const max_line_size = 1_024
 
@@ -25,7 +26,7 @@ pub type StudioRequest =
 pub type PhoneRequest =
   | set_allowance(per_night: NightlyBytes)
   | status
-  | plan
+  | plan(PlanKind)
   | fetch(digest: Digest, span: Span?)      // No span means the whole piece.
   | have(digest: Digest, count: PartSize?)  // No count means the whole piece.
   | drop(Digest)
@@ -58,7 +59,8 @@ pub fn parse_phone_request(line: [u8]) -> PhoneRequest? {
   match (try line.utf8()).words().list() {
     ["ALLOWANCE", bytes] => :set_allowance(try NightlyBytes.of(try bytes.to_int()))
     ["STATUS"] => :status
-    ["PLAN"] => :plan
+    ["PLAN"] => :plan(:whole_pieces)
+    ["PLAN", "parts"] => :plan(:parts)
     ["MANIFEST"] => :manifest
     ["REPORT"] => :report
     ["FETCH", digest] => :fetch(try parse_digest(digest), none)
