@@ -1163,6 +1163,7 @@ data Round {
   files: [PieceNumber?; 5],
   marked: PathNumber?,
   downloaded: [PieceNumber; 2],
+  begun: PieceNumber,
   dropped: PieceNumber,
 }
 
@@ -1184,8 +1185,14 @@ fn Round.probe(self, phone: Str) -> Text {
     if @downloaded.has(at) { requests.append(["FETCH {id(piece)}", "HAVE {id(piece)}"]) }
   }
 
+  begun = few_pieces[@begun]
+  requests.append([part_line(begun, 0, 1), "HAVE {id(begun)} 1", "PLAN parts"])
   requests.append([drop_line(few_pieces[@dropped]), "STATUS", "REPORT", "ALLOWANCE 0"])
-  for piece in few_pieces { requests.append(["FETCH {id(piece)}", "HAVE {id(piece)}"]) }
+  for piece in few_pieces {
+    requests.append(["FETCH {id(piece)}", "HAVE {id(piece)}"])
+    requests.append([part_line(piece, 1, 1), "HAVE {id(piece)} 1"])
+  }
+
   send(phone, requests.join("\n"))
 }
 

@@ -4,10 +4,12 @@ import server/saved_state
 import ./allowance { Allowance }
 import ./builds { Build, Entry }
 import ./catalog
+import ./pieces { Span }
 import ./refusal { Refusal }
 
 // With so few, random steps often name the same piece. A piece's number is also its size.
 type Number = Int where 0 <= it <= 4
+type Length = Int where 1 <= it <= 5
 type Who = Int where 0 <= it <= 1
 data File { piece: Number, is_marked: Bool }
 
@@ -21,14 +23,26 @@ type Step =
   | ask_for_plan(Who)
   | follow_plan(Who)
 
+type PartStep =
+  | part(who: Who, piece: Number, offset: Number?, length: Length)  // No offset means the count.
+  | confirm_first(Who, Number, Length)
+  | follow_parts(who: Who, breaks_off: Bool)
+
 const per_night = 5
 const paths = ["art/a", "art/b", "code/c"]
 
-data Download { piece: Number, is_preload: Bool }
+// When a byte was downloaded.
+type Origin = preload | release
+
+// What a phone has of one piece, byte by byte.
+data OwnCopy {
+  stored: List<Origin> = [],
+  unconfirmed: List<Origin>? = none,  // The rest of the last download, if there has been one.
+  is_held: Bool = false,
+}
 
 data ModelPhone {
-  unconfirmed: List<Download> = [],
-  stored: List<Download> = [],
+  copies: List<OwnCopy> = List.filled(5, OwnCopy {}),
   sent_tonight: Int = 0,
   confirmed: Int = 0,
 }
@@ -72,13 +86,20 @@ fn Launch.is_wanted(self, piece: Number) -> Bool {
   @target.has(piece) and (@is_released or not @secrets.has(piece))
 }
 
-fn Launch.has_stored(self, who: Who, piece: Number) -> Bool {
-  @phones[who].stored.any(it => it.piece == piece)
+fn Launch.has_stored(self, who: Who, piece: Number) -> Bool { @phones[who].copies[piece].is_held }
+
+fn Launch.count(self, who: Who, piece: Number) -> Number { @phones[who].copies[piece].stored.size }
+
+fn Launch.lacks(self, who: Who, piece: Number) -> Bool {
+  @is_wanted(piece) and not @has_stored(who, piece)
+}
+
+fn Launch.fits(self, who: Who, bytes: Int) -> Bool {
+  @is_released or @phones[who].sent_tonight + bytes <= per_night
 }
 
 fn Launch.may_fetch(self, who: Who, piece: Number) -> Bool {
-  fits = @is_released or @phones[who].sent_tonight + piece <= per_night
-  @is_wanted(piece) and fits and not @has_stored(who, piece)
+  @lacks(who, piece) and @fits(who, piece)
 }
 
 fn Launch.publish(edit self, first: Number, second: Number?, third: File?) {
@@ -125,35 +146,53 @@ fn Launch.release(edit self, builds_back: Number) {
 }
 
 fn Launch.fetch(edit self, who: Who, piece: Number) {
-  now = @now
-  was_sent = @change(state => {
-    _ = state.fleet.start_delivery(state.catalog, id_of(who), digest_of(piece), none, now)
-  })
-
+  was_sent = @start_delivery(who, piece, none)
   expect was_sent == @may_fetch(who, piece)
   if not was_sent { return }
 
-  @phones[who].sent_tonight += piece
-  @phones[who].unconfirmed.retain(it => it.piece != piece)
-  @phones[who].unconfirmed.push(Download { piece, is_preload: not @is_released })
+  @delete(who, piece)
+  @receive(who, piece, piece)
 }
 
-fn Launch.confirm(edit self, who: Who, piece: Number) {
-  was_accepted = @change(state => state.fleet.confirm(id_of(who), digest_of(piece), none))
+fn Launch.part(edit self, who: Who, piece: Number, offset: Number, length: Length) {
+  was_sent = @start_delivery(who, piece, Span { offset, length })
+  is_in_range = offset == @count(who, piece) and offset + length <= piece
+  expect was_sent == (@lacks(who, piece) and is_in_range and @fits(who, length))
+  if was_sent { @receive(who, piece, length) }
+}
+
+fn Launch.start_delivery(edit self, who: Who, piece: Number, span: Span?) -> Bool {
+  now = @now
+  @change(state => {
+    _ = state.fleet.start_delivery(state.catalog, id_of(who), digest_of(piece), span, now)
+  })
+}
+
+fn Launch.receive(edit self, who: Who, piece: Number, length: Int) {
+  @phones[who].sent_tonight += length
+  origin: Origin = if @is_released { :release } else { :preload }
+  @phones[who].copies[piece].unconfirmed = List.filled(length, origin)
+}
+
+fn Launch.confirm(edit self, who: Who, piece: Number, count: Length?) {
+  was_accepted = @change(state => state.fleet.confirm(id_of(who), digest_of(piece), count))
   edit phone = @phones[who]
-  if phone.unconfirmed.find_where(it => it.piece == piece) is some(at) {
-    download = phone.unconfirmed.remove(at)
-    phone.stored.push(download)
-    if download.is_preload { phone.confirmed += piece }
+  edit own = phone.copies[piece]
+  end = count else piece
+  expect was_accepted == (own.unconfirmed is some(bytes) and end <= own.stored.size + bytes.size)
+  if not was_accepted { return }
+
+  edit unconfirmed = own.unconfirmed else return
+  while own.stored.size < end {
+    origin = unconfirmed.remove(0)
+    own.stored.push(origin)
+    if origin is :preload { phone.confirmed += 1 }
   }
 
-  expect was_accepted == @has_stored(who, piece)
+  if end == piece { own.is_held = true }
 }
 
-fn Launch.delete(edit self, who: Who, piece: Number) {
-  @phones[who].stored.retain(it => it.piece != piece)
-  @phones[who].unconfirmed.retain(it => it.piece != piece)
-}
+fn Launch.delete(edit self, who: Who, piece: Number) { @phones[who].copies[piece] = OwnCopy {} }
 
 fn Launch.lose(edit self, who: Who, piece: Number) {
   @delete(who, piece)
@@ -161,35 +200,95 @@ fn Launch.lose(edit self, who: Who, piece: Number) {
 }
 
 // The phone deletes what it's told to at once, and doesn't tell the server.
-fn Launch.ask_for_plan(edit self, who: Who) -> Plan {
-  unwanted = make(@state, id_of(who), :whole_pieces, @now).to_withdraw
+fn Launch.ask_for_plan(edit self, who: Who, kind: PlanKind) -> Plan {
+  unwanted = make(@state, id_of(who), kind, @now).to_withdraw
   expect @change(state => state.fleet.withdraw(state.catalog, id_of(who), unwanted))
 
-  plan = make(@state, id_of(who), :whole_pieces, @now)
+  plan = make(@state, id_of(who), kind, @now)
   expect plan.to_withdraw.is_empty()
   for piece in 0..=4 {
     is_dropped = plan.to_drop.has(digest_of(piece))
-    if @has_stored(who, piece) { expect is_dropped == not @is_wanted(piece) }
+    was_sent = @phones[who].copies[piece].unconfirmed is not none
+    if was_sent { expect is_dropped == not @is_wanted(piece) }
     if is_dropped { @delete(who, piece) }
   }
 
   plan
 }
 
-// All that's planned can be fetched, and then there's nothing more that could be.
-fn Launch.follow_plan(edit self, who: Who) {
-  plan = @ask_for_plan(who)
+// Asks for a plan, drops what it says to, and returns its downloads.
+fn Launch.begin_plan(edit self, who: Who, kind: PlanKind) -> List<Part> {
+  plan = @ask_for_plan(who, kind)
   for piece in 0..=4 {
     if plan.to_drop.has(digest_of(piece)) { @lose(who, piece) }
   }
 
-  for piece in plan.to_fetch.map(part => part.piece) {
+  plan.to_fetch
+}
+
+// All that's planned can be fetched, and then there's nothing more that could be.
+fn Launch.follow_plan(edit self, who: Who) {
+  for Part { piece, offset, length } in @begin_plan(who, :whole_pieces) {
+    expect offset == 0 and length == piece.size
     expect @may_fetch(who, piece.size)
     @fetch(who, piece.size)
-    @confirm(who, piece.size)
+    @confirm(who, piece.size, none)
   }
 
   for piece in 0..=4 { expect not @may_fetch(who, piece) }
+}
+
+// A plan in parts, as each piece's number, offset and length. The order is plain PLAN's.
+fn Launch.expected_parts(self, who: Who) -> List<(Int, Int, Int)> {
+  order = if @is_released {
+    make(@state, id_of(who), :whole_pieces, @now).to_fetch.map(part => part.piece.size)
+  } else {
+    @state.catalog.target().ranking.offers.map(offer => offer.size)
+  }
+
+  var parts = List<(Int, Int, Int)>(), planned = 0
+  for piece in order {
+    if not @lacks(who, piece) { continue }
+    var length = 0
+    while @count(who, piece) + length < piece and @fits(who, planned + 1) {
+      length += 1
+      planned += 1
+    }
+
+    if length > 0 or piece == 0 { parts.push((piece, @count(who, piece), length)) }
+  }
+
+  parts
+}
+
+// If the downloads break off, only the first byte of each is confirmed.
+fn Launch.follow_parts(edit self, who: Who, breaks_off: Bool) {
+  parts = @begin_plan(who, :parts)
+  expect parts.map(it => (Int(it.piece.size), Int(it.offset), Int(it.length)))
+    == @expected_parts(who)
+  for part in parts {
+    piece = part.piece.size
+    stored = copy @phones[who].copies[piece].stored
+    if part.length == piece {
+      @fetch(who, piece)
+    } else {
+      @part(who, piece, part.offset, part.length)
+    }
+
+    // It was granted, and the phone has kept every byte that it had confirmed.
+    own = @phones[who].copies[piece]
+    expect own.unconfirmed?.size == part.length and own.stored == stored
+    @confirm(
+      who,
+      piece,
+      Length.of(part.offset + if breaks_off { min(part.length, 1) } else { part.length }),
+    )
+  }
+
+  // No allowance is left over while there's anything to spend it on.
+  if not breaks_off and @fits(who, 1) {
+    for piece in 0..=4 { expect not @lacks(who, piece) }
+  }
 }
 
 fn Launch.check_statuses_and_reports(self) {
@@ -199,8 +298,16 @@ fn Launch.check_statuses_and_reports(self) {
     found = status(@state, id_of(who), @now)
     expect (found is :ready) == is_complete
     if not @is_released { expect found == :preloading(per_night - phone.sent_tonight) }
+    if @is_released and not is_complete {
+      lacking = Set.of(@target).keys().filter(piece => @lacks(who, piece))
+      expect found == :incomplete(lacking.size, lacking.sum(piece => piece - @count(who, piece)))
+    }
 
-    useful = phone.stored.filter(it => it.is_preload and @is_wanted(it.piece)).sum(it => it.piece)
+    var useful = 0
+    for piece, own in phone.copies {
+      if @is_wanted(piece) { useful += own.stored.count(origin => origin is :preload) }
+    }
+
     report = @state.fleet.report_on_phone(@state.catalog, id_of(who))
     expect (report.confirmed, report.useful) == (phone.confirmed, useful)
     expect report.wasted == phone.confirmed - useful
@@ -222,10 +329,20 @@ fn Launch.take_step(edit self, step: Step) {
       for edit phone in @phones { phone.sent_tonight = 0 }
     }
     :fetch(who, piece) => @fetch(who, piece)
-    :confirm(who, piece) => @confirm(who, piece)
+    :confirm(who, piece) => @confirm(who, piece, none)
     :lose(who, piece) => @lose(who, piece)
-    :ask_for_plan(who) => _ = @ask_for_plan(who)
+    :ask_for_plan(who) => _ = @ask_for_plan(who, :whole_pieces)
     :follow_plan(who) => @follow_plan(who)
+  }
+
+  @check_statuses_and_reports()
+}
+
+fn Launch.take_part_step(edit self, step: PartStep) {
+  match step {
+    :part(who, piece, offset, length) => @part(who, piece, offset else @count(who, piece), length)
+    :confirm_first(who, piece, count) => @confirm(who, piece, count)
+    :follow_parts(who, breaks_off) => @follow_parts(who, breaks_off)
   }
 
   @check_statuses_and_reports()
@@ -247,6 +364,32 @@ test "a launch agrees with the model, and ends with every phone ready" (
   for step in after_release { launch.take_step(step) }
   for who in 0..2 {
     launch.take_step(:follow_plan(who))
+    expect status(launch.state, id_of(who), launch.now) is :ready
+  }
+}
+
+test "so does a launch in which phones also download in parts" (
+  first: [Number; 2],
+  before_release: List<(Step, PartStep)>,
+  builds_back: Number,
+  after_release: List<(Step, PartStep)>,
+) {
+  set_time_limit(120s)
+  var launch = Launch()
+  launch.take_step(:publish(first[0], first[1], none))
+  for (step, part_step) in before_release {
+    if step is not :release(_) { launch.take_step(step) }
+    launch.take_part_step(part_step)
+  }
+
+  launch.take_step(:release(builds_back % launch.builds.size))
+  for (step, part_step) in after_release {
+    launch.take_step(step)
+    launch.take_part_step(part_step)
+  }
+
+  for who in 0..2 {
+    launch.take_part_step(:follow_parts(who, breaks_off: false))
     expect status(launch.state, id_of(who), launch.now) is :ready
   }
 }
