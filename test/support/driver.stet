@@ -36,6 +36,7 @@ pub fn launch(sizes: Sizes) {
     Text(token)
   })
 
+  var halfway = preload_halves(port, movie, sizes.largest_piece)
   call(port, "STUDIO {studio_token}", studio => {
     studio.send("PUT {id("unfinished")} {2 << 20}\n{"x".repeat(1 << 20)}")
     while not has_draft() { _ = tasks.sleep(10ms) }
@@ -47,8 +48,8 @@ pub fn launch(sizes: Sizes) {
   call(port, "STUDIO {studio_token}", studio => {
     publish(edit studio, "rc2", sizes, movie, first_piece: "patched")
     expect_reply(edit studio, "RELEASE rc2", "OK")
-    wasted = sizes.phones * "piece 0".size
-    confirmed = sizes.phones * preloaded
+    wasted = sizes.phones * "piece 0".size + "piece 0".size / 2
+    confirmed = sizes.phones * preloaded + halfway.preloaded
     report = "OK confirmed {confirmed} useful {confirmed - wasted} wasted {wasted}"
     expect_reply(edit studio, "REPORT", report)
   })
@@ -58,6 +59,13 @@ pub fn launch(sizes: Sizes) {
     expect_reply(edit phone, "STATUS", "OK ready")
     if list(edit phone, "MANIFEST").size != build_entries { panic("the manifest is incomplete") }
   }))
+
+  remainder = preloaded - halfway.preloaded - "piece 0".size.ceil_div(2)
+  call(port, "PHONE {halfway.token}", phone => {
+    downloaded = follow_parts(edit phone, edit halfway.hashes)
+    if downloaded != remainder + "patched".size + secret.size { panic("the wrong parts remained") }
+    expect_reply(edit phone, "STATUS", "OK ready")
+  })
 
   if exec.stop(server, :term, 10s) is not :exited(0) { panic("the server didn't stop cleanly") }
 }
@@ -168,8 +176,74 @@ fn follow_plan(edit phone: Connection) -> Int {
 pub fn download(edit phone: Connection, digest: Str, size: Int) -> Int {
   expect_reply(edit phone, "FETCH {digest}", "OK {size}")
   var hash = Sha256.new()
-  while hash.size() < size { hash.add(phone.read_some(size - hash.size())) }
+  read_into(edit phone, edit hash, size)
   if codec.hex(hash.digest()) != digest { panic("a piece arrived damaged") }
   expect_reply(edit phone, "HAVE {digest}", "OK")
   size
+}
+
+fn read_into(edit phone: Connection, edit hash: Sha256, length: Int) {
+  end = hash.size() + length
+  while hash.size() < end { hash.add(phone.read_some(end - hash.size())) }
+}
+
+// ## A phone that downloads in parts
+
+// In place of each begun piece's bytes, it keeps their hash so far.
+data Halfway { token: Text, preloaded: Int, hashes: Map<Text, Sha256> }
+
+// A new phone confirms the first half of every piece in its plan.
+fn preload_halves(port: net.Port, movie: Str, movie_size: Int) -> Halfway {
+  socket = net.connect("127.0.0.1", port)
+  var phone = listener.wrap_outgoing(socket.id(), 60s)
+  token = ask(edit phone, "ENROLL {1 << 40} 0").trim_prefix("OK ")
+
+  // A part may be as long as the largest piece. This one is never confirmed.
+  var whole = Sha256.new()
+  download_part(edit phone, movie, movie_size, edit whole)
+  if codec.hex(whole.digest()) != movie { panic("a part arrived damaged") }
+
+  var hashes = Map<Text, Sha256>(), preloaded = 0
+  for line in list(edit phone, "PLAN parts") {
+    ["FETCH", digest, size] = line.words().list() else panic("a plan had the line {line}")
+    half = (size.to_int() else panic("no size in {line}")) / 2
+    download_part(edit phone, digest, half, edit hashes.get_or_insert(digest, Sha256.new()))
+    expect_reply(edit phone, "HAVE {digest} {half}", "OK")
+    preloaded += half
+  }
+
+  resumed = list(edit phone, "PLAN parts").count(line => line.starts_with("PART "))
+  if resumed != hashes.size { panic("a begun piece wasn't resumed") }
+  Halfway { token, preloaded, hashes }
+}
+
+// Does what the plan says after release, and returns the number of bytes that it downloaded.
+fn follow_parts(edit phone: Connection, edit hashes: Map<Text, Sha256>) -> Int {
+  var downloaded = 0
+  for line in list(edit phone, "PLAN parts") {
+    match line.words().list() {
+      ["DROP", _] => expect_reply(edit phone, line, "OK")
+      ["FETCH", digest, size] => {
+        downloaded += download(edit phone, digest, size.to_int() else panic("no size in {line}"))
+      }
+      ["PART", digest, offset, remaining] => {
+        edit hash = hashes.get(digest) else panic("{line} is of a piece that wasn't begun")
+        if offset.to_int() != hash.size() { panic("{line} doesn't start at the count") }
+        length = remaining.to_int() else panic("no length in {line}")
+        download_part(edit phone, digest, length, edit hash)
+        if codec.hex(hash.digest()) != digest { panic("a piece's parts don't add up to it") }
+        expect_reply(edit phone, "HAVE {digest}", "OK")
+        downloaded += length
+      }
+      else => panic("a plan had the line {line}")
+    }
+  }
+
+  downloaded
+}
+
+// Gets the bytes that follow those in the hash, and adds them to it.
+fn download_part(edit phone: Connection, digest: Str, length: Int, edit hash: Sha256) {
+  expect_reply(edit phone, "PART {digest} {hash.size()} {length}", "OK {length}")
+  read_into(edit phone, edit hash, length)
 }
