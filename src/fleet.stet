@@ -117,6 +117,7 @@ pub fn Fleet.start_delivery(
   }
 
   claim if not catalog.wants(digest) { fails :unavailable }
+  claim if fails { identical(self, old self) }
 
   // Sending bytes doesn't confirm them. The phone can then confirm up to their end, and no further.
   claim if succeeds {
@@ -129,6 +130,10 @@ pub fn Fleet.start_delivery(
       and holding.sent_end == result.offset + result.length
       and holding.is_preload == not catalog.is_released()
   }
+
+  // No other holding changes, and nothing enters the reports.
+  claim @holdings.differs_only_at(old @holdings, (id, digest))
+  claim every other: PhoneId { @confirmed_by(other) == (old self).confirmed_by(other) }
 
   // A part wastes none of the preloaded bytes that the phone has, and starting over wastes all.
   spec preloaded_before = (old @holdings).row((id, digest))?.preloaded_bytes else 0
@@ -226,13 +231,21 @@ spec fn withdrawn_if(is_due: Bool, holding: Holding?) -> Holding? {
 
 // The phone no longer has this piece, because it was withdrawn or because it was lost.
 pub fn Fleet.drop(edit self, id: PhoneId, digest: Digest) {
-  claim not @has_confirmed(id, digest) and @has_same_allowances(old self)
+  claim not @has_confirmed(id, digest) and @count_of(id, digest) == 0
+  claim @has_same_allowances(old self)
 
   @set_holding(id, digest, none)
 }
 
 pub spec fn Fleet.rows_of(self, id: PhoneId) -> [Holding] {
   @holdings.entries().filter(row => row.0.0 == id).map(row => row.1)
+}
+
+// state.stet proves that every change keeps this true.
+pub spec fn Fleet.rows_repeat_keys(self) -> Bool {
+  every key: (PhoneId, Digest) {
+    if @holdings.row(key) is some(row) { (row.phone, row.digest) == key }
+  }
 }
 
 pub fn Fleet.holdings_of(self, id: PhoneId) -> List<Holding> {
@@ -295,7 +308,8 @@ pub fn Fleet.holds_only_what_was_sent(self, before: Fleet) -> Bool {
     holding = later else return true
     if holding.count == 0 and holding.stage is not :held { return true }
     was = earlier else return false
-    was.stage is not :withdrawn and was.size == holding.size and holding.count <= was.sent_end
+    if holding.stage is :held and holding.size != was.size { return false }
+    was.stage is not :withdrawn and holding.count <= was.sent_end
   })
 }
 

@@ -47,6 +47,14 @@ pub fn make(state: State, id: PhoneId, kind: PlanKind, now: Moment) -> Plan {
     every part in result.to_fetch { part.offset == 0 and part.length == part.piece.size }
   }
 
+  // A plan in parts never has a byte that the phone has confirmed, and leaves no gap after them.
+  claim if kind is :parts and state.fleet.rows_repeat_keys() {
+    every part in result.to_fetch {
+      not state.fleet.has_confirmed(id, part.piece.digest)
+        and part.offset == state.fleet.count_of(id, part.piece.digest)
+    }
+  }
+
   // Each piece that the phone shouldn't have is withdrawn, and is then listed until it's dropped.
   spec rows = state.fleet.rows_of(id)
   claim result.to_withdraw
@@ -110,15 +118,70 @@ fn choose(ranking: Ranking, budget: Size, holdings: [Holding]) -> List<Piece> {
 
 // Gives each piece in turn its remaining bytes, or as many as are left of the budget.
 fn choose_parts(ranking: Ranking, budget: Size, holdings: [Holding]) -> List<Part> {
+  claim result.sum(part => part.length) <= budget
+  claim every part in result {
+    ranking.offers.any(offer => offer.digest == part.piece.digest and offer.size == part.piece.size)
+  }
+
+  // A part carries on from what the phone has, and is only empty if nothing remains.
+  claim every part in result {
+    holdings.any(
+      it => it.digest == part.piece.digest and it.stage is not :held and it.count == part.offset
+    ) or (part.offset == 0 and holdings.all(it => it.digest != part.piece.digest))
+  }
+
+  claim every part in result {
+    part.offset + part.length <= part.piece.size
+      and (part.length > 0 or part.offset == part.piece.size)
+  }
+
+  // The steadiest pieces come first, whether or not they've been begun, and none comes twice.
+  claim every later in 0..result.size {
+    every earlier in 0..later {
+      is_as_steady(ranking, result[earlier].piece, result[later].piece)
+    }
+  }
+
+  claim if ranking.offers.all_distinct(offer => offer.digest) {
+    result.all_distinct(part => part.piece.digest)
+  }
+
+  // A ranked piece is left unfinished only if those that are at least as steady take the whole
+  // budget. So none is skipped for being too large.
+  claim every offer in ranking.offers {
+    piece = Piece { digest: offer.digest, size: offer.size }
+    holdings.any(it => it.digest == piece.digest and it.stage is :held)
+      or result.any(it => it.piece == piece and it.offset + it.length == piece.size)
+      or (piece.size > 0
+        and result.sum(it => if is_as_steady(ranking, it.piece, piece) { it.length } else { 0 })
+          == budget)
+  }
+
   by_digest = Map.of(holdings, it => (it.digest, it))
   var parts = List<Part>(), left = budget
-  for offer in ranking.offers {
+  for at, offer in ranking.offers {
+    invariant every part in parts {
+      any done in ranking.offers[..at] { done.digest == part.piece.digest }
+    }
+
+    invariant every part in parts {
+      every next in ranking.offers[at..] {
+        is_as_steady(ranking, part.piece, Piece { digest: next.digest, size: next.size })
+      }
+    }
+
+    invariant every later in 0..parts.size {
+      every earlier in 0..later {
+        is_as_steady(ranking, parts[earlier].piece, parts[later].piece)
+      }
+    }
+
     holding = by_digest.get(offer.digest)
     if holding?.stage == :held { continue }
 
     rest = Piece { digest: offer.digest, size: offer.size }.after(holding?.count else 0)
     length = min(rest.length, left)
-    if length > 0 or offer.size == 0 {
+    if length > 0 or rest.length == 0 {
       parts.push(Part { ..rest, length })
       left -= length
     }

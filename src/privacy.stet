@@ -75,7 +75,13 @@ pub fn fetching_tells_nothing(
 
   first = fetch(edit one, id, digest, span, now)
   second = fetch(edit other, id, digest, span, now)
-  proof_only(if look_alike(old one, old other) { first == second and look_alike(one, other) })
+  spec were_alike = look_alike(old one, old other)
+  prove if were_alike { first == second }
+  prove if were_alike {
+    every it: PhoneId { one.fleet.allowance_of(it) == other.fleet.allowance_of(it) }
+  }
+
+  proof_only(if were_alike { first == second and look_alike(one, other) })
 }
 
 // This is asked before a piece's file is opened, and again as it's being sent.

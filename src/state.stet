@@ -40,11 +40,14 @@ pub State is saved_state.Stored {
     // The tests that break a rule on purpose skip the proof. package.stet lets nothing else do so.
     if not tx.skips_proof {
       proved require if before.fleet.is_balanced() { after.fleet.is_balanced() }
+      proved require if before.fleet.rows_repeat_keys() { after.fleet.rows_repeat_keys() }
       proved require if before.catalog.is_valid() { after.catalog.is_valid() }
     }
   }
 }
 
 pub proof fn new_state_is_valid() {
-  claim State {}.fleet.is_balanced() and State {}.catalog.is_valid()
+  claim State {}.fleet.is_balanced()
+    and State {}.fleet.rows_repeat_keys()
+    and State {}.catalog.is_valid()
 }
