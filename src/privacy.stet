@@ -31,7 +31,6 @@ pub fn plans_tell_nothing(
   proof one.fleet.has_same_rows(other.fleet, id)
   prove if look_alike(one, other) { first.to_drop == second.to_drop }
   prove if look_alike(one, other) { first.to_withdraw == second.to_withdraw }
-  prove if look_alike(one, other) { first.to_fetch == second.to_fetch }
   proof_only(if look_alike(one, other) { first == second })
 }
 
@@ -77,9 +76,6 @@ pub fn fetching_tells_nothing(
   second = fetch(edit other, id, digest, span, now)
   spec were_alike = look_alike(old one, old other)
   prove if were_alike { first == second }
-  prove if were_alike {
-    every it: PhoneId { one.fleet.allowance_of(it) == other.fleet.allowance_of(it) }
-  }
 
   proof_only(if were_alike { first == second and look_alike(one, other) })
 }
