@@ -1,5 +1,5 @@
 # preload
-A TCP server that lets phones download most of a game before launch, while the studio is still changing it. It compares each candidate build with the last, fills every phone's nightly allowance with the pieces least likely to change, and withdraws obsolete ones. When the final build is named, it sends what remains and reports how much preloading was wasted.
+A TCP server that lets phones download most of a game before launch, while the studio is still changing it. It compares each candidate build with the last, fills every phone's nightly allowance with the pieces least likely to change, and withdraws obsolete ones. A phone can take a large piece in parts, across nights. When the final build is named, it sends what remains and reports how much preloading was wasted.
 
 ## Running it
     stet build
@@ -8,7 +8,7 @@ A TCP server that lets phones download most of a game before launch, while the s
 
 `STUDIO_TOKENS` is a comma-separated list of `name:token` pairs. The server doesn't speak TLS, so put a TLS proxy in front of it on any network that you don't trust. Back up the whole data folder, since the pieces are in data/pieces and not in the store.
 
-Data from the first version opens as it is. That version could lose track of a withheld file that was moved, and only its last candidate's marks are repaired, so check FORECAST after upgrading. You can't go back to it afterward. A path that an earlier version marked for being empty stays marked. A build that one accepted with both `maps` and `maps/1` can still be released, though phones can't install it, so publish a corrected one.
+Data from any earlier version opens as it is, with its holdings and totals. You can't go back to that version afterward, so take a backup first. The first version could lose track of a withheld file that was moved, and only its last candidate's marks are repaired, so check FORECAST after upgrading. A path that an earlier version marked for being empty stays marked. A build that one accepted with both `maps` and `maps/1` can still be released, though phones can't install it, so publish a corrected one.
 
 Once it's listening, here is a small launch in bash, with the studio on one connection and a phone on another:
 
@@ -38,6 +38,28 @@ phone STATUS                                          # OK ready
 studio REPORT                                         # OK confirmed 7 useful 5 wasted 2
 ```
 
+Here is a download that takes two nights, with the same helpers and a new data folder:
+
+```bash
+video=$(sha abcdefghij)
+studio "STUDIO $TOKEN"
+ask 3 "PUT $video 10\nabcdefghij"
+studio "BUILD rc1 1\n$video open video/intro"
+
+phone "ENROLL 6 60"                                   # OK and a token. The video doesn't fit in a night
+phone "PLAN parts"                                    # PART $video 0 6
+phone "PART $video 0 6"                               # OK 6, and abcdef
+phone "HAVE $video 6"
+phone STATUS                                          # OK preloading 0
+
+# The next night, the phone signs in with PHONE and its token. To try it now, make more room instead.
+phone "ALLOWANCE 12"
+phone "PLAN parts"                                    # PART $video 6 4
+phone "PART $video 6 4"                               # OK 4, and ghij
+phone "HAVE $video"                                   # once it has checked the digest of all ten bytes
+phone REPORT                                          # OK confirmed 10 useful 10 wasted 0
+```
+
 ## The protocol
 A request is one line of words. A *piece* is a file's bytes, and its *digest* is their SHA-256 in hex. A reply that ends with `n` below is followed by that many lines. A connection begins with one of these:
 
@@ -58,8 +80,11 @@ A request is one line of words. A *piece* is a file's bytes, and its *digest* is
 | A phone sends | Reply |
 |-|-|
 | `PLAN` | `OK preloading n` or `OK released n`, and lines of `DROP digest` and `FETCH digest size` to carry out in order |
+| `PLAN parts` | The same, but with `PART digest offset length` for anything less than a whole piece |
 | `FETCH digest` | `OK size`, and then the bytes. If the piece is cut or withheld meanwhile, the connection is reset |
+| `PART digest offset length` | `OK length`, and then those bytes. It stops as a FETCH does |
 | `HAVE digest`, once it has checked the digest and stored the piece | `OK` |
+| `HAVE digest count`, once it has stored the first `count` bytes | `OK` |
 | `DROP digest`, when it deletes or loses a piece | `OK` |
 | `ALLOWANCE bytes-a-night` | `OK` |
 | `STATUS` | `OK preloading bytes-left-tonight`, `OK incomplete pieces bytes` or `OK ready` |
@@ -69,6 +94,14 @@ A request is one line of words. A *piece* is a file's bytes, and its *digest* is
 A refusal is `ERR word`, and src/refusal.stet explains each word. `ERR down` means that the server couldn't read or save its data, so the request may or may not have taken effect, and can be sent again. The connection is closed after `bad`, `denied`, `busy` and `down`.
 
 A build has 1 to 50,000 files, a path at most 255 bytes, a piece at most 1 GiB, and an allowance at most 1 TiB. A build gets `ERR bad` if it repeats a path, or has a file where another needs a folder, as with `maps` and `maps/1`. A public address may enroll 600 phones a minute.
+
+### Parts
+A phone's *count* for a piece is how many of its first bytes it has confirmed. That's 0 at first, and again once the piece is dropped or withdrawn, or a FETCH of it is granted. A length or a count is 1 to 1 GiB, and an offset 0 to 1 GiB.
+
+- **PART** carries on from the count. Before release, its length is charged in full when it begins. Its refusals change nothing, and come in this order: `unavailable`, `held`, `range` if the offset isn't the count or the part would pass the piece's end, and `allowance`.
+- **HAVE** may follow a PART or a FETCH, even one that broke off, and never lowers the count. It gets `ERR unsent` if the piece wasn't sent, was dropped or withdrawn, or if the count passes the end of the last download that was granted. Either form can confirm the last byte, and only then is the piece held. So a phone checks the digest first, and sends DROP if it's wrong.
+- **`PLAN parts`** goes through the pieces in PLAN's order. It gives each its remaining bytes, or before release, as many as are left of tonight's allowance. A piece that gets none is left out, unless it's empty. Plain PLAN treats a begun piece as lacking, so a phone that follows it starts over, and the bytes that it had preloaded are wasted.
+- **STATUS** counts a begun piece among the pieces, with only its remaining bytes. **REPORT** counts preloaded bytes as soon as they're confirmed.
 
 ## The estimate
 A chance is that of surviving the next build. Each comparison of two builds adds an outcome to the record of every file and folder, and makes the earlier outcomes count a tenth less. A folder's outcome is the share of its files that survived.
@@ -88,23 +121,25 @@ So a new piece starts with its folder's chance, and its own history gradually ta
 - **At 50,000 pieces, the server makes about ten plans a second after release.** Have phones spread their first PLAN over time and retry after `ERR busy`, or cut the game into fewer pieces.
 
 ## What's proved
-- **Ready.** A phone's status is ready exactly when a final build has been named and the phone has confirmed every piece of it. STATUS is only answered with `OK ready` once that phone's status has been found to be ready. Only a piece that was fetched, and not withdrawn since, can become confirmed. That the phone really stored it is taken on its word.
-- **Withheld.** When a build is published, a file is withheld exactly when its path is marked or its bytes are withheld, and bytes only become withheld at a marked path. A path becomes marked if a build marks it, whatever it holds, or if it has withheld bytes that aren't empty, and in no other way. No mark is ever removed. Before release, no plan offers a withheld piece, and no fetch of one is granted. A download that's under way asks whether its piece is still wanted before each further write. That it asks the latest data, and so stops once the piece is marked or cut, is only tested. What's already in a buffer can't be called back.
-- **Secrecy.** Before release, a phone's plan, status, report and the outcome of its fetches are the same whatever is withheld, and it gets no manifest. Two builds with the same open files look the same to phones. That doesn't cover how long a reply takes, and a phone that has preloaded a piece can see that it was either cut or withheld. That the handlers send nothing but these answers is only tested.
-- **Allowance.** A fetch before release is charged in full. If the piece is open and the phone lacks it, the fetch is granted exactly when it fits what's left of the night's allowance. A request gets at most one piece, and only once its charge has been saved. Nothing is charged until a file has been opened. Confirming, dropping and withdrawing leave every allowance alone, and no change lowers what a phone has spent until a later night. A night runs from noon to noon, by the server's clock and the phone's time zone.
-- **Steadiest first.** The ranking has every open piece of the latest candidate, once, by its best chance. A plan before release fits what's left of the allowance, and lists the steadiest pieces first. It leaves out a piece only if the phone holds it, or if pieces at least as steady leave it no room. After release, it lists every piece that the phone lacks. The chances themselves, and the order of equal ones, are only tested.
+- **Ready.** A phone's status is ready exactly when a final build has been named and the phone has confirmed every piece of it. STATUS is only answered with `OK ready` once that phone's status has been found to be ready. The numbers in `OK incomplete` are only tested.
+- **Counts.** A phone can confirm bytes exactly when they don't pass the end of the last download that it was granted, and the piece hasn't been dropped or withdrawn since. Confirming never lowers the count, and the piece is held exactly when its last byte has been confirmed. A part is only granted at the count, so no byte can be skipped. That the bytes arrived, and that the phone stored them, is taken on its word.
+- **Resuming.** A plan in parts has no piece that the phone holds, and starts each of the others at its count. Granting a part keeps the count and the preloaded bytes, and a refused download changes nothing. Plain PLAN lists only whole pieces. That a plan's line says FETCH only for a whole piece, and that phones which use no parts get the replies that they always did, is only tested.
+- **Withheld.** When a build is published, a file is withheld exactly when its path is marked or its bytes are withheld, and bytes only become withheld at a marked path. A path becomes marked if a build marks it, whatever it holds, or if it has withheld bytes that aren't empty, and in no other way. No mark is ever removed. Before release, no plan offers a withheld piece, and no FETCH or PART of one is granted. A download that's under way asks whether its piece is still wanted before each further write. That it asks the latest data, and so stops once the piece is marked or cut, is only tested. What's already in a buffer can't be called back.
+- **Secrecy.** Before release, a phone's plans, status, report and the outcome of each FETCH or PART are the same whatever is withheld, and it gets no manifest. Two builds with the same open files look the same to phones. That doesn't cover how long a reply takes, and a phone that has preloaded a piece can see that it was either cut or withheld. That the handlers send nothing but these answers is only tested.
+- **Allowance.** A FETCH or a PART before release is charged for just its length, in full. If the piece is open, the phone lacks it and a part is in range, it's granted exactly when it fits what's left of the night's allowance. A request gets at most one download, and only once its charge has been saved. Nothing is charged until a file has been opened. Confirming, dropping and withdrawing leave every allowance alone, and no change lowers what a phone has spent until a later night. A night runs from noon to noon, by the server's clock and the phone's time zone.
+- **Steadiest first.** The ranking has every open piece of the latest candidate, once, by its best chance. A plan before release fits what's left of the allowance, and lists the steadiest pieces first. Plain PLAN leaves out a piece only if the phone holds it, or if pieces at least as steady leave it no room. A plan in parts leaves one unfinished only if pieces at least as steady, along with that one, take all that's left. After release, a plan lists every piece that the phone lacks, or in parts, all that remains of it. The chances themselves, and the order of equal ones, are only tested.
 - **Paths.** No newly published build repeats a path, or has a file where another of its files needs a folder. That check refuses no other build.
-- **Final.** Once the final build is named, neither its name nor its pieces can change, and no fetch of any other piece is granted.
-- **Reports.** Useful and wasted bytes add up exactly to the bytes confirmed, for one phone and for all. Every change keeps the running totals equal to what phones hold. Confirming a preload counts its bytes once, and the useful bytes are those of the preloads that are still held and still wanted.
+- **Final.** Once the final build is named, neither its name nor its pieces can change, and no FETCH or PART of any other piece is granted.
+- **Reports.** Useful and wasted bytes add up exactly to the bytes confirmed, for one phone and for all. Every change keeps the running totals equal to what phones hold. Newly confirmed bytes are counted once, and only if their download began before release. The useful bytes are the preloaded ones that phones still have, of pieces that are still wanted. Starting a piece over wastes the bytes that were preloaded of it.
 - **Enrolling.** A phone at a public address is only saved once the limit of 600 a minute has let it through. The counting is the server library's, and is only tested, as is which addresses share a count.
 - **Turns.** Apart from signing in and making a change, a phone's requests only read the disk's tables while they hold a place in line. One that gets no place is refused. How many places there are, that phones share them fairly, and that the refusal is `ERR busy` after a minute, is only tested.
 
 ### Where the proofs stop
-They're about calls that return, and take the store's tables and transactions on trust. Those on the totals, the ranking and the final build's pieces start from an empty data folder and follow every change, so they don't cover data that was damaged, or saved by an earlier version.
+They're about calls that return, and take the store's tables and transactions on trust. Those on the totals, the ranking, the final build's pieces and where a plan resumes start from an empty data folder and follow every change, so they don't cover data that was damaged, or saved by an earlier version.
 
 Every change is also checked against the rules in src/state.stet as the server runs, and isn't saved if it breaks one. Each report checks its totals again.
 
-The rest is only tested: the protocol and its tokens, that a piece's bytes are the right ones, that a withdrawal is saved before the phone is told, and that what was acknowledged survives a crash or a bad disk. src/plans.tests compares random launches with a plain model, and src/catalog.tests compares random builds with and without their empty stubs. That a stub opens with the history of a new file is only tested. src/main.tests runs the server on a simulated machine, where it also compares a phone's replies with and without the withheld files. test/launch.stet runs the built server, slow/largest.stet does so at the largest sizes, and test/crowd.stet with one phone on 200 connections.
+The rest is only tested: the protocol and its tokens, that the bytes of a piece or a part are the right ones, that an earlier version's holdings are converted correctly, that a withdrawal is saved before the phone is told, and that what was acknowledged survives a crash or a bad disk. src/plans.tests compares random launches, with parts and without, with a plain model, and src/catalog.tests compares random builds with and without their empty stubs. That a stub opens with the history of a new file is only tested. src/main.tests runs the server on a simulated machine, where it also compares a phone's replies with and without the withheld files. test/launch.stet runs the built server, slow/largest.stet does so at the largest sizes, and test/crowd.stet with one phone on 200 connections.
 
 ## Where things are
 - **main, talk, protocol, studio** and **phone** start the server and answer requests, and **piece_files** keeps the pieces' bytes.
