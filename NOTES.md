@@ -3,7 +3,7 @@
 ## Open questions
 SPEC.md is a brief, so these were decided without the owner.
 
-- **When has a byte been sent?** Once a FETCH or a PART that has it is granted. The server can't tell how much of a download arrived, so it takes the phone's word for any count up to that download's end, even if it broke off.
+- **What becomes of the night in which a phone changes its zone?** It runs on, with what's left of its allowance, to the first noon in the new zone that doesn't cut it short. Going by the new zone at once would let a phone hop zones for one allowance after another, against rule 4. So no night is shorter than 24 hours, and this one may be nearly 48. The price is that a change can cost up to a day of preloading, even a change of one hour for summer time.
 - **What is a piece?** The bytes at one path of a build, known by their SHA-256. The studio cuts its own files into pieces. Phones hold pieces by content, so a file that's moved or repeated is downloaded once.
 - **Can a mark be lifted before release?** No. It sticks to the path and the bytes, and passes to every path at which a build has withheld bytes that aren't empty. So a file stays withheld when later builds forget the mark, move it, copy it or edit it. The exceptions are under "Settled by the owner".
 - **What if a piece is marked after phones have preloaded it?** It's withdrawn in their next plan before release, and those bytes count as wasted. If release comes first and the piece is in the final build, they keep it, and it's useful. The server can't make a phone forget it.
@@ -27,13 +27,16 @@ SPEC.md is a brief, so these were decided without the owner.
 12. A piece is held only once every one of its bytes has been sent to that phone and confirmed.
 13. Following `PLAN parts` never downloads or charges again a byte that the phone has confirmed and still has.
 14. A phone that never sends PART, `PLAN parts` or a HAVE with a count gets the replies that it would if they didn't exist.
+15. Changing its zone costs a phone none of its pieces or counts, and changes no report.
+16. A phone that never sends ZONE, or sends only the zone that it has, gets the replies to its other requests that it would if ZONE didn't exist.
 
 ## Other rules
 - Empty bytes pass no mark to a path. Once any withheld file has been empty, every file is withheld for as long as it's empty. When an unmarked one gets bytes that aren't withheld, it's open, with the history of a new file.
 - Every FETCH or PART before release is charged to the allowance in full when it begins, even one that breaks off or is repeated. A piece whose file is missing or the wrong size gets `ERR down`, ahead of any refusal but `unavailable`. It isn't charged, and the studio mends it with another PUT.
 - Plain PLAN leaves a piece that's larger than a phone's allowance for release. After release there's no allowance.
 - Unused allowance isn't carried over. Changing the allowance, or setting the server's clock back, doesn't reset what was spent tonight.
-- A phone's time zone is fixed when it enrolls. Each ENROLL makes a new phone.
+- A night ends at the first noon, in the phone's latest zone, that's at least 24 hours after it began and later than its last download. So changes of zone don't pile up delays, and changing straight back undoes one. If that noon has already passed when a ZONE comes, the phone has its next allowance at once.
+- Each ENROLL makes a new phone.
 - The addresses of one IPv6 /48 share a limit on enrollments. A private address has none, since it's probably a proxy.
 - A connection is closed after five minutes without a request. When the server is full, a newcomer takes the place of a phone that has been silent for five seconds, or else gets `ERR busy`. The studio keeps its place once it has signed in.
 - STATUS, both kinds of PLAN, REPORT and MANIFEST wait in line: one at a time for a phone, and eight at a time for the server, with addresses taking turns. One that waits a minute for either gets `ERR busy`.
@@ -50,12 +53,14 @@ SPEC.md is a brief, so these were decided without the owner.
 - A build in which one path, followed by `/`, begins another gets `ERR bad`, ahead of `MISSING`. A file may become a folder in a later build. Such a build that's already saved can still be released, but sending it again gets `ERR bad`.
 
 ### Settled by the owner
-These stay as they are. README.md says what the studio can do about each.
+A byte has been sent once a FETCH or a PART that has it is granted. The server can't tell how much of a download arrived, so it takes the phone's word for any count up to that download's end, even if it broke off.
+
+These limits stay as they are. README.md says what the studio can do about each.
 
 - A withheld file that's moved and edited in one build has to be marked again. So does one that's moved while it's empty.
 - A placeholder that isn't empty, and that a withheld file shares, withholds every path that has it until release.
 - Marks in a build that gets `MISSING` count only once it's accepted.
-- A server clock that was wrongly ahead delays the next allowance of phones that enrolled or fetched then.
+- A server clock that was wrongly ahead delays the next allowance of phones that enrolled, fetched or changed their zone then.
 - Behind a proxy, the proxy has to limit enrollments and connections.
 - Damage that keeps a piece's size is only found by phones, and another PUT mends it.
 - At 50,000 pieces, the server makes about ten plans a second after release.
