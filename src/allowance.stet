@@ -10,33 +10,36 @@ pub type UtcOffset = Int where -12 * 60 <= it <= 14 * 60  // In minutes east of 
 pub type Allowance {
   pub readonly per_night: NightlyBytes,
   utc_offset: UtcOffset,
-  night: Int,  // The night that `spent` belongs to.
+  earliest_end: Int,  // Of the night that `spent` belongs to, in seconds since 1970.
   spent: NightlyBytes = 0,
 }
 
-pub Allowance is store.Row
-
 pub fn Allowance.new(per_night: NightlyBytes, utc_offset: UtcOffset, now: Moment) -> Allowance {
-  Allowance { per_night, utc_offset, night: night_at(now, utc_offset) }
+  Allowance { per_night, utc_offset, earliest_end: last_noon(now, utc_offset) + seconds_per_day }
 }
 
 // A night runs from noon to noon, so that a download isn't given a second allowance at midnight.
-fn night_at(now: Moment, utc_offset: UtcOffset) -> Int {
-  // Night n is the 24 hours from noon of day n, by the phone's clock.
-  claim 0 <= now.seconds() + utc_offset * 60 - (result * 24 + 12) * 3_600 < 24 * 3_600
+fn last_noon(now: Moment, utc_offset: UtcOffset) -> Int {
+  // It's 12:00 by the phone's clock, and less than 24 hours ago.
+  claim (result + utc_offset * 60).floor_mod(24 * 3_600) == 12 * 3_600
+  claim 0 <= now.seconds() - result < 24 * 3_600
 
-  (now.seconds() + utc_offset * 60 - seconds_per_day / 2).floor_div(seconds_per_day)
+  now.seconds() - (now.seconds() + utc_offset * 60 - seconds_per_day / 2).floor_mod(seconds_per_day)
 }
 
 // Only a later night starts afresh, so setting the clock back earns nothing.
+fn Allowance.has_new_night(self, now: Moment) -> Bool {
+  last_noon(now, @utc_offset) >= @earliest_end
+}
+
 pub fn Allowance.spent_tonight(self, now: Moment) -> NightlyBytes {
-  if night_at(now, @utc_offset) > @night { 0 } else { @spent }
+  if @has_new_night(now) { 0 } else { @spent }
 }
 
 pub fn Allowance.left(self, now: Moment) -> NightlyBytes {
   // All that hasn't been spent is there to use, and a later night has the whole allowance.
   claim result >= @per_night - @spent
-  claim if night_at(now, @utc_offset) > @night { result == @per_night }
+  claim if last_noon(now, @utc_offset) >= @earliest_end { result == @per_night }
 
   // The phone may have lowered its allowance to less than it has already been sent.
   max(@per_night - @spent_tonight(now), 0)
@@ -54,17 +57,48 @@ pub fn Allowance.spend(edit self, bytes: Size, now: Moment) {
   claim if succeeds and bytes > 0 { @spent_tonight(now) <= old @per_night }
 
   if bytes > @left(now) { fail Refusal.allowance }
-  @spent = @spent_tonight(now) + bytes
-  @night = max(@night, night_at(now, @utc_offset))
+  @catch_up(now)
+  @spent += bytes
+}
+
+// Moves on to the night that `now` is in.
+fn Allowance.catch_up(edit self, now: Moment) {
+  if @has_new_night(now) { self = Allowance(@per_night, @utc_offset, now) }
 }
 
 // Whether nothing that was spent has been forgotten before its night is over, and whatever has been
 // spent since was within the allowance.
 pub fn Allowance.keeps_spending_of(self, before: Allowance, now: Moment) -> Bool {
   if @utc_offset != before.utc_offset { return false }
-  if @night == before.night {
+  if @earliest_end == before.earliest_end {
     @spent == before.spent or before.spent < @spent <= before.per_night
   } else {
-    before.night < @night and @night == night_at(now, @utc_offset) and @spent <= before.per_night
+    before.has_new_night(now)
+      and @earliest_end == last_noon(now, before.utc_offset) + seconds_per_day
+      and @spent <= before.per_night
+  }
+}
+
+// From when nights were numbered. Night n was the 24 hours from noon of day n, by the phone's
+// clock, and no Moment is as much as 2^23 days from 1970.
+data AllowanceV1 {
+  per_night: NightlyBytes,
+  utc_offset: UtcOffset,
+  night: Int,
+  spent: NightlyBytes = 0,
+} where -(1 << 23) <= night <= 1 << 23
+
+pub AllowanceV1 is store.Row
+
+pub Allowance is store.Row {
+  version = 2
+
+  fn upgrade(take old: AllowanceV1) -> Allowance {
+    Allowance {
+      per_night: old.per_night,
+      utc_offset: old.utc_offset,
+      earliest_end: (old.night + 1) * seconds_per_day + seconds_per_day / 2 - old.utc_offset * 60,
+      spent: old.spent,
+    }
   }
 }

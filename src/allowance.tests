@@ -1,3 +1,4 @@
+import bytes
 import time
 
 fn at(text: Str) -> Moment { time.parse(text) else panic("that isn't a time") }
@@ -50,4 +51,13 @@ test "the rule on spending refuses a refund, an overdraft, and a night that hasn
     (Allowance { ..before, utc_offset: 840 }, today, false),
   )
   expect after.keeps_spending_of(before, now) == is_allowed
+}
+
+test "an allowance that was saved with a night's number keeps its zone, its night and its spending" {
+  (utc_offset, zone) = each((0, "Z"), (-720, "-12:00"), (330, "+05:30"), (840, "+14:00"))
+  var saved = List<u8>()
+  night = 20_827  // The 9th of January, 2027.
+  bytes.write_row(AllowanceV1 { per_night: 100, utc_offset, night, spent: 60 }, edit saved)
+  expect bytes.read_row<Allowance>(saved)
+    == Allowance { ..Allowance(100, utc_offset, at("2027-01-09T22:00:00{zone}")), spent: 60 }
 }
