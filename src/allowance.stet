@@ -10,7 +10,10 @@ pub type UtcOffset = Int where -12 * 60 <= it <= 14 * 60  // In minutes east of 
 pub type Allowance {
   pub readonly per_night: NightlyBytes,
   utc_offset: UtcOffset,
-  earliest_end: Int,  // Of the night that `spent` belongs to, in seconds since 1970.
+
+  // The night that `spent` belongs to ends at the first noon from this time on, in seconds since
+  // 1970. It's a noon itself, unless the zone has changed during that night.
+  earliest_end: Int,
   spent: NightlyBytes = 0,
 }
 
@@ -51,6 +54,14 @@ pub fn Allowance.set(edit self, per_night: NightlyBytes) {
   @per_night = per_night
 }
 
+// Tonight runs on to a noon in the new zone, and is never cut short. Otherwise a phone could have
+// one allowance after another, by naming a zone where it's nearly noon.
+pub fn Allowance.set_zone(edit self, utc_offset: UtcOffset, now: Moment) {
+  if utc_offset == @utc_offset { return }
+  @catch_up(now)
+  @utc_offset = utc_offset
+}
+
 pub fn Allowance.spend(edit self, bytes: Size, now: Moment) {
   claim succeeds == (bytes <= (old self).left(now))
   claim if succeeds { @spent_tonight(now) == (old self).spent_tonight(now) + bytes }
@@ -59,6 +70,9 @@ pub fn Allowance.spend(edit self, bytes: Size, now: Moment) {
   if bytes > @left(now) { fail Refusal.allowance }
   @catch_up(now)
   @spent += bytes
+
+  // If tonight is running on, no further change of zone may put these bytes in the next night.
+  @earliest_end = max(@earliest_end, now.seconds() + 1)
 }
 
 // Moves on to the night that `now` is in.
@@ -69,13 +83,13 @@ fn Allowance.catch_up(edit self, now: Moment) {
 // Whether nothing that was spent has been forgotten before its night is over, and whatever has been
 // spent since was within the allowance.
 pub fn Allowance.keeps_spending_of(self, before: Allowance, now: Moment) -> Bool {
-  if @utc_offset != before.utc_offset { return false }
-  if @earliest_end == before.earliest_end {
-    @spent == before.spent or before.spent < @spent <= before.per_night
-  } else {
-    before.has_new_night(now)
-      and @earliest_end == last_noon(now, before.utc_offset) + seconds_per_day
+  if @earliest_end == before.earliest_end and @spent == before.spent { return true }
+  if before.has_new_night(now) {
+    @earliest_end == last_noon(now, before.utc_offset) + seconds_per_day
       and @spent <= before.per_night
+  } else {
+    @earliest_end == max(before.earliest_end, now.seconds() + 1)
+      and (@spent == before.spent or before.spent < @spent <= before.per_night)
   }
 }
 
