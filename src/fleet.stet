@@ -1,7 +1,7 @@
 // The phones, and what each of them holds.
 import sha256
 import server/store
-import ./allowance { Allowance, NightlyBytes }
+import ./allowance { Allowance, NightlyBytes, UtcOffset }
 import ./catalog { Catalog }
 import ./holdings { Holding, PhoneId }
 import ./ledger { Books, ByteCount, Kept, Ledger, Report }
@@ -48,6 +48,15 @@ pub fn Fleet.set_allowance(edit self, id: PhoneId, per_night: NightlyBytes) {
   var phone = @phone(id)
   phone.allowance.set(per_night)
   @phones.put(id, phone)
+}
+
+pub fn Fleet.set_zone(edit self, id: PhoneId, utc_offset: UtcOffset, now: Moment) {
+  before = @phone(id)
+  var phone = before
+  phone.allowance.set_zone(utc_offset, now)
+
+  // An app sends its zone each time that it signs in, and then there's usually nothing to save.
+  if phone != before { @phones.put(id, phone) }
 }
 
 spec fn Fleet.has_same_allowances(self, before: Fleet) -> Bool {

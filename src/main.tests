@@ -4,9 +4,10 @@ import fake_net
 import net
 import sha256
 import tasks
+import time
 import server/scenarios {
-  close, day, kill, move_clock, power_loss, remove_file, set_disk_fault, start, wait, write_bytes,
-  write_bytes_until, write_file,
+  checkpoint, close, day, kill, move_clock, power_loss, remove_file, set_disk_fault, start, wait,
+  write_bytes, write_bytes_until, write_file,
 }
 
 with scenarios
@@ -1117,6 +1118,136 @@ test "a malformed request about parts closes the connection" {
   with_video(100, _ => {
     reply = write_bytes("ann", "{request}\n", 1s)
     expect reply.bytes() == "ERR bad\n" and reply.is_closed()
+  })
+}
+
+// ## Time zones
+
+const weekdays = ["Mon", "Tue", "Wed", "Thu", "Fri"]
+
+// Sets the server's clock to a time in UTC such as "Thu 10:00". They're all in one week.
+fn set_clock(to: Str) {
+  [weekday, hour] = to.words().list() else panic("that isn't a day and a time")
+  date = 11 + (weekdays.find(weekday) else panic("that isn't a weekday"))
+  moment = time.parse("2027-01-{date}T{hour}:00Z") else panic("that isn't a time")
+  move_clock(moment - Moment.from_ms(checkpoint().at))
+}
+
+// Like `with_video`, on Monday at 15:00, with ten bytes a night in this zone.
+fn with_zone(utc_offset: Int, scenario: fn(Str)) {
+  with_server(() => {
+    set_clock("Mon 15:00")
+    publish("rc1", video_and_map)
+    scenario(send("ann", "ENROLL 10 {utc_offset}").trim_prefix("OK "))
+  })
+}
+
+fn set_zone(phone: Str, utc_offset: Int) { expect send(phone, "ZONE {utc_offset}") == "OK" }
+
+fn expect_left(phone: Str, when: Str, bytes: Int) {
+  set_clock(when)
+  expect send(phone, "STATUS") == "OK preloading {bytes}"
+}
+
+fn fetch_video(phone: Str) { expect fetch(phone, video) == "OK 10\n{video}" }
+
+test "a phone that moves east has its nights there" {
+  with_zone(0, _ => {
+    set_zone("ann", 780)
+    set_clock("Thu 10:00")
+    fetch_video("ann")
+    for when in ["Thu 12:00", "Thu 22:59"] { expect_left("ann", when, 0) }
+    expect_left("ann", "Thu 23:00", 10)
+  })
+}
+
+test "so does one that moves west, and the last zone counts" {
+  with_zone(0, _ => {
+    for offset in [120, -480] { set_zone("ann", offset) }
+    set_clock("Thu 08:00")
+    fetch_video("ann")
+    for when in ["Thu 12:00", "Thu 19:59"] {
+      set_clock(when)
+      expect fetch("ann", "map") == "ERR allowance"
+    }
+
+    set_clock("Thu 20:00")
+    expect fetch("ann", "map") == "OK 3\nmap"
+    expect send("ann", "STATUS") == "OK preloading 7"
+  })
+}
+
+test "sending the same zone changes nothing" {
+  with_zone(60, _ => {
+    expect part("ann", video, 0, 4) == "OK 4\nabcd"
+    for _ in 0..2 { set_zone("ann", 60) }
+    expect send("ann", "STATUS") == "OK preloading 6"
+    expect_left("ann", "Tue 10:59", 6)
+    expect_left("ann", "Tue 11:00", 10)
+  })
+}
+
+test "a phone that changes its zone keeps its token, its pieces and its counts" {
+  with_zone(0, token => {
+    download("ann", "map")
+    download_part("ann", video, 0, 4)
+    set_clock("Thu 15:00")
+    reconnect(token)
+    set_zone("ann", 330)
+    for connection in ["ann", "studio"] { expect_report(connection, 7, useful: 7, wasted: 0) }
+    expect_parts("ann", "preloading", [part_line(video, 4, 6)])
+    expect fetch("ann", "map") == "ERR held"
+  })
+}
+
+test "a new zone survives a crash, and is only that phone's" {
+  with_zone(0, ann => {
+    bo = enroll("bo", 10)
+    set_zone("ann", 345)
+    kill()
+    start([])
+    reconnect(ann)
+    expect send("bo again", "PHONE {bo}") == "OK"
+
+    set_clock("Thu 05:00")
+    for phone in ["ann", "bo again"] { fetch_video(phone) }
+    for phone in ["ann", "bo again"] { expect_left(phone, "Thu 06:14", 0) }
+    expect_left("ann", "Thu 06:15", 10)
+    expect_left("bo again", "Thu 06:15", 0)
+    expect_left("bo again", "Thu 12:00", 10)
+  })
+}
+
+fn expect_bad(connection: Str, request: Str) {
+  reply = write_bytes(connection, "{request}\n", 1s)
+  expect reply.bytes() == "ERR bad\n" and reply.is_closed()
+}
+
+test "a zone that's malformed, or isn't a phone's, closes the connection and changes nothing" {
+  with_zone(0, token => {
+    for offset in [-720, 840, 0] { set_zone("ann", offset) }
+    for request in ["ZONE 841", "ZONE -721", "ZONE 1.5", "ZONE", "ZONE 60 60"] {
+      expect_bad("ann", request)
+      reconnect(token)
+    }
+
+    for connection in ["studio", "stranger"] { expect_bad(connection, "ZONE 60") }
+    set_clock("Thu 05:00")
+    fetch_video("ann")
+    expect_left("ann", "Thu 11:59", 0)
+    expect_left("ann", "Thu 12:00", 10)
+  })
+}
+
+test "after release, a zone makes no difference" {
+  with_zone(0, _ => {
+    release("rc1")
+    download("ann", "map")
+    set_zone("ann", 540)
+    expect send("ann", "STATUS") == "OK incomplete 1 10"
+    download("ann", video)
+    set_zone("ann", -300)
+    expect send("ann", "STATUS") == "OK ready"
   })
 }
 

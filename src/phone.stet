@@ -86,6 +86,13 @@ pub fn answer(
       database.change(rules.no_caller(), (state, _) => state.fleet.set_allowance(id, per_night))
       connection.send("OK\n")
     }
+    :set_zone(utc_offset) => {
+      database.change(
+        rules.no_caller(),
+        (state, tx) => state.fleet.set_zone(id, utc_offset, tx.now),
+      )
+      connection.send("OK\n")
+    }
     :status => reply_in_turn(edit connection, id, () => describe_status(id))
     :report => reply_in_turn(edit connection, id, () => describe_report(id))
     :manifest => reply_in_turn(edit connection, id, () => list_manifest())

@@ -3,8 +3,8 @@
 //
 // Each function does the same thing in two worlds that differ only in what's withheld. The replies
 // are the same, and the worlds still look alike afterward. phone.stet has to get its answers from
-// the calls that are made here, so add a function for any new one. HAVE, DROP and ALLOWANCE need
-// none, since they aren't given the catalog, and MANIFEST is always refused before release.
+// the calls that are made here, so add a function for any new one. HAVE, DROP, ALLOWANCE and ZONE
+// need none, since they aren't given the catalog, and MANIFEST is always refused before release.
 import ./builds { Build, BuildName }
 import ./catalog { Catalog }
 import ./fleet { Delivery }

@@ -25,6 +25,7 @@ pub type StudioRequest =
 
 pub type PhoneRequest =
   | set_allowance(per_night: NightlyBytes)
+  | set_zone(UtcOffset)
   | status
   | plan(PlanKind)
   | fetch(digest: Digest, span: Span?)      // No span means the whole piece.
@@ -58,6 +59,7 @@ pub fn parse_studio_request(line: [u8]) -> StudioRequest? {
 pub fn parse_phone_request(line: [u8]) -> PhoneRequest? {
   match (try line.utf8()).words().list() {
     ["ALLOWANCE", bytes] => :set_allowance(try NightlyBytes.of(try bytes.to_int()))
+    ["ZONE", minutes] => :set_zone(try UtcOffset.of(try minutes.to_int()))
     ["STATUS"] => :status
     ["PLAN"] => :plan(:whole_pieces)
     ["PLAN", "parts"] => :plan(:parts)
