@@ -1251,6 +1251,60 @@ test "after release, a zone makes no difference" {
   })
 }
 
+test "a phone can't have tonight's allowance again by naming a zone where noon has passed" {
+  with_zone(-720, _ => {
+    fetch_video("ann")
+    set_clock("Mon 23:30")
+    for offset in [840, -720, 0, 780, -690, 840] {
+      set_zone("ann", offset)
+      expect fetch("ann", "map") == "ERR allowance"
+    }
+  })
+}
+
+test "a phone that keeps naming a zone where it's nearly noon gets one allowance a day" {
+  with_zone(0, _ => {
+    fetch_video("ann")
+    var hours_with_downloads = List<Int>()
+    for hour in 15..87 {  // Since Monday began.
+      set_zone("ann", 11 * 60 - hour % 24 * 60)
+      move_clock(1h)
+      if fetch("ann", video) != "ERR allowance" { hours_with_downloads.push(hour + 1) }
+    }
+
+    expect hours_with_downloads == [36, 60, 84]
+  })
+}
+
+test "so does a phone that always leaves a zone before noon comes there" {
+  with_zone(0, _ => {
+    for weekday in ["Tue", "Wed", "Thu"] {
+      fetch_video("ann")
+      set_zone("ann", -360)
+      set_clock("{weekday} 09:00")
+      set_zone("ann", 360)
+      expect fetch("ann", video) == "ERR allowance"
+      set_clock("{weekday} 15:00")
+      set_zone("ann", 0)
+    }
+  })
+}
+
+test "connections that change a phone's zone and fetch at once share one allowance" {
+  with_zone(0, token => {
+    zones = [780, -720, 840]
+    for zone in zones { expect send("{zone}", "PHONE {token}") == "OK" }
+    set_clock("Mon 23:30")
+    replies = simulate(only: [], () => tasks.map(zones, zone => {
+      set_zone("{zone}", zone)
+      part("{zone}", video, 0, 4)
+    }))
+
+    expect replies.sorted() == ["ERR allowance", "OK 4\nabcd", "OK 4\nabcd"]
+    expect send("ann", "STATUS") == "OK preloading 2"
+  })
+}
+
 // ## What a phone can learn
 
 test "how a withheld file changes doesn't show in the order of a plan" {
@@ -1496,6 +1550,19 @@ test "whatever fails, an acknowledged count is kept, and a part that was sent ha
     if sent.starts_with("OK 3") { expect send("ann", "STATUS") == "OK preloading 93" }
     expect have_first("ann", video, 4) == "OK"
     for connection in ["ann", "studio"] { expect_report(connection, 4, useful: 4, wasted: 0) }
+  })
+}
+
+test "whatever fails, an acknowledged zone is kept, and so is what was spent" {
+  set_time_limit(120s)
+  with_zone(0, token => {
+    fetch_video("ann")
+    reply = simulate(() => send("ann", "ZONE 780"))
+
+    reconnect(token)
+    expect_left("ann", "Tue 11:59", 0)
+    if reply == "OK" { expect_left("ann", "Tue 22:59", 0) }
+    expect_left("ann", "Tue 23:00", 10)
   })
 }
 
