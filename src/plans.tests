@@ -11,6 +11,8 @@ import ./refusal { Refusal }
 type Number = Int where 0 <= it <= 4
 type Length = Int where 1 <= it <= 5
 type Who = Int where 0 <= it <= 1
+type Hours = Int where 0 <= it <= 30
+type Zone = Int where -12 <= it <= 14  // In hours east of UTC.
 data File { piece: Number, is_marked: Bool }
 
 type Step =
@@ -27,6 +29,9 @@ type PartStep =
   | part(who: Who, piece: Number, offset: Number?, length: Length)  // No offset means the count.
   | confirm_first(Who, Number, Length)
   | follow_parts(who: Who, breaks_off: Bool)
+
+// Hours pass, and then a phone sends its zone.
+data Trip { hours: Hours, who: Who, zone: Zone }
 
 const per_night = 5
 const paths = ["art/a", "art/b", "code/c"]
@@ -45,6 +50,20 @@ data ModelPhone {
   copies: List<OwnCopy> = List.filled(5, OwnCopy {}),
   sent_tonight: Int = 0,
   confirmed: Int = 0,
+  zone: Zone = 0,
+  night_began: Int = -12,  // These two are in hours since the launch began, at midnight.
+  last_download: Int = 0,
+}
+
+// A night ends at a noon that's at least 24 hours after it began, and later than its last download.
+fn ModelPhone.begin_nights_until(edit self, now: Int) {
+  for hour in @night_began..=now {
+    is_noon = (hour + @zone).floor_mod(24) == 12
+    if is_noon and hour >= @night_began + 24 and hour > @last_download {
+      @night_began = hour
+      @sent_tonight = 0
+    }
+  }
 }
 
 data Launch {
@@ -80,6 +99,14 @@ fn Launch.change(edit self, make_edit: fn(edit State) fails Refusal) -> Bool {
   expect tx.broken_rule is none
   @state = after
   true
+}
+
+fn Launch.hour(self) -> Int { @now.seconds() / 3_600 }
+
+fn Launch.pass(edit self, hours: Int) {
+  @now = @now + 1h * hours
+  hour = @hour()
+  for edit phone in @phones { phone.begin_nights_until(hour) }
 }
 
 fn Launch.is_wanted(self, piece: Number) -> Bool {
@@ -170,6 +197,7 @@ fn Launch.start_delivery(edit self, who: Who, piece: Number, span: Span?) -> Boo
 
 fn Launch.receive(edit self, who: Who, piece: Number, length: Int) {
   @phones[who].sent_tonight += length
+  @phones[who].last_download = @hour()
   origin: Origin = if @is_released { :release } else { :preload }
   @phones[who].copies[piece].unconfirmed = List.filled(length, origin)
 }
@@ -324,10 +352,7 @@ fn Launch.take_step(edit self, step: Step) {
   match step {
     :publish(first, second, third) => @publish(first, second, third)
     :release(builds_back) => @release(builds_back)
-    :next_night => {
-      @now = @now + 24h
-      for edit phone in @phones { phone.sent_tonight = 0 }
-    }
+    :next_night => @pass(24)
     :fetch(who, piece) => @fetch(who, piece)
     :confirm(who, piece) => @confirm(who, piece, none)
     :lose(who, piece) => @lose(who, piece)
@@ -345,6 +370,17 @@ fn Launch.take_part_step(edit self, step: PartStep) {
     :follow_parts(who, breaks_off) => @follow_parts(who, breaks_off)
   }
 
+  @check_statuses_and_reports()
+}
+
+fn Launch.take_trip(edit self, trip: Trip) {
+  @pass(trip.hours)
+  @check_statuses_and_reports()
+
+  now = @now
+  expect @change(state => state.fleet.set_zone(id_of(trip.who), trip.zone * 60, now))
+  @phones[trip.who].zone = trip.zone
+  @phones[trip.who].begin_nights_until(@hour())
   @check_statuses_and_reports()
 }
 
@@ -391,5 +427,25 @@ test "so does a launch in which phones also download in parts" (
   for who in 0..2 {
     launch.take_part_step(:follow_parts(who, breaks_off: false))
     expect status(launch.state, id_of(who), launch.now) is :ready
+  }
+}
+
+test "and one in which they change their zones" (
+  before_release: List<(Trip, Step, PartStep)>,
+  after_release: List<(Trip, Step)>,
+) {
+  set_time_limit(120s)
+  var launch = Launch()
+  launch.take_step(:publish(4, 3, File { piece: 2, is_marked: false }))
+  for (trip, step, part_step) in before_release {
+    launch.take_trip(trip)
+    if step is not :release(_) { launch.take_step(step) }
+    launch.take_part_step(part_step)
+  }
+
+  launch.take_step(:release(0))
+  for (trip, step) in after_release {
+    launch.take_trip(trip)
+    launch.take_step(step)
   }
 }

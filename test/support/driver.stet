@@ -32,6 +32,7 @@ pub fn launch(sizes: Sizes) {
     var phone = listener.wrap_outgoing(socket.id(), 60s)
     token = ask(edit phone, "ENROLL {1 << 40} 0").trim_prefix("OK ")
     if follow_plan(edit phone) != preloaded { panic("the wrong pieces were preloaded") }
+    for zone in [840, -720] { expect_reply(edit phone, "ZONE {zone}", "OK") }
     expect_reply(edit phone, "FETCH {id(secret)}", "ERR unavailable")
     Text(token)
   })
@@ -62,6 +63,7 @@ pub fn launch(sizes: Sizes) {
 
   remainder = preloaded - halfway.preloaded - "piece 0".size.ceil_div(2)
   call(port, "PHONE {halfway.token}", phone => {
+    expect_reply(edit phone, "ZONE 330", "OK")
     downloaded = follow_parts(edit phone, edit halfway.hashes)
     if downloaded != remainder + "patched".size + secret.size { panic("the wrong parts remained") }
     expect_reply(edit phone, "STATUS", "OK ready")
