@@ -1,4 +1,6 @@
 // How much a phone may be sent each night before release.
+part roaming
+
 import server/store
 import ./refusal { Refusal }
 
@@ -9,7 +11,7 @@ pub type UtcOffset = Int where -12 * 60 <= it <= 14 * 60  // In minutes east of 
 
 pub type Allowance {
   pub readonly per_night: NightlyBytes,
-  utc_offset: UtcOffset,
+  pub readonly utc_offset: UtcOffset,
 
   // The night that `spent` belongs to ends at the first noon from this time on, in seconds since
   // 1970. It's a noon itself, unless the zone has changed during that night.
@@ -57,6 +59,16 @@ pub fn Allowance.set(edit self, per_night: NightlyBytes) {
 // Tonight runs on to a noon in the new zone, and is never cut short. Otherwise a phone could have
 // one allowance after another, by naming a zone where it's nearly noon.
 pub fn Allowance.set_zone(edit self, utc_offset: UtcOffset, now: Moment) {
+  claim @utc_offset == utc_offset and @per_night == old @per_night
+  claim if utc_offset == old @utc_offset { identical(self, old self) }
+
+  // It takes nothing that's left of tonight's allowance, and forgets nothing that was spent before
+  // tonight was due to end.
+  claim @left(now) >= (old self).left(now)
+  claim every time: Moment {
+    if max(now, time).seconds() < old @earliest_end { @spent_tonight(time) == old @spent }
+  }
+
   if utc_offset == @utc_offset { return }
   @catch_up(now)
   @utc_offset = utc_offset
@@ -66,6 +78,13 @@ pub fn Allowance.spend(edit self, bytes: Size, now: Moment) {
   claim succeeds == (bytes <= (old self).left(now))
   claim if succeeds { @spent_tonight(now) == (old self).spent_tonight(now) + bytes }
   claim if succeeds and bytes > 0 { @spent_tonight(now) <= old @per_night }
+
+  // A new night lasts until the next noon in the phone's zone, and no longer.
+  claim if succeeds and (old self).has_new_night(now) {
+    every time: Moment {
+      @has_new_night(time) == (time.seconds() >= last_noon(now, @utc_offset) + 24 * 3_600)
+    }
+  }
 
   if bytes > @left(now) { fail Refusal.allowance }
   @catch_up(now)

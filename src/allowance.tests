@@ -112,3 +112,11 @@ test "an allowance that was saved with a night's number keeps its zone, its nigh
   expect bytes.read_row<Allowance>(saved)
     == Allowance { ..Allowance(100, utc_offset, at("2027-01-09T22:00:00{zone}")), spent: 60 }
 }
+
+test "a change of zone by a clock that was ahead earns nothing, and delays the next night" {
+  (today, ahead) = (at("2027-01-09T22:00:00Z"), at("2027-01-12T22:00:00Z"))
+  var allowance = Allowance(100, 60, today)
+  allowance.set_zone(0, ahead)
+  allowance.spend(100, today)
+  expect allowance.left(ahead) == 0 and allowance.left(at("2027-01-13T12:00:00Z")) == 100
+}

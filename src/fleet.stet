@@ -51,6 +51,15 @@ pub fn Fleet.set_allowance(edit self, id: PhoneId, per_night: NightlyBytes) {
 }
 
 pub fn Fleet.set_zone(edit self, id: PhoneId, utc_offset: UtcOffset, now: Moment) {
+  claim @allowance_of(id)?.utc_offset == utc_offset
+  claim @allowance_of(id)?.per_night == (old self).allowance_of(id)?.per_night
+  claim if (old self).allowance_of(id)?.utc_offset == utc_offset { identical(self, old self) }
+
+  // No token, holding or total changes, and nor does any other phone.
+  claim identical(self, Fleet { ..old self, phones: @phones })
+  claim @phones.differs_only_at(old @phones, id)
+  claim @phones.row(id)?.ledger == (old @phones).row(id)?.ledger
+
   before = @phone(id)
   var phone = before
   phone.allowance.set_zone(utc_offset, now)
