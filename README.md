@@ -8,7 +8,7 @@ A TCP server that lets phones download most of a game before launch, while the s
 
 `STUDIO_TOKENS` is a comma-separated list of `name:token` pairs. The server doesn't speak TLS, so put a TLS proxy in front of it on any network that you don't trust. Back up the whole data folder, since the pieces are in data/pieces and not in the store.
 
-Data from any earlier version opens as it is, with its holdings and totals. You can't go back to that version afterward, so take a backup first. The first version could lose track of a withheld file that was moved, and only its last candidate's marks are repaired, so check FORECAST after upgrading. A path that an earlier version marked for being empty stays marked. A build that one accepted with both `maps` and `maps/1` can still be released, though phones can't install it, so publish a corrected one.
+Data from any earlier version opens as it is, with its holdings, totals and time zones. You can't go back to that version afterward, so take a backup first. The first version could lose track of a withheld file that was moved, and only its last candidate's marks are repaired, so check FORECAST after upgrading. A path that an earlier version marked for being empty stays marked. A build that one accepted with both `maps` and `maps/1` can still be released, though phones can't install it, so publish a corrected one.
 
 Once it's listening, here is a small launch in bash, with the studio on one connection and a phone on another:
 
@@ -87,6 +87,7 @@ A request is one line of words. A *piece* is a file's bytes, and its *digest* is
 | `HAVE digest count`, once it has stored the first `count` bytes | `OK` |
 | `DROP digest`, when it deletes or loses a piece | `OK` |
 | `ALLOWANCE bytes-a-night` | `OK` |
+| `ZONE minutes-east-of-UTC` | `OK` |
 | `STATUS` | `OK preloading bytes-left-tonight`, `OK incomplete pieces bytes` or `OK ready` |
 | `MANIFEST`, after release | `OK n`, and `digest path` for each file of the final build |
 | `REPORT` | The same as the studio's, for this phone |
@@ -103,6 +104,11 @@ A phone's *count* for a piece is how many of its first bytes it has confirmed. T
 - **`PLAN parts`** goes through the pieces in PLAN's order. It gives each its remaining bytes, or before release, as many as are left of tonight's allowance. A piece that gets none is left out, unless it's empty. Plain PLAN treats a begun piece as lacking, so a phone that follows it starts over, and the bytes that it had preloaded are wasted.
 - **STATUS** counts a begun piece among the pieces, with only its remaining bytes. **REPORT** counts preloaded bytes as soon as they're confirmed.
 
+### Time zones
+A night runs from noon to noon in the phone's zone, which is -720 to 840 minutes east of UTC. An app can send ZONE each time that it signs in. The last one counts, and the zone that the phone already has changes nothing. The phone keeps its token, its bytes a night, its pieces and its counts. After release, a zone makes no difference.
+
+The night that's under way isn't cut short. It runs on, with what's left of its allowance, to the first noon in the new zone from when it would have ended. So a phone at UTC that sends `ZONE 780` on Monday at 15:00 UTC gets its next allowance on Tuesday at 23:00 UTC, which is noon in Auckland, and then every 24 hours.
+
 ## The estimate
 A chance is that of surviving the next build. Each comparison of two builds adds an outcome to the record of every file and folder, and makes the earlier outcomes count a tenth less. A folder's outcome is the share of its files that survived.
 
@@ -115,7 +121,7 @@ So a new piece starts with its folder's chance, and its own history gradually ta
 - **A mark can't follow every move.** A withheld file that's moved and edited in one build looks like a new file, and so does one that's moved while it's empty, once it has bytes. Mark it again in the build that moves it. It's safest to mark every secret in every build.
 - **A shared placeholder spreads a mark.** If a withheld file has a placeholder that isn't empty, every path that has the same bytes is withheld until release, whatever it holds later. Leave placeholders empty, or give withheld files their own. An empty file that isn't marked may show as withheld, but only until it has bytes.
 - **Marks in a build that gets `MISSING` count only once it's accepted.** Until then, phones can go on preloading a newly marked piece. Upload the pieces first, or to withhold one at once, publish the last candidate under a new name with the mark.
-- **A clock that was wrongly ahead delays allowances.** A phone that enrolled or fetched meanwhile gets no new allowance until the true date catches up. Keep the server's clock in sync, and check it before starting. Those phones still get everything at release.
+- **A clock that was wrongly ahead delays allowances.** A phone that enrolled, fetched or changed its zone meanwhile gets no new allowance until the true date catches up. Keep the server's clock in sync, and check it before starting. Those phones still get everything at release.
 - **Behind a proxy, the server sees only one address.** A private one may enroll any number of phones, which are never removed, and a public one gets 600 a minute in all. Callers that keep talking can also fill every connection, and keep the studio out. Have the proxy limit enrollments and connections.
 - **Damage that keeps a piece's size is only found by phones,** when they check its digest. PUT the piece again to mend it.
 - **At 50,000 pieces, the server makes about ten plans a second after release.** Have phones spread their first PLAN over time and retry after `ERR busy`, or cut the game into fewer pieces.
@@ -126,7 +132,8 @@ So a new piece starts with its folder's chance, and its own history gradually ta
 - **Resuming.** A plan in parts has no piece that the phone holds, and starts each of the others at its count. Granting a part keeps the count and the preloaded bytes, and a refused download changes nothing. Plain PLAN lists only whole pieces. That a plan's line says FETCH only for a whole piece, and that phones which use no parts get the replies that they always did, is only tested.
 - **Withheld.** When a build is published, a file is withheld exactly when its path is marked or its bytes are withheld, and bytes only become withheld at a marked path. A path becomes marked if a build marks it, whatever it holds, or if it has withheld bytes that aren't empty, and in no other way. No mark is ever removed. Before release, no plan offers a withheld piece, and no FETCH or PART of one is granted. A download that's under way asks whether its piece is still wanted before each further write. That it asks the latest data, and so stops once the piece is marked or cut, is only tested. What's already in a buffer can't be called back.
 - **Secrecy.** Before release, a phone's plans, status, report and the outcome of each FETCH or PART are the same whatever is withheld, and it gets no manifest. Two builds with the same open files look the same to phones. That doesn't cover how long a reply takes, and a phone that has preloaded a piece can see that it was either cut or withheld. That the handlers send nothing but these answers is only tested.
-- **Allowance.** A FETCH or a PART before release is charged for just its length, in full. If the piece is open, the phone lacks it and a part is in range, it's granted exactly when it fits what's left of the night's allowance. A request gets at most one download, and only once its charge has been saved. Nothing is charged until a file has been opened. Confirming, dropping and withdrawing leave every allowance alone, and no change lowers what a phone has spent until a later night. A night runs from noon to noon, by the server's clock and the phone's time zone.
+- **Allowance.** A FETCH or a PART before release is charged for just its length, in full. If the piece is open, the phone lacks it and a part is in range, it's granted exactly when it fits what's left of the night's allowance. A request gets at most one download, and only once its charge has been saved. Nothing is charged until a file has been opened. Confirming, dropping and withdrawing leave every allowance alone, and no change lowers what a phone has spent until a later night. A new night runs from noon to noon, by the server's clock and the phone's time zone, unless that zone changes.
+- **Zones.** Changing a phone's zone changes no token, piece, count or total, no other phone, and not its bytes a night. It takes away nothing that's left of tonight's allowance, and the same zone changes nothing at all. Whatever zones a phone names, it's charged no more in all than its largest allowance for each night that has begun in the zone where it enrolled. And if the server's clock doesn't go back, it has its whole allowance 48 hours after its last download. The exact noon at which a night that runs on ends, and that phones which keep their zone get the replies that they always did, is only tested.
 - **Steadiest first.** The ranking has every open piece of the latest candidate, once, by its best chance. A plan before release fits what's left of the allowance, and lists the steadiest pieces first. Plain PLAN leaves out a piece only if the phone holds it, or if pieces at least as steady leave it no room. A plan in parts leaves one unfinished only if pieces at least as steady, along with that one, take all that's left. After release, a plan lists every piece that the phone lacks, or in parts, all that remains of it. The chances themselves, and the order of equal ones, are only tested.
 - **Paths.** No newly published build repeats a path, or has a file where another of its files needs a folder. That check refuses no other build.
 - **Final.** Once the final build is named, neither its name nor its pieces can change, and no FETCH or PART of any other piece is granted.
@@ -139,10 +146,10 @@ They're about calls that return, and take the store's tables and transactions on
 
 Every change is also checked against the rules in src/state.stet as the server runs, and isn't saved if it breaks one. Each report checks its totals again.
 
-The rest is only tested: the protocol and its tokens, that the bytes of a piece or a part are the right ones, that an earlier version's holdings are converted correctly, that a withdrawal is saved before the phone is told, and that what was acknowledged survives a crash or a bad disk. src/plans.tests compares random launches, with parts and without, with a plain model, and src/catalog.tests compares random builds with and without their empty stubs. That a stub opens with the history of a new file is only tested. src/main.tests runs the server on a simulated machine, where it also compares a phone's replies with and without the withheld files. test/launch.stet runs the built server, slow/largest.stet does so at the largest sizes, and test/crowd.stet with one phone on 200 connections.
+The rest is only tested: the protocol and its tokens, that the bytes of a piece or a part are the right ones, that an earlier version's holdings and allowances are converted correctly, that a withdrawal is saved before the phone is told, and that what was acknowledged survives a crash or a bad disk. src/plans.tests compares random launches, with and without parts and changes of zone, against a plain model, and src/catalog.tests compares random builds with and without their empty stubs. That a stub opens with the history of a new file is only tested. src/main.tests runs the server on a simulated machine, where it also compares a phone's replies with and without the withheld files. test/launch.stet runs the built server, slow/largest.stet does so at the largest sizes, and test/crowd.stet with one phone on 200 connections.
 
 ## Where things are
 - **main, talk, protocol, studio** and **phone** start the server and answer requests, and **piece_files** keeps the pieces' bytes.
 - **catalog** has what the studio has published, with **builds, withheld, forecast** and **ranking**.
-- **fleet** has the phones, with **allowance, holdings** and **ledger**. **plans** says what each needs next.
+- **fleet** has the phones, with **allowance, holdings** and **ledger**. **plans** says what each needs next, and **roaming** proves what changing zones can't do.
 - **state** has the rules that every saved change has to follow, and **privacy** proves that phones learn nothing about what's withheld.
