@@ -127,26 +127,35 @@ So a new piece starts with its folder's chance, and its own history gradually ta
 - **At 50,000 pieces, the server makes about ten plans a second after release.** Have phones spread their first PLAN over time and retry after `ERR busy`, or cut the game into fewer pieces.
 
 ## What's proved
-- **Ready.** A phone's status is ready exactly when a final build has been named and the phone has confirmed every piece of it. STATUS is only answered with `OK ready` once that phone's status has been found to be ready. The numbers in `OK incomplete` are only tested.
-- **Counts.** A phone can confirm bytes exactly when they don't pass the end of the last download that it was granted, and the piece hasn't been dropped or withdrawn since. Confirming never lowers the count, and the piece is held exactly when its last byte has been confirmed. A part is only granted at the count, so no byte can be skipped. That the bytes arrived, and that the phone stored them, is taken on its word.
-- **Resuming.** A plan in parts has no piece that the phone holds, and starts each of the others at its count. Granting a part keeps the count and the preloaded bytes, and a refused download changes nothing. Plain PLAN lists only whole pieces. That a plan's line says FETCH only for a whole piece, and that phones which use no parts get the replies that they always did, is only tested.
-- **Withheld.** When a build is published, a file is withheld exactly when its path is marked or its bytes are withheld, and bytes only become withheld at a marked path. A path becomes marked if a build marks it, whatever it holds, or if it has withheld bytes that aren't empty, and in no other way. No mark is ever removed. Before release, no plan offers a withheld piece, and no FETCH or PART of one is granted. A download that's under way asks whether its piece is still wanted before each further write. That it asks the latest data, and so stops once the piece is marked or cut, is only tested. What's already in a buffer can't be called back.
-- **Secrecy.** Before release, a phone's plans, status, report and the outcome of each FETCH or PART are the same whatever is withheld, and it gets no manifest. Two builds with the same open files look the same to phones. That doesn't cover how long a reply takes, and a phone that has preloaded a piece can see that it was either cut or withheld. That the handlers send nothing but these answers is only tested.
-- **Allowance.** A FETCH or a PART before release is charged for just its length, in full. If the piece is open, the phone lacks it and a part is in range, it's granted exactly when it fits what's left of the night's allowance. A request gets at most one download, and only once its charge has been saved. Nothing is charged until a file has been opened. Confirming, dropping and withdrawing leave every allowance alone, and no change lowers what a phone has spent until a later night. A new night runs from noon to noon, by the server's clock and the phone's time zone, unless that zone changes.
-- **Zones.** Changing a phone's zone changes no token, piece, count or total, no other phone, and not its bytes a night. It takes away nothing that's left of tonight's allowance, and the same zone changes nothing at all. Whatever zones a phone names, it's charged no more in all than its largest allowance for each night that has begun in the zone where it enrolled. And if the server's clock doesn't go back, it has its whole allowance 48 hours after its last download. The exact noon at which a night that runs on ends, and that phones which keep their zone get the replies that they always did, is only tested.
-- **Steadiest first.** The ranking has every open piece of the latest candidate, once, by its best chance. A plan before release fits what's left of the allowance, and lists the steadiest pieces first. Plain PLAN leaves out a piece only if the phone holds it, or if pieces at least as steady leave it no room. A plan in parts leaves one unfinished only if pieces at least as steady, along with that one, take all that's left. After release, a plan lists every piece that the phone lacks, or in parts, all that remains of it. The chances themselves, and the order of equal ones, are only tested.
+- **Ready.** A phone is ready exactly when a final build has been named and the phone has confirmed every piece of it. STATUS never says `OK ready` otherwise.
+- **Counts.** A phone can confirm bytes up to the end of its last download of a piece, and no further. Confirming never lowers the count, and the piece is held exactly when its last byte is confirmed. A part has to start at the count, so no byte can be skipped. A withdrawn piece can't be confirmed until it's sent again. The same goes for a dropped piece, but there it's only proved that the count goes back to 0.
+- **Resuming.** A plan in parts leaves out the pieces that the phone holds, and starts the others at their counts. A part costs the phone none of the bytes that it has confirmed, and a refused download changes nothing. Plain PLAN lists only whole pieces.
+- **Withheld.** Before release, no plan offers a withheld piece, and no FETCH or PART of one is granted. A download that's under way checks before each further write that its piece is still wanted. That the check sees the latest build, and so stops the download, is only tested. Bytes that are already on their way can't be called back.
+- **Marks.** A path is marked when a build marks it, or when it has withheld bytes that aren't empty. Whatever a build puts at a marked path is withheld, wherever else those bytes are. Nothing else is marked or withheld, and no mark is ever removed.
+- **Secrecy.** Before release, a phone's plans, status, report and downloads depend on the open files, and not on the withheld ones. It gets no manifest. The proof doesn't cover how long a reply takes. A phone can also see that a piece which was open has gone, though not whether it was cut or withheld.
+- **Allowance.** Before release, a FETCH or a PART is charged exactly its length, and the charge is saved before any byte is sent. One that's otherwise in order is granted exactly when it fits what's left of the night's allowance. A request gets at most one download, and isn't charged if the piece's file can't be opened. Confirming, dropping and withdrawing cost nothing, and nothing is refunded during a night. A night runs from noon to noon in the phone's zone, unless that zone changes. That ENROLL and ALLOWANCE set the allowance which the phone asked for is only tested.
+- **Zones.** ZONE changes no token, piece, count or total, and no other phone. The phone keeps its bytes a night and what's left of tonight's allowance, and the same zone changes nothing at all. Hopping zones earns nothing: in all, a phone gets at most its largest allowance for each night that has begun in the zone where it enrolled. It has its whole allowance again within 48 hours of its last download, if the server's clock doesn't go back. At which noon the night of a change ends is only tested.
+- **Steadiest first.** Before release, a plan fits what's left of the allowance, and lists the steadiest pieces first. Plain PLAN skips an open piece that the phone lacks only if pieces at least as steady leave it no room. A plan in parts leaves a piece unfinished only if that piece and those at least as steady use up the allowance. After release, a plan lists everything that the phone lacks. Here "steadiest" means the highest estimated chance. The estimate itself, and the order of equal chances, are only tested.
 - **Paths.** No newly published build repeats a path, or has a file where another of its files needs a folder. That check refuses no other build.
 - **Final.** Once the final build is named, neither its name nor its pieces can change, and no FETCH or PART of any other piece is granted.
-- **Reports.** Useful and wasted bytes add up exactly to the bytes confirmed, for one phone and for all. Every change keeps the running totals equal to what phones hold. Newly confirmed bytes are counted once, and only if their download began before release. The useful bytes are the preloaded ones that phones still have, of pieces that are still wanted. Starting a piece over wastes the bytes that were preloaded of it.
-- **Enrolling.** A phone at a public address is only saved once the limit of 600 a minute has let it through. The counting is the server library's, and is only tested, as is which addresses share a count.
-- **Turns.** Apart from signing in and making a change, a phone's requests only read the disk's tables while they hold a place in line. One that gets no place is refused. How many places there are, that phones share them fairly, and that the refusal is `ERR busy` after a minute, is only tested.
+- **Reports.** Useful and wasted bytes add up exactly to the bytes confirmed, for one phone and for all. A confirmed byte is counted once, and only if its download began before release. The useful bytes are the preloaded ones that are still on record for a phone, of pieces that are still wanted. Starting a piece over wastes what was preloaded of it. That finishing a piece after release keeps its preloaded bytes useful is only tested.
+- **Enrolling.** A phone at a public address is enrolled only if the limit of 600 a minute lets it through. The counting, and which addresses share a count, are only tested.
+- **Turns.** STATUS, PLAN, REPORT and MANIFEST read the saved tables only during their turn in line, and a request that gets no turn is refused. The number of places, their fair sharing and the minute's wait are only tested.
 
 ### Where the proofs stop
-They're about calls that return, and take the store's tables and transactions on trust. Those on the totals, the ranking, the final build's pieces and where a plan resumes start from an empty data folder and follow every change, so they don't cover data that was damaged, or saved by an earlier version.
+The proofs are about the server's records. A phone's word is taken that it received and stored what it confirms. They also trust the store, and don't promise that every request gets an answer.
 
-Every change is also checked against the rules in src/state.stet as the server runs, and isn't saved if it breaks one. Each report checks its totals again.
+The proofs on the totals, what a plan offers, the final build's pieces and hopping zones start from an empty data folder. So they don't cover data that was damaged, or saved by an earlier version. As a further guard, the running server checks every change against the rules in src/state.stet, and doesn't save one that breaks them. Each report checks its totals again.
 
-The rest is only tested: the protocol and its tokens, that the bytes of a piece or a part are the right ones, that an earlier version's holdings and allowances are converted correctly, that a withdrawal is saved before the phone is told, and that what was acknowledged survives a crash or a bad disk. src/plans.tests compares random launches, with and without parts and changes of zone, against a plain model, and src/catalog.tests compares random builds with and without their empty stubs. That a stub opens with the history of a new file is only tested. src/main.tests runs the server on a simulated machine, where it also compares a phone's replies with and without the withheld files. test/launch.stet runs the built server, slow/largest.stet does so at the largest sizes, and test/crowd.stet with one phone on 200 connections.
+These are only tested:
+- Reading requests, checking tokens, and turning the proved answers into replies that say nothing more.
+- The numbers in a STATUS, the lines of a MANIFEST, and that a download has the right bytes.
+- That HAVE and DROP affect no other piece, and that a withdrawal is saved before the phone is told.
+- That an empty stub has the history of a new file once it stops being withheld.
+- That phones which use no parts, or keep their zone, get the replies that they always did.
+- That an earlier version's data is converted correctly, and that what was acknowledged survives a crash or a bad disk.
+
+src/plans.tests compares random launches, with and without parts and changes of zone, against a plain model, and src/catalog.tests compares random builds with and without their empty stubs. src/main.tests runs the server on a simulated machine, where it also compares a phone's replies with and without the withheld files. test/launch.stet runs the built server, slow/largest.stet does so at the largest sizes, and test/crowd.stet with one phone on 200 connections.
 
 ## Where things are
 - **main, talk, protocol, studio** and **phone** start the server and answer requests, and **piece_files** keeps the pieces' bytes.
