@@ -47,3 +47,28 @@ Four slips were made together in a scratch copy, and `stet prove` still passed. 
 - DROP ignores a download with a count of 0, so it can still be confirmed.
 - Confirming bytes that were sent after release turns the piece's preloaded bytes to waste.
 - `OK preloading` gives the whole allowance, whatever was spent.
+
+## 2027-01-09, a second look, at 8536c11
+No new bug was found in the program, but README.md's advice on backups isn't safe while the server is running. The bug above is still there.
+
+### For the owner to decide
+Each of these was seen to happen. NOTES.md or README.md names the last three, at least in part.
+
+- **A copy of a running server's folder may be no good as a backup.** README.md says "Back up the whole data folder", and doesn't say to stop the server. A copy that was made after stopping it had everything. The server's log points to `stet deploy backup`, which wasn't tried, and which by Stet's manuals leaves out a program's own files, such as the pieces.
+  - *It may not open.* With 24 phones downloading, and a kill and restart about every 20 seconds, 3 of 24 copies gave "the store's folder is damaged or incomplete", and exit code 4. Two of those came from a `cp -a` that succeeded and printed nothing. In a run with no restarts, all 90 copies opened.
+  - *It may open, and lack pieces.* While the studio published a small build every tenth of a second, a folder with 1 GiB of pieces was copied six times by `tar`. Each copy started, and offered a phone a piece that then got `ERR down`. Six copies by `cp -a` had the piece.
+- **A build can be released with a piece that the server has lost.** After one file was removed from data/pieces, the server started with no warning of it. A new BUILD with that piece got `OK`, and not `MISSING`, and RELEASE got `OK`. A phone's FETCH got `ERR down` and a closed connection, and its next plan began with the same piece. No phone can be ready until another PUT, and only the log tells the studio which piece to send.
+- **A clock that's briefly far ahead ends preloading for the phones that were active.** It was set a year ahead, and then put right. A phone that had fetched meanwhile, and one that had changed its zone, got no new allowance at any of the next three noons, and by the rule they wait a year. The studio has no request that mends it.
+- **A secret can be preloaded in two ways that README.md warns of.** A withheld story/end that became story/ending, with one byte added and no mark, was sent to a phone. So was a piece whose first mark came in a build that got `MISSING`. The owner has settled both.
+
+### What was tried
+The clock and the addresses were simulated, in tests that aren't committed. The rest was on the built server.
+
+- **The estimate,** against a model of README.md's formula, over 2,000 random builds with edits, moves, cuts and kills, in which no two files shared bytes. Every chance was within 0.02 of the model's, and every plan was in the right order, ties included.
+- **A wrong clock:** a year ahead, ten years behind, and 40 seconds back across noon. All went by the rules, except that in the last case STATUS gave 0 while a FETCH was granted from the new night's allowance.
+- **Public addresses.** The limit on enrolling held for 6to4 and for IPv4 written as IPv6, which shares the plain address's count. 100.64.0.1 and fd00::1 count as private.
+- **Failing writes,** by a limit on the size of files. PUT, BUILD, RELEASE, FETCH, HAVE and ZONE got `ERR down`, and nothing was charged. Reads went on, and the server recovered without a restart. Eleven kills under load lost no confirmation, in samples of up to 500 phones.
+- **Upgrades** from five earlier versions, partway through 30 random launches each, beside a server that stayed on the old one. For four, all 48,000 replies matched. For the first version, forecasts, plans and the useful bytes differed, as expected now that withheld files are tracked and counted apart. Each old version refused the upgraded data.
+- **Slow and crowded links:** a download and an upload that each took over five minutes, an idle connection, a phone that closes its sending side, and 160 phones asking for 32 MiB on a server with 256 file descriptors. The 95 that got a place got the right bytes, and the rest got `ERR busy`.
+- **Large sizes.** Twelve phones each fetched and confirmed 50,000 pieces, in 37 seconds in all. When a build cut all but one, their plans took up to 8 seconds, and another phone's STATUS waited 5. Builds of 50,000 withheld files, each with a 255-byte path and its own folder, work with `STET_MEMORY=512M`. With 256M, such a BUILD's connection is reset with no reply.
+- **Nearly every Unicode character in a path.** Beyond what NOTES.md lists, it refuses only marks of text direction, the line and paragraph separators, and 384 private-use characters.
