@@ -1408,6 +1408,74 @@ test "before release, a phone gets the replies that it would if no withheld file
   })
 }
 
+// ## Lost pieces
+
+const whole_game: List<Str> = [
+  "art/map=trees", "art/map2=trees", "code/main=v1", "!story/end=twist",
+]
+
+fn file_of(contents: Str) -> Text { "data/pieces/{id(contents)}" }
+
+// The reply that asks for these pieces.
+fn missing(pieces: [Str]) -> Text {
+  (["MISSING {pieces.size}"] + pieces.map(contents => id(contents))).join("\n")
+}
+
+test "a build with lost pieces gets MISSING until they're uploaded again, even if it's a repeat" {
+  with_server(() => {
+    publish("rc1", whole_game)
+    remove_file(file_of("trees"))
+    write_file(file_of("v1"), "v")
+    for name in ["rc2", "rc1"] {
+      expect send("studio", build_request(name, whole_game)) == missing(["trees", "v1"])
+    }
+
+    expect send("studio", "FORECAST").lines()[1..].map(line => line[..5]) == ["50.00"; 4]
+    expect send("studio", "RELEASE rc2") == "ERR unknown"
+    expect send("studio", build_request("rc1", ["art/map=trees"])) == "ERR exists"
+
+    expect put("trees") == "OK"
+    expect send("studio", build_request("rc2", whole_game)) == missing(["v1"])
+    expect put("v1") == "OK"
+    expect send("studio", build_request("rc2", whole_game)) == "OK"
+  })
+}
+
+test "a build isn't released while it has a lost piece, even a withheld one" {
+  with_server(() => {
+    publish("rc1", whole_game)
+    write_file(file_of("twist"), "twist!")
+    kill()
+    start([])
+    close("studio")
+    sign_in_studio()
+    reply = write_bytes("studio", "RELEASE rc1\n", 1s)
+    expect reply.bytes() == "{missing(["twist"])}\n" and not reply.is_closed()
+
+    _ = enroll("ann", 10)
+    expect send("ann", "STATUS") == "OK preloading 10"
+    expect fetch("ann", "twist") == "ERR unavailable"
+    expect send("studio", build_request("rc2", ["art/map=trees", "code/main=v1"])) == "OK"
+
+    expect put("twist") == "OK"
+    release("rc1")
+    expect send("ann", "STATUS") == "OK incomplete 3 12"
+  })
+}
+
+test "after release, sending the final build again finds its lost pieces" {
+  with_server(() => {
+    publish("rc1", whole_game)
+    release("rc1")
+    remove_file(file_of("trees"))
+    release("rc1")
+    expect send("studio", build_request("rc2", whole_game)) == "ERR released"
+    expect send("studio", build_request("rc1", whole_game)) == missing(["trees"])
+    expect put("trees") == "OK"
+    expect send("studio", build_request("rc1", whole_game)) == "OK"
+  })
+}
+
 // ## Failures
 
 // Signs the studio and the phone "ann" in again, since their connections may have been cut.
@@ -1458,7 +1526,7 @@ test "a piece whose file has been cut short isn't sent, until it's uploaded agai
   with_server(() => {
     publish("rc1", ["art=trees"])
     token = enroll("ann", 100)
-    write_file("data/pieces/{id("trees")}", "tre")
+    write_file(file_of("trees"), "tre")
     expect fetch("ann", "trees") == "ERR down"
     reconnect(token)
     expect put("trees") == "OK"
@@ -1471,7 +1539,7 @@ test "a piece whose file can't be sent costs no allowance, and can't be confirme
   with_server(() => {
     publish("rc1", ["art=trees"])
     token = enroll("ann", 5)
-    file = "data/pieces/{id("trees")}"
+    file = file_of("trees")
     if is_missing { remove_file(file) } else { write_file(file, "tre") }
     expect fetch("ann", "trees") == "ERR down"
 
