@@ -6,8 +6,8 @@ import sha256
 import tasks
 import time
 import server/scenarios {
-  checkpoint, close, day, kill, move_clock, power_loss, remove_file, set_disk_fault, start, wait,
-  write_bytes, write_bytes_until, write_file,
+  checkpoint, close, day, kill, move_clock, power_loss, read_file, remove_file, set_disk_fault,
+  start, wait, write_bytes, write_bytes_until, write_file,
 }
 
 with scenarios
@@ -1473,6 +1473,100 @@ test "after release, sending the final build again finds its lost pieces" {
     expect send("studio", build_request("rc1", whole_game)) == missing(["trees"])
     expect put("trees") == "OK"
     expect send("studio", build_request("rc1", whole_game)) == "OK"
+  })
+}
+
+// With so few, steps often name the same piece or build.
+const studio_pieces = ["", "v1", "trees"]
+
+type StudioPiece = Int where 0 <= it < 3
+type BuildNumber = Int where 0 <= it < 2
+type FileSize = Int where 0 <= it <= 6
+
+type StudioStep =
+  | put(StudioPiece)
+  | remove(StudioPiece)
+  | overwrite(StudioPiece, FileSize)
+  | build(BuildNumber, pieces: [StudioPiece; 3], is_marked: Bool)
+  | send_again(BuildNumber)
+  | release(BuildNumber)
+
+// What the studio has been told OK for. Each build is a list of files, in the order of paths.
+data Studio {
+  uploads: Set<Text> = Set(),
+  builds: Map<Int, List<Text>> = Map(),
+  final: BuildNumber? = none,
+}
+
+// The reply to a request for these files that isn't refused, going by what's on the disk now.
+fn Studio.verdict_on(self, files: [Text]) -> Text {
+  var needed = List<Str>()
+  for file in files {
+    contents = file.cut('=').1 else ""
+    is_whole = @uploads.has(contents) and read_file(file_of(contents))?.size == contents.size
+    if not is_whole { needed.push_unique(contents) }
+  }
+
+  if needed.is_empty() { "OK" } else { missing(needed) }
+}
+
+fn Studio.send_build(edit self, number: BuildNumber, files: [Text]) {
+  expected = match @builds.get(number) {
+    some(earlier) if earlier != files => "ERR exists"
+    none if @final is not none => "ERR released"
+    else => @verdict_on(files)
+  }
+
+  forecast = send("studio", "FORECAST")
+  expect send("studio", build_request("rc{number}", files.reversed().map(it => it[..]))) == expected
+  if expected == "OK" and not @builds.has(number) {
+    @builds[number] = files
+  } else {
+    expect send("studio", "FORECAST") == forecast
+  }
+}
+
+fn Studio.send_release(edit self, number: BuildNumber) {
+  expected = match (@final, @builds.get(number)) {
+    (some(final), _) => if final == number { "OK" } else { "ERR released" }
+    (none, none) => "ERR unknown"
+    (none, some(files)) => @verdict_on(files)
+  }
+
+  expect send("studio", "RELEASE rc{number}") == expected
+  if expected == "OK" { @final = number }
+  expect (send("ann", "MANIFEST") == "ERR early") == (@final is none)
+}
+
+fn Studio.take_step(edit self, step: StudioStep) {
+  match step {
+    :put(piece) => {
+      expect put(studio_pieces[piece]) == "OK"
+      @uploads.add(studio_pieces[piece])
+    }
+    :remove(piece) => remove_file(file_of(studio_pieces[piece]))
+    :overwrite(piece, size) => write_file(file_of(studio_pieces[piece]), "x".repeat(size))
+    :build(number, [a, b, c], is_marked) => {
+      last = "{if is_marked { "!" } else { "" }}c={studio_pieces[c]}"
+      @send_build(number, ["a={studio_pieces[a]}", "b={studio_pieces[b]}", last])
+    }
+    :send_again(number) => if @builds.get(number) is some(files) { @send_build(number, copy files) }
+    :release(number) => @send_release(number)
+  }
+}
+
+test "whatever happens to the files, the studio is told OK just when a build's pieces are whole" (
+  first: [StudioPiece; 3],
+  is_marked: Bool,
+  steps: [StudioStep; 12],
+) {
+  set_time_limit(120s)
+  with_server(() => {
+    _ = enroll("ann", 0)
+    var model = Studio {}
+    for piece in first { model.take_step(:put(piece)) }
+    model.take_step(:build(0, first, is_marked))
+    for step in steps { model.take_step(step) }
   })
 }
 
