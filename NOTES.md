@@ -29,10 +29,12 @@ SPEC.md is a brief, so these were decided without the owner.
 14. A phone that never sends PART, `PLAN parts` or a HAVE with a count gets the replies that it would if they didn't exist.
 15. Changing its zone costs a phone none of its pieces or counts, and changes no report.
 16. A phone that never sends ZONE, or sends only the zone that it has, gets the replies to its other requests that it would if ZONE didn't exist.
+17. No build is accepted, or newly named final, while one of its pieces is lost, which is while its file is missing or the wrong size.
 
 ## Other rules
 - Empty bytes pass no mark to a path. Once any withheld file has been empty, every file is withheld for as long as it's empty. When an unmarked one gets bytes that aren't withheld, it's open, with the history of a new file.
 - Every FETCH or PART before release is charged to the allowance in full when it begins, even one that breaks off or is repeated. A piece whose file is missing or the wrong size gets `ERR down`, ahead of any refusal but `unavailable`. It isn't charged, and the studio mends it with another PUT.
+- If the server can't find out whether a piece's file is there, a BUILD or a RELEASE that needs it gets `ERR down`.
 - Plain PLAN leaves a piece that's larger than a phone's allowance for release. After release there's no allowance.
 - Unused allowance isn't carried over. Changing the allowance, or setting the server's clock back, doesn't reset what was spent tonight.
 - A night ends at the first noon, in the phone's latest zone, that's at least 24 hours after it began and later than its last download. So changes of zone don't pile up delays, and changing straight back undoes one. If that noon has already passed when a ZONE comes, the phone has its next allowance at once.
@@ -48,7 +50,7 @@ SPEC.md is a brief, so these were decided without the owner.
 - Before release, a phone isn't told any path, and can't tell a withheld piece from one that doesn't exist. A piece that isn't in the final build is never sent after release.
 - A piece at several paths has the best of their chances, and equal chances go in the order of paths.
 - A file that's moved keeps its history. A file or a folder that's absent from a build loses its history. A file's folder is the one that it's directly in. A file that becomes withheld counts as cut from its folder, and starts a new history.
-- Sending a build again under the same name changes nothing, but the same files under a new name count as a build that everything survived.
+- Sending a build again under the same name changes nothing, even if it gets `MISSING`, but the same files under a new name count as a build that everything survived.
 - A build's name is 1 to 64 visible ASCII characters. A path is relative, and has no backslash, control character, empty name, `.` or `..`. Paths are compared as exact bytes, so a build may have both `a` and `A`.
 - A build in which one path, followed by `/`, begins another gets `ERR bad`, ahead of `MISSING`. A file may become a folder in a later build. Such a build that's already saved can still be released, but sending it again gets `ERR bad`.
 

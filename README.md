@@ -74,7 +74,7 @@ A request is one line of words. A *piece* is a file's bytes, and its *digest* is
 | `PUT digest size`, and then the bytes | `OK` |
 | `BUILD name n`, and then n lines of `digest open path` or `digest withheld path` | `OK`, or `MISSING n` and the digests to PUT before trying again |
 | `FORECAST` | `OK n`, and `percent open path` or `percent withheld path` for each file of the latest candidate |
-| `RELEASE name` | `OK`. Any published build can be named, and that can't be undone |
+| `RELEASE name` | `OK`, or `MISSING n` as for BUILD. Any published build can be named, and a release can't be undone |
 | `REPORT` | `OK confirmed bytes useful bytes wasted bytes`, over all phones |
 
 | A phone sends | Reply |
@@ -95,6 +95,14 @@ A request is one line of words. A *piece* is a file's bytes, and its *digest* is
 A refusal is `ERR word`, and src/refusal.stet explains each word. `ERR down` means that the server couldn't read or save its data, so the request may or may not have taken effect, and can be sent again. The connection is closed after `bad`, `denied`, `busy` and `down`.
 
 A build has 1 to 50,000 files, a path at most 255 bytes, a piece at most 1 GiB, and an allowance at most 1 TiB. A build gets `ERR bad` if it repeats a path, or has a file where another needs a folder, as with `maps` and `maps/1`. A public address may enroll 600 phones a minute.
+
+### Lost pieces
+A piece is *lost* while its file in data/pieces is missing or the wrong size. Phones get `ERR down` for it until another PUT mends it.
+
+- **BUILD** lists a lost piece under `MISSING`, as if it had never been uploaded. That includes a build that's sent again, even after release, so the studio can check one at any time.
+- **RELEASE** of a build with lost pieces, open or withheld, gets the same listing and releases nothing. Naming the final build again still gets `OK`.
+
+Each digest comes once, in the order of paths. The refusals `bad`, `exists`, `released` and `unknown` come ahead of `MISSING`.
 
 ### Parts
 A phone's *count* for a piece is how many of its first bytes it has confirmed. That's 0 at first, and again once the piece is dropped or withdrawn, or a FETCH of it is granted. A length or a count is 1 to 1 GiB, and an offset 0 to 1 GiB.
@@ -120,7 +128,7 @@ So a new piece starts with its folder's chance, and its own history gradually ta
 ## Limits, and what the studio can do
 - **A mark can't follow every move.** A withheld file that's moved and edited in one build looks like a new file, and so does one that's moved while it's empty, once it has bytes. Mark it again in the build that moves it. It's safest to mark every secret in every build.
 - **A shared placeholder spreads a mark.** If a withheld file has a placeholder that isn't empty, every path that has the same bytes is withheld until release, whatever it holds later. Leave placeholders empty, or give withheld files their own. An empty file that isn't marked may show as withheld, but only until it has bytes.
-- **Marks in a build that gets `MISSING` count only once it's accepted.** Until then, phones can go on preloading a newly marked piece. Upload the pieces first, or to withhold one at once, publish the last candidate under a new name with the mark.
+- **Marks in a build that gets `MISSING` count only once it's accepted.** Until then, phones can go on preloading a newly marked piece. Upload the pieces first, or to withhold one at once, publish the last candidate under a new name with the mark, leaving out any piece that's lost.
 - **A clock that was wrongly ahead delays allowances.** A phone that enrolled, fetched or changed its zone meanwhile gets no new allowance until the true date catches up. Keep the server's clock in sync, and check it before starting. Those phones still get everything at release.
 - **Behind a proxy, the server sees only one address.** A private one may enroll any number of phones, which are never removed, and a public one gets 600 a minute in all. Callers that keep talking can also fill every connection, and keep the studio out. Have the proxy limit enrollments and connections.
 - **Damage that keeps a piece's size is only found by phones,** when they check its digest. PUT the piece again to mend it.
@@ -137,6 +145,7 @@ So a new piece starts with its folder's chance, and its own history gradually ta
 - **Zones.** ZONE changes no token, piece, count or total, and no other phone. The phone keeps its bytes a night and what's left of tonight's allowance, and the same zone changes nothing at all. Hopping zones earns nothing: in all, a phone gets at most its largest allowance for each night that has begun in the zone where it enrolled. It has its whole allowance again within 48 hours of its last download, if the server's clock doesn't go back. At which noon the night of a change ends is only tested.
 - **Steadiest first.** Before release, a plan fits what's left of the allowance, and lists the steadiest pieces first. Plain PLAN skips an open piece that the phone lacks only if pieces at least as steady leave it no room. A plan in parts leaves a piece unfinished only if that piece and those at least as steady use up the allowance. After release, a plan lists everything that the phone lacks. Here "steadiest" means the highest estimated chance. The estimate itself, and the order of equal chances, are only tested.
 - **Paths.** No newly published build repeats a path, or has a file where another of its files needs a folder. That check refuses no other build.
+- **Lost pieces.** A build is accepted, or newly named final, only if each of its pieces has been uploaded, and its file was measured at the right size during that request. Measuring the files, and which digests `MISSING` lists, are only tested. A file can still be lost afterward.
 - **Final.** Once the final build is named, neither its name nor its pieces can change, and no FETCH or PART of any other piece is granted.
 - **Reports.** Useful and wasted bytes add up exactly to the bytes confirmed, for one phone and for all. A confirmed byte is counted once, and only if its download began before release. The useful bytes are the preloaded ones that are still on record for a phone, of pieces that are still wanted. Starting a piece over wastes what was preloaded of it. That finishing a piece after release keeps its preloaded bytes useful is only tested.
 - **Enrolling.** A phone at a public address is enrolled only if the limit of 600 a minute lets it through. The counting, and which addresses share a count, are only tested.
@@ -155,7 +164,7 @@ These are only tested:
 - That phones which use no parts, or keep their zone, get the replies that they always did.
 - That an earlier version's data is converted correctly, and that what was acknowledged survives a crash or a bad disk.
 
-src/plans.tests compares random launches, with and without parts and changes of zone, against a plain model, and src/catalog.tests compares random builds with and without their empty stubs. src/main.tests runs the server on a simulated machine, where it also compares a phone's replies with and without the withheld files. test/launch.stet runs the built server, slow/largest.stet does so at the largest sizes, and test/crowd.stet with one phone on 200 connections.
+src/plans.tests compares random launches, with and without parts and changes of zone, against a plain model, and src/catalog.tests compares random builds with and without their empty stubs. src/main.tests runs the server on a simulated machine, where it also compares a phone's replies with and without the withheld files, and the studio's with what's on a disk that's damaged at random. test/launch.stet runs the built server, slow/largest.stet does so at the largest sizes, and test/crowd.stet with one phone on 200 connections.
 
 ## Where things are
 - **main, talk, protocol, studio** and **phone** start the server and answer requests, and **piece_files** keeps the pieces' bytes.

@@ -2,7 +2,7 @@
 import server/store
 import ./builds { Build, BuildName, Entry }
 import ./forecast { Estimate, History }
-import ./pieces { Digest, PieceSize, empty_digest }
+import ./pieces { Digest, FileSizes, PieceSize, empty_digest }
 import ./ranking { Offer, Ranking }
 import ./refusal { Refusal }
 import ./withheld { Withheld }
@@ -17,7 +17,7 @@ pub data Target {
 }
 
 pub type Catalog {
-  // The pieces whose files are safely on disk.
+  // The pieces whose files were saved. One is lost while its file is missing or the wrong size.
   uploads: store.Table<Digest, PieceSize, store.OnDisk> = store.Table(),
   builds: store.Table<Text, Build, store.OnDisk> = store.Table(),
 
@@ -39,14 +39,17 @@ pub fn Catalog.record_upload(edit self, digest: Digest, size: PieceSize) {
   @uploads.put(digest, size)
 }
 
-// The pieces that have to be uploaded before a build can be published.
+// The pieces that have to be uploaded before a build can be published or released.
 pub data MissingPieces { digests: List<Digest> }
 
 // Makes this build the latest candidate. A repeat of an earlier request changes nothing.
-pub fn Catalog.publish(edit self, name: BuildName, build: Build) {
+pub fn Catalog.publish(edit self, name: BuildName, build: Build, file_sizes: FileSizes) {
   proved require build.has_distinct_paths() and build.leaves_room_for_folders()
 
   spec is_new = not (old self).has_build(name)
+
+  // No build is accepted while one of its pieces is lost, even if it's a repeat.
+  claim if succeeds { @has_whole_pieces(build, file_sizes) }
 
   // From the moment that a new build is published, a file is withheld if the build marks it, or if
   // its path was marked before.
@@ -118,11 +121,12 @@ pub fn Catalog.publish(edit self, name: BuildName, build: Build) {
 
   if @builds.get(name) is some(earlier) {
     if earlier != build { fail Refusal.exists }
+    _ = @sizes_in(build, file_sizes)  // This is how the studio checks for lost pieces.
     return
   }
 
   if @is_released() { fail Refusal.released }
-  sizes = @sizes_in(build)
+  sizes = @sizes_in(build, file_sizes)
   @builds.insert(name, build)
 
   // Data from the first version may have withheld files in the open history, at unmarked paths.
@@ -166,18 +170,28 @@ fn offer_for(estimate: Estimate, size: PieceSize) -> Offer {
 }
 
 // Names any published build as the final one. Naming it again changes nothing.
-pub fn Catalog.release(edit self, name: BuildName) {
+pub fn Catalog.release(edit self, name: BuildName, file_sizes: FileSizes) {
   // The named build's pieces become the target.
   claim if succeeds and not (old self).is_released() {
     @final_name == name and @targets_build(name)
   }
 
-  if @final_name == name { return }
-  if @is_released() { fail Refusal.released }
-  build = @builds.get(name) else fail Refusal.unknown
-  sizes = @sizes_in(build) catch _ { panic("a published build's pieces are never removed") }
+  // None of them is lost.
+  claim if succeeds and not (old self).is_released() {
+    @builds.row(name) is some(named) and @has_whole_pieces(named, file_sizes)
+  }
+
+  build = @build_to_release(name) else return
+  sizes = @sizes_in(build, file_sizes)
   @targets.put(only_row, Frozen.of(Target { sizes, ranking: Ranking.of([]) }))
   @final_name = name
+}
+
+// Returns none if that build is already the final one.
+pub fn Catalog.build_to_release(self, name: BuildName) -> Build? {
+  if @final_name == name { return none }
+  if @is_released() { fail Refusal.released }
+  @builds.get(name) else fail Refusal.unknown
 }
 
 pub fn Catalog.is_released(self) -> Bool { @final_name is not none }
@@ -216,6 +230,15 @@ spec fn Catalog.is_secret(self, digest: Digest) -> Bool {
 // Only the first version's data can have a secret in this history.
 spec fn Catalog.had_secret_at(self, path: Text) -> Bool {
   any file in @saved_history().estimates() { file.path == path and @is_secret(file.digest) }
+}
+
+// Whether the piece has been uploaded, and isn't lost.
+spec fn Catalog.is_whole(self, digest: Digest, file_sizes: FileSizes) -> Bool {
+  @uploaded_size(digest) is some(size) and file_sizes.get(digest) is some(found) and found == size
+}
+
+spec fn Catalog.has_whole_pieces(self, build: Build, file_sizes: FileSizes) -> Bool {
+  every entry in build.entries { @is_whole(entry.digest, file_sizes) }
 }
 
 // Whether phones are working toward every piece of this build, and no other.
@@ -271,7 +294,8 @@ pub fn Catalog.estimates(self) -> List<Estimate> {
   (open + hidden).sorted_by(estimate => estimate.path[..])
 }
 
-fn Catalog.sizes_in(self, build: Build) -> Map<Digest, PieceSize> {
+fn Catalog.sizes_in(self, build: Build, file_sizes: FileSizes) -> Map<Digest, PieceSize> {
+  claim succeeds == @has_whole_pieces(build, file_sizes)
   claim if succeeds {
     (every entry in build.entries { result.has(entry.digest) }) and every digest, size in result {
       @uploads.row(digest) == size and build.entries.any(entry => entry.digest == digest)
@@ -281,8 +305,8 @@ fn Catalog.sizes_in(self, build: Build) -> Map<Digest, PieceSize> {
   var sizes = Map<Digest, PieceSize>(), missing = Set<Digest>()
   for entry in build.entries {
     match @uploads.get(entry.digest) {
-      some(size) => sizes[entry.digest] = size
-      none => _ = missing.add(entry.digest)
+      some(size) if file_sizes.get(entry.digest) == size => sizes[entry.digest] = size
+      else => _ = missing.add(entry.digest)
     }
   }
 

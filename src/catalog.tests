@@ -6,16 +6,25 @@ fn build_with(path: PiecePath, contents: u8, is_withheld: Bool = false) -> Build
   Build { entries: [Entry { path, digest: [contents; 32], is_withheld }] }
 }
 
+// What's on a disk that has lost none of the build's pieces.
+fn Catalog.intact_sizes(self, build: Build) -> FileSizes {
+  Map.of(build.entries, it => (it.digest, Int(@uploads.get(it.digest) else panic("not uploaded"))))
+}
+
+fn Catalog.publish_intact(edit self, name: BuildName, build: Build) {
+  @publish(name, build, @intact_sizes(build))
+}
+
 test "a withheld file that was moved under the first version stays withheld when it's edited" {
   var catalog = Catalog()
   for contents in [u8(1), 2] { catalog.record_upload([contents; 32], 10) }
-  catalog.publish("rc1", build_with("ending", 1, is_withheld: true))
+  catalog.publish_intact("rc1", build_with("ending", 1, is_withheld: true))
 
   // That version kept one history, and didn't mark the path that withheld bytes were moved to.
   catalog.history.put(only_row, History().after(build_with("finale", 1)))
   catalog.withheld_history.remove(only_row)
 
-  catalog.publish("rc2", build_with("finale", 2))
+  catalog.publish_intact("rc2", build_with("finale", 2))
   expect not catalog.wants([2; 32])
 }
 
@@ -25,11 +34,11 @@ test "a stub that the first version withheld for being empty is a new file once 
   var catalog = Catalog()
   catalog.record_upload(stub.digest, 0)
   catalog.record_upload([1; 32], 10)
-  catalog.publish("rc1", Build { entries: [ending] })
+  catalog.publish_intact("rc1", Build { entries: [ending] })
   catalog.history.put(only_row, History().after(Build { entries: [stub, ending] }))
   catalog.withheld_history.remove(only_row)
 
-  catalog.publish("rc2", build_with("art/map", 1))
+  catalog.publish_intact("rc2", build_with("art/map", 1))
   expect catalog.wants([1; 32])
   expect catalog.estimates().map(estimate => estimate.chance) == [5_000]
 }
@@ -39,7 +48,7 @@ test "a saved build that has a file and a folder of one name can still be read a
   var catalog = Catalog()
   catalog.record_upload([1; 32], 10)
   catalog.builds.insert("rc1", Build { entries })
-  catalog.release("rc1")
+  catalog.release("rc1", catalog.intact_sizes(Build { entries }))
   expect catalog.final_build().entries == entries
 }
 
@@ -68,8 +77,8 @@ test "a stub costs no file its preloading, and a marked path is never preloaded"
       })
     }
 
-    catalog.publish("rc{number}", Build { entries })
-    without_stubs.publish("rc{number}", Build {
+    catalog.publish_intact("rc{number}", Build { entries })
+    without_stubs.publish_intact("rc{number}", Build {
       entries: entries.filter(entry => entry.is_withheld or entry.digest != digest_of(0)),
     })
 

@@ -3,6 +3,14 @@ import ./holdings { Stage }
 
 const trees = [u8(1); 32]
 
+fn catalog_with_trees(is_withheld: Bool) -> Catalog {
+  var catalog = Catalog()
+  catalog.record_upload(trees, 10)
+  build = Build { entries: [Entry { path: "a", digest: trees, is_withheld }] }
+  catalog.publish("rc1", build, Map.of_pairs([(trees, 10)]))
+  catalog
+}
+
 // A row for a piece of this size, all of which has been sent to the first phone.
 fn sent_whole(size: PieceSize, is_preload: Bool) -> Holding {
   Holding {
@@ -21,12 +29,8 @@ fn sent_whole(size: PieceSize, is_preload: Bool) -> Holding {
 // piece.
 fn adds_up_after(make_edit: fn(edit Fleet, PhoneId) fails Refusal) -> Bool {
   now = Moment.epoch()
-  var catalog = Catalog(), before = Fleet()
-  catalog.record_upload(trees, 10)
-  catalog.publish("rc1", Build {
-    entries: [Entry { path: "a", digest: trees, is_withheld: false }],
-  })
-
+  catalog = catalog_with_trees(is_withheld: false)
+  var before = Fleet()
   id = before.enroll("token", Allowance(100, 0, now))
   _ = before.start_delivery(catalog, id, trees, none, now)
 
@@ -96,9 +100,8 @@ test "a piece can't be sent early unless it's open, and is charged in full as a 
     (false, 10, 10, false, false),
   )
   now = Moment.epoch()
-  var catalog = Catalog(), before = Fleet()
-  catalog.record_upload(trees, 10)
-  catalog.publish("rc1", Build { entries: [Entry { path: "a", digest: trees, is_withheld }] })
+  catalog = catalog_with_trees(is_withheld)
+  var before = Fleet()
   id = before.enroll("token", Allowance(100, 0, now))
 
   var after = copy before
@@ -111,12 +114,8 @@ test "a further part has to be charged in full, even if it comes with a confirma
   (count, sent_end, charge, is_allowed) =
     each((3, 4, 0, true), (2, 7, 5, true), (2, 7, 4, false), (4, 7, 0, false))
   now = Moment.epoch()
-  var catalog = Catalog(), before = Fleet()
-  catalog.record_upload(trees, 10)
-  catalog.publish("rc1", Build {
-    entries: [Entry { path: "a", digest: trees, is_withheld: false }],
-  })
-
+  catalog = catalog_with_trees(is_withheld: false)
+  var before = Fleet()
   id = before.enroll("token", Allowance(100, 0, now))
   _ = before.start_delivery(catalog, id, trees, Span { offset: 0, length: 4 }, now)
   before.confirm(id, trees, 2)

@@ -12,6 +12,7 @@ import server/saved_state
 import server/saved_state_disk
 import server/slots
 import server/store
+import ./catalog
 import ./phone
 import ./piece_files { PieceFiles }
 import ./privacy
@@ -22,6 +23,15 @@ import ./talk
 // A phone's read may go through the whole game, so apart from signing in, it has to wait its turn.
 claim before store.read_state(_, _) inside slots.run_when_free, phone.sign_in, studio.answer {
   true
+}
+
+// A build is only published or released on the word of the disk, as it was during that request.
+claim before catalog.Catalog.publish(_, _, build, file_sizes) inside studio.answer {
+  any PieceFiles.measure(_, measured) returned sizes { measured == build and sizes == file_sizes }
+}
+
+claim before catalog.Catalog.release(_, _, file_sizes) inside studio.answer {
+  any PieceFiles.measure(_, _) returned sizes { sizes == file_sizes }
 }
 
 data Options is cli.Cli {

@@ -3,9 +3,10 @@ import codec
 import io
 import sha256 { Sha256 }
 import server/listener
+import ./builds { Build }
 import ./catalog { Catalog }
 import ./fleet { Delivery }
-import ./pieces { Digest, PieceSize }
+import ./pieces { Digest, FileSizes, PieceSize }
 import ./refusal { Refusal }
 import ./state { database }
 
@@ -44,6 +45,17 @@ pub fn PieceFiles.receive(
 
     if hash.digest() != digest { fail Refusal.mismatch }
   })
+}
+
+pub fn PieceFiles.measure(self, build: Build) -> FileSizes {
+  var sizes: FileSizes = Map()
+  for entry in build.entries {
+    if sizes.has(entry.digest) { continue }
+    stat = io.stat(@path_of(entry.digest)) else continue
+    if stat.kind is :file { sizes[entry.digest] = stat.size }
+  }
+
+  sizes
 }
 
 // A piece whose file is open, and has the right size.

@@ -12,6 +12,9 @@ pub const empty_digest: Digest = sha256.sha256("")
 
 pub data Piece { digest: Digest, size: PieceSize }
 
+// How large some pieces' files were found to be on the disk. A piece with no file is left out.
+pub type FileSizes = Map<Digest, Int>
+
 // Some of a piece's bytes, or all of them.
 pub data Part { piece: Piece, offset: PieceSize, length: PieceSize }
 

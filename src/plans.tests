@@ -3,7 +3,7 @@ import sha256
 import server/saved_state
 import ./allowance { Allowance }
 import ./builds { Build, Entry }
-import ./catalog
+import ./catalog { MissingPieces }
 import ./pieces { Span }
 import ./refusal { Refusal }
 
@@ -79,6 +79,8 @@ data Launch {
 
 fn digest_of(piece: Number) -> Digest { sha256.sha256("x".repeat(piece)) }
 
+const file_sizes = Map.of_pairs(List.filled_by(5, piece => (digest_of(piece), piece)))
+
 fn id_of(who: Who) -> PhoneId { PhoneId(who + 1) }
 
 fn Launch.new() -> Launch {
@@ -92,9 +94,13 @@ fn Launch.new() -> Launch {
 }
 
 // Makes a change as the store would, and returns whether it was accepted.
-fn Launch.change(edit self, make_edit: fn(edit State) fails Refusal) -> Bool {
+fn Launch.change(edit self, make_edit: fn(edit State) fails Refusal | MissingPieces) -> Bool {
   var after = copy @state, tx = saved_state.fake_tx("", @now)
-  make_edit(edit after) catch _ { return false }
+  make_edit(edit after) catch e {
+    if e is MissingPieces(_) { panic("every piece was uploaded") }
+    return false
+  }
+
   saved_state.run_rules(@state, after, edit tx)
   expect tx.broken_rule is none
   @state = after
@@ -139,11 +145,7 @@ fn Launch.publish(edit self, first: Number, second: Number?, third: File?) {
   }
 
   name = "rc{@builds.size}"
-  was_published = @change(state => {
-    state.catalog.publish(name, Build { entries }) catch catalog.MissingPieces(_) {
-      panic("every piece was uploaded")
-    }
-  })
+  was_published = @change(state => state.catalog.publish(name, Build { entries }, file_sizes))
 
   expect was_published == not @is_released
   if @is_released { return }
@@ -166,7 +168,7 @@ fn Launch.publish(edit self, first: Number, second: Number?, third: File?) {
 
 fn Launch.release(edit self, builds_back: Number) {
   number = @builds.size - 1 - builds_back
-  _ = @change(state => state.catalog.release("rc{number}"))
+  _ = @change(state => state.catalog.release("rc{number}", file_sizes))
   if @is_released or number < 0 { return }
   @is_released = true
   @target = @builds[number]

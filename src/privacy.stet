@@ -9,7 +9,7 @@ import ./builds { Build, BuildName }
 import ./catalog { Catalog }
 import ./fleet { Delivery }
 import ./holdings { PhoneId }
-import ./pieces { Digest, Span }
+import ./pieces { Digest, FileSizes, Span }
 import ./plans { PlanKind }
 import ./refusal { Refusal }
 import ./state { State }
@@ -110,6 +110,8 @@ pub fn publishing_tells_nothing(
   name: BuildName,
   first: Build,
   second: Build,
+  first_sizes: FileSizes,
+  second_sizes: FileSizes,
 ) -> ProofOnly<Bool> fails nothing {
   proved require first.has_distinct_paths() and second.has_distinct_paths()
   proved require first.leaves_room_for_folders() and second.leaves_room_for_folders()
@@ -117,8 +119,8 @@ pub fn publishing_tells_nothing(
   claim result
 
   // The store undoes a change that fails.
-  one.publish(name, first) catch _ { return proof_only(true) }
-  other.publish(name, second) catch _ { return proof_only(true) }
+  one.publish(name, first, first_sizes) catch _ { return proof_only(true) }
+  other.publish(name, second, second_sizes) catch _ { return proof_only(true) }
 
   spec open = one.open_files(first)
   spec are_alike = (old one).looks_like(old other)

@@ -3,6 +3,7 @@ import ./builds { Build, Entry }
 
 const intro = [u8(1); 32]
 const ending = [u8(2); 32]
+const file_sizes = Map.of_pairs([(intro, 10), (ending, 10)])
 
 fn candidate() -> Build {
   Build {
@@ -16,7 +17,7 @@ fn candidate() -> Build {
 fn published() -> State {
   var state = State {}
   for digest in [intro, ending] { state.catalog.record_upload(digest, 10) }
-  state.catalog.publish("rc1", candidate())
+  state.catalog.publish("rc1", candidate(), file_sizes)
   state
 }
 
@@ -33,8 +34,8 @@ test "a mark can be added, but not removed" {
 
 fn released(name: Str) -> State {
   var state = published()
-  state.catalog.publish("rc2", candidate())
-  state.catalog.release(name)
+  state.catalog.publish("rc2", candidate(), file_sizes)
+  state.catalog.release(name, file_sizes)
   state
 }
 

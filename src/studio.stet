@@ -21,17 +21,14 @@ pub fn answer(edit connection: listener.Connection, files: PieceFiles, request: 
     }
     :build(name, count) => {
       build = read_build(edit connection, count)
-      connection.send(publish(name, build))
+      connection.send(verdict(() => publish(files, name, build)))
     }
     :forecast => connection.send(list_chances(database.state().catalog))
     :report => {
       report = store.read_state(database.state(), it => it.fleet.report_on_all(it.catalog))
       connection.send(protocol.report_line(report))
     }
-    :release(name) => {
-      database.change(rules.no_caller(), (state, _) => state.catalog.release(name))
-      connection.send("OK\n")
-    }
+    :release(name) => connection.send(verdict(() => release(files, name)))
   }
 }
 
@@ -45,13 +42,22 @@ fn read_build(edit connection: listener.Connection, count: EntryCount) -> Build 
   Build.of(entries) else fail Refusal.bad
 }
 
-fn publish(name: BuildName, build: Build) -> Text {
+fn publish(files: PieceFiles, name: BuildName, build: Build) {
   proved require build.has_distinct_paths() and build.leaves_room_for_folders()
 
-  database.change(
-    rules.no_caller(),
-    (state, _) => state.catalog.publish(name, build),
-  ) catch MissingPieces { digests } {
+  file_sizes = files.measure(build)
+  database.change(rules.no_caller(), (state, _) => state.catalog.publish(name, build, file_sizes))
+}
+
+fn release(files: PieceFiles, name: BuildName) {
+  build = store.read_state(database.state(), it => it.catalog.build_to_release(name)) else return
+  file_sizes = files.measure(build)
+  database.change(rules.no_caller(), (state, _) => state.catalog.release(name, file_sizes))
+}
+
+// Replies to a request that needs all of a build's pieces.
+fn verdict<E>(request: fn() fails MissingPieces | E) -> Text {
+  request() catch MissingPieces { digests } {
     return protocol.listing("MISSING", digests.map(digest => codec.hex(digest)))
   }
 
