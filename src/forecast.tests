@@ -57,6 +57,27 @@ test "replacing one copy of a placeholder is a change" {
   expect found["b"] < found["a"]
 }
 
+test "empty bytes never move" {
+  found =
+    chances(["art/map=m code/main=c1", "art/map=m code/main=", "art/map=m art/new= code/main=c3"])
+  expect found.values() == [8_684, 7_435, 1_314]
+}
+
+test "a swap and a rename are moves" {
+  found = chances(["f/a=A f/b=1 g/c=C", "f/a=A f/b=2 g/c=C", "f/a=2 f/b=A g/d=C"])
+  expect found.values() == [5_785, 8_093, 8_684]
+}
+
+test "a copy is a new file" {
+  found =
+    chances(["art/a=A code/main=c1", "art/a=A code/main=c2", "art/a=A code/copy=A code/main=c3"])
+  expect found.values() == [8_684, 2_564, 1_314]
+}
+
+test "a twin doesn't move" {
+  expect chances(["f/a=A f/b=A", "f/a=A f/b=A", "f/a=A f/c=A"]).values() == [8_027, 6_153]
+}
+
 test "forgetting a piece leaves the other files' chances as they were" {
   stub = Entry { path: "art/stub", digest: sha256.sha256(""), is_withheld: false }
   map = Entry { ..stub, path: "art/map", digest: sha256.sha256("trees") }

@@ -411,6 +411,21 @@ test "a plan fills the allowance with the steadiest pieces that aren't withheld"
   })
 }
 
+test "a file that was a placeholder for one build isn't preloaded ahead of a steadier one" {
+  blank = each("", "x")
+  versions = [("m1", "c1"), ("m1", "c2"), ("m2", "c3"), ("m2", "c4"), ("m3", blank), ("m3", "c6")]
+  with_server(() => {
+    for at, (map, code) in versions {
+      publish("rc{at}", ["art/map={map}", "code/main={code}", "misc/.keep={blank}"])
+    }
+
+    expect send("studio", "FORECAST")
+      == "OK 3\n59.11 open art/map\n5.38 open code/main\n94.61 open misc/.keep"
+    _ = enroll("ann", blank.size + 2)
+    expect plan("ann") == [fetch_line(blank), fetch_line("m3")]
+  })
+}
+
 // ## Preloading
 
 fn fetch(phone: Str, contents: Str) -> Text { send(phone, "FETCH {id(contents)}") }
