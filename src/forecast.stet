@@ -1,7 +1,7 @@
 // Estimates each piece's chance of surviving the next build, from its own history and its folder's.
 import server/store
 import ./builds { Build, PiecePath }
-import ./pieces { Digest }
+import ./pieces { Digest, empty_digest }
 
 const certain = 10_000
 
@@ -34,12 +34,39 @@ pub spec fn History.has_piece(self, digest: Digest) -> Bool {
   any _, file in @files { file.digest == digest }
 }
 
+// Whether the file with these bytes has moved in this build, if only to the path that it had.
+spec fn History.has_moved(self, digest: Digest, build: Build) -> Bool {
+  digest != empty_digest
+    and @files.values().count(file => file.digest == digest) == 1
+    and build.entries.count(entry => entry.digest == digest) == 1
+}
+
 // Compares the next build with the latest.
 pub fn History.after(self, build: Build) -> History {
   proved require build.has_distinct_paths()
 
   claim every digest: Digest {
     result.has_piece(digest) == build.entries.any(entry => entry.digest == digest)
+  }
+
+  // A file that hasn't moved has no history but its path's, whatever else has or had its bytes.
+  claim every entry in build.entries {
+    if not @has_moved(entry.digest, build) {
+      result.files.get(entry.path)?.record == match @files.get(entry.path) {
+        some(earlier) if earlier.digest == entry.digest => earlier.record.after(certain)
+        some(replaced) => replaced.record.after(0)
+        none => Record {}
+      }
+    }
+  }
+
+  // One that has moved keeps its history, and has survived.
+  claim every entry in build.entries {
+    every _, earlier in @files {
+      if earlier.digest == entry.digest and @has_moved(entry.digest, build) {
+        result.files.get(entry.path)?.record == earlier.record.after(certain)
+      }
+    }
   }
 
   History { files: @files_after(build), folders: @folders_after(build) }

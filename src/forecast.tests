@@ -98,3 +98,71 @@ test "surviving a build is always better than changing in it" (record: Record, f
 }
 
 expect percent(705) == "7.05"
+
+// ## A plain model, written from README.md
+
+// With so few, files often share their bytes, move and swap.
+const few_paths = ["f/a", "f/b", "f/c", "g/a", "g/b"]
+const few_contents = ["", "p", "q", "r", "s"]
+
+type Slot = Int where 0 <= it < 5
+
+// What's at each of the paths, if anything.
+type Candidate = [Slot?; 5]
+
+fn text_of(candidate: Candidate) -> Text {
+  var text = ""
+  for at, slot in candidate {
+    if slot is some(contents) { text.add("{few_paths[at]}={few_contents[contents]} ") }
+  }
+
+  text
+}
+
+fn is_move(contents: Slot?, before: Candidate, after: Candidate) -> Bool {
+  contents is some(it)
+    and few_contents[it] != ""
+    and [before, after].all(build => build.count(other => other == contents) == 1)
+}
+
+// The outcomes of the file at this path of the last build, oldest first.
+fn file_outcomes(builds: [Candidate], at: Int) -> List<Int> {
+  [before, after] = builds.last_items(2) else return []
+  var from = at
+  if is_move(after[at], before, after) { from = before.find(after[at]) else panic("it was there") }
+  if before[from] is none { return [] }
+
+  outcome = if before[from] == after[at] { 10_000 } else { 0 }
+  file_outcomes(builds[..builds.size - 1], from) + [outcome]
+}
+
+fn folder_outcomes(builds: [Candidate], folder: Str) -> List<Int> {
+  [before, after] = builds.last_items(2) else return []
+  files = [0, 1, 2, 3, 4].filter(at => few_paths[at].starts_with(folder) and before[at] is not none)
+  if files.is_empty() { return [] }
+
+  survivors = files.count(at => before[at] == after[at] or is_move(before[at], before, after))
+  folder_outcomes(builds[..builds.size - 1], folder) + [survivors * 10_000 / files.size]
+}
+
+fn chance_from(outcomes: [Int], prior: Int) -> Int {
+  var survived = 0, compared = 0
+  for outcome in outcomes {
+    survived = survived * 9 / 10 + outcome
+    compared = compared * 9 / 10 + 10_000
+  }
+
+  (survived + 2 * prior) * 10_000 / (compared + 20_000)
+}
+
+test "each chance comes from what happened to that file and its folder" (builds: [Candidate; 4]) {
+  texts = builds.map(build => text_of(build))
+  for last, build in builds {
+    found = chances(texts[..last + 1].map(text => text[..]))
+    for at, path in few_paths {
+      if build[at] is none { continue }
+      prior = chance_from(folder_outcomes(builds[..last + 1], path[..2]), 5_000)
+      expect found[path] == chance_from(file_outcomes(builds[..last + 1], at), prior)
+    }
+  }
+}
