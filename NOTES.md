@@ -30,6 +30,7 @@ SPEC.md is a brief, so these were decided without the owner.
 15. Changing its zone costs a phone none of its pieces or counts, and changes no report.
 16. A phone that never sends ZONE, or sends only the zone that it has, gets the replies to its other requests that it would if ZONE didn't exist.
 17. No build is accepted, or newly named final, while one of its pieces is lost, which is while its file is missing or the wrong size.
+18. A file that hasn't moved never takes on another file's history, and sharing bytes never makes a change count as survival.
 
 ## Other rules
 - Empty bytes pass no mark to a path. Once any withheld file has been empty, every file is withheld for as long as it's empty. When an unmarked one gets bytes that aren't withheld, it's open, with the history of a new file.
@@ -49,7 +50,7 @@ SPEC.md is a brief, so these were decided without the owner.
 - A phone that drops a piece of the final build is no longer ready.
 - Before release, a phone isn't told any path, and can't tell a withheld piece from one that doesn't exist. A piece that isn't in the final build is never sent after release.
 - A piece at several paths has the best of their chances, and equal chances go in the order of paths.
-- A file that's moved keeps its history. A file or a folder that's absent from a build loses its history. A file's folder is the one that it's directly in. A file that becomes withheld counts as cut from its folder, and starts a new history.
+- If a file moves and its old path gets new bytes in the same build, both carry on from its history, the first as having survived and the second as changed. A file or a folder that's absent from a build loses its history. A file's folder is the one that it's directly in. A file that becomes withheld counts as cut from its folder, and starts a new history, even at the same path.
 - Sending a build again under the same name changes nothing, even if it gets `MISSING`, but the same files under a new name count as a build that everything survived.
 - A build's name is 1 to 64 visible ASCII characters. A path is relative, and has no backslash, control character, empty name, `.` or `..`. Paths are compared as exact bytes, so a build may have both `a` and `A`.
 - A build in which one path, followed by `/`, begins another gets `ERR bad`, ahead of `MISSING`. A file may become a folder in a later build. Such a build that's already saved can still be released, but sending it again gets `ERR bad`.
@@ -60,6 +61,7 @@ A byte has been sent once a FETCH or a PART that has it is granted. The server c
 These limits stay as they are. README.md says what the studio can do about each.
 
 - A withheld file that's moved and edited in one build has to be marked again. So does one that's moved while it's empty.
+- A moved file that's empty or has a twin loses its history, and a placeholder that's handed from one file to another looks like a move.
 - A placeholder that isn't empty, and that a withheld file shares, withholds every path that has it until release.
 - Marks in a build that gets `MISSING` count only once it's accepted.
 - A server clock that was wrongly ahead delays the next allowance of phones that enrolled, fetched or changed their zone then.

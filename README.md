@@ -8,7 +8,7 @@ A TCP server that lets phones download most of a game before launch, while the s
 
 `STUDIO_TOKENS` is a comma-separated list of `name:token` pairs. The server doesn't speak TLS, so put a TLS proxy in front of it on any network that you don't trust. Back up the whole data folder, since the pieces are in data/pieces and not in the store.
 
-Data from any earlier version opens as it is, with its holdings, totals and time zones. You can't go back to that version afterward, so take a backup first. The first version could lose track of a withheld file that was moved, and only its last candidate's marks are repaired, so check FORECAST after upgrading. A path that an earlier version marked for being empty stays marked. A build that one accepted with both `maps` and `maps/1` can still be released, though phones can't install it, so publish a corrected one.
+Data from any earlier version opens as it is, with its holdings, totals, time zones and histories. You can't go back to that version afterward, so take a backup first. The first version could lose track of a withheld file that was moved, and only its last candidate's marks are repaired, so check FORECAST after upgrading. A path that an earlier version marked for being empty stays marked. A build that one accepted with both `maps` and `maps/1` can still be released, though phones can't install it, so publish a corrected one.
 
 Once it's listening, here is a small launch in bash, with the studio on one connection and a phone on another:
 
@@ -125,8 +125,11 @@ A chance is that of surviving the next build. Each comparison of two builds adds
 
 So a new piece starts with its folder's chance, and its own history gradually takes over. Open and withheld files are tracked apart, even in one folder, so that a plan says nothing about the withheld ones.
 
+A file has *moved* only when its bytes aren't empty, and exactly one path has them in each of the two builds. It keeps its history. Otherwise, a path that's in both builds keeps its own history, where different bytes count as a change, and a new path starts as a new file. For its folder, a file has survived only if it moved or its path has the same bytes.
+
 ## Limits, and what the studio can do
 - **A mark can't follow every move.** A withheld file that's moved and edited in one build looks like a new file, and so does one that's moved while it's empty, once it has bytes. Mark it again in the build that moves it. It's safest to mark every secret in every build.
+- **A history can't follow every move.** A moved file that's empty, or has a twin with the same bytes in either build, loses its history. A placeholder that's handed from one file to another looks like a move, so the second takes on the first's history. Leave placeholders empty, or give each file its own.
 - **A shared placeholder spreads a mark.** If a withheld file has a placeholder that isn't empty, every path that has the same bytes is withheld until release, whatever it holds later. Leave placeholders empty, or give withheld files their own. An empty file that isn't marked may show as withheld, but only until it has bytes.
 - **Marks in a build that gets `MISSING` count only once it's accepted.** Until then, phones can go on preloading a newly marked piece. Upload the pieces first, or to withhold one at once, publish the last candidate under a new name with the mark, leaving out any piece that's lost.
 - **A clock that was wrongly ahead delays allowances.** A phone that enrolled, fetched or changed its zone meanwhile gets no new allowance until the true date catches up. Keep the server's clock in sync, and check it before starting. Those phones still get everything at release.
@@ -143,7 +146,8 @@ So a new piece starts with its folder's chance, and its own history gradually ta
 - **Secrecy.** Before release, a phone's plans, status, report and downloads depend on the open files, and not on the withheld ones. It gets no manifest. The proof doesn't cover how long a reply takes. A phone can also see that a piece which was open has gone, though not whether it was cut or withheld.
 - **Allowance.** Before release, a FETCH or a PART is charged exactly its length, and the charge is saved before any byte is sent. One that's otherwise in order is granted exactly when it fits what's left of the night's allowance. A request gets at most one download, and isn't charged if the piece's file can't be opened. Confirming, dropping and withdrawing cost nothing, and nothing is refunded during a night. A night runs from noon to noon in the phone's zone, unless that zone changes. That ENROLL and ALLOWANCE set the allowance which the phone asked for is only tested.
 - **Zones.** ZONE changes no token, piece, count or total, and no other phone. The phone keeps its bytes a night and what's left of tonight's allowance, and the same zone changes nothing at all. Hopping zones earns nothing: in all, a phone gets at most its largest allowance for each night that has begun in the zone where it enrolled. It has its whole allowance again within 48 hours of its last download, if the server's clock doesn't go back. At which noon the night of a change ends is only tested.
-- **Steadiest first.** Before release, a plan fits what's left of the allowance, and lists the steadiest pieces first. Plain PLAN skips an open piece that the phone lacks only if pieces at least as steady leave it no room. A plan in parts leaves a piece unfinished only if that piece and those at least as steady use up the allowance. After release, a plan lists everything that the phone lacks. Here "steadiest" means the highest estimated chance. The estimate itself, and the order of equal chances, are only tested.
+- **Steadiest first.** Before release, a plan fits what's left of the allowance, and lists the steadiest pieces first. Plain PLAN skips an open piece that the phone lacks only if pieces at least as steady leave it no room. A plan in parts leaves a piece unfinished only if that piece and those at least as steady use up the allowance. After release, a plan lists everything that the phone lacks. Here "steadiest" means the highest estimated chance. The estimate's formula, and the order of equal chances, are only tested.
+- **Histories.** An open file that has moved keeps its history, and counts as having survived. Any other carries on from the open file that was at its path, or starts afresh if there was none, and has survived only if that had the same bytes. What counts as survival for a folder, and that withheld files follow the same rule, are only tested.
 - **Paths.** No newly published build repeats a path, or has a file where another of its files needs a folder. That check refuses no other build.
 - **Lost pieces.** A build is accepted, or newly named final, only if each of its pieces has been uploaded, and its file was measured at the right size during that request. Measuring the files, and which digests `MISSING` lists, are only tested. A file can still be lost afterward.
 - **Final.** Once the final build is named, neither its name nor its pieces can change, and no FETCH or PART of any other piece is granted.
@@ -164,7 +168,7 @@ These are only tested:
 - That phones which use no parts, or keep their zone, get the replies that they always did.
 - That an earlier version's data is converted correctly, and that what was acknowledged survives a crash or a bad disk.
 
-src/plans.tests compares random launches, with and without parts and changes of zone, against a plain model, and src/catalog.tests compares random builds with and without their empty stubs. src/main.tests runs the server on a simulated machine, where it also compares a phone's replies with and without the withheld files, and the studio's with what's on a disk that's damaged at random. test/launch.stet runs the built server, slow/largest.stet does so at the largest sizes, and test/crowd.stet with one phone on 200 connections.
+src/plans.tests compares random launches, with and without parts and changes of zone, against a plain model, and src/forecast.tests does so with the chances of files that share bytes, move and swap. src/catalog.tests compares random builds with and without their empty stubs. src/main.tests runs the server on a simulated machine, where it also compares a phone's replies with and without the withheld files, and the studio's with what's on a disk that's damaged at random. test/launch.stet runs the built server, slow/largest.stet does so at the largest sizes, and test/crowd.stet with one phone on 200 connections.
 
 ## Where things are
 - **main, talk, protocol, studio** and **phone** start the server and answer requests, and **piece_files** keeps the pieces' bytes.

@@ -69,15 +69,49 @@ pub fn History.after(self, build: Build) -> History {
     }
   }
 
-  History { files: @files_after(build), folders: @folders_after(build) }
+  moves = @moves_in(build)
+  files = @files_after(build, moves)
+  folders = @folders_after(files, moves)
+  History { files, folders }
 }
 
-fn History.files_after(self, build: Build) -> Map<PiecePath, TrackedFile> {
-  by_digest = Map.of(@files.values(), file => (file.digest, file.record))
+// The records of the files that have moved, by their bytes. Bytes that are empty, or that several
+// paths share, don't show which file is which.
+fn History.moves_in(self, build: Build) -> Map<Digest, Record> {
+  claim every digest: Digest { result.has(digest) == @has_moved(digest, build) }
+  claim every _, file in @files {
+    if @has_moved(file.digest, build) { result.get(file.digest) == file.record }
+  }
+
+  earlier = @files.values()
+  before = count_by_digest(earlier.map(file => file.digest))
+  after = count_by_digest(build.entries.map(entry => entry.digest))
+  moved = earlier.filter(it => {
+    it.digest != empty_digest and before.get(it.digest) == 1 and after.get(it.digest) == 1
+  })
+
+  Map.of(moved, file => (file.digest, file.record))
+}
+
+fn count_by_digest(digests: [Digest]) -> Map<Digest, Int> {
+  claim every digest: Digest {
+    (result.get(digest) else 0) == digests.count(it => it == digest)
+  }
+
+  var counts = Map<Digest, Int>()
+  for digest in digests { counts.increment(digest) }
+  counts
+}
+
+fn History.files_after(
+  self,
+  build: Build,
+  moves: Map<Digest, Record>,
+) -> Map<PiecePath, TrackedFile> {
   Map.of(build.entries, entry => {
-    record = match (@files.get(entry.path), by_digest.get(entry.digest)) {
-      (some(earlier), _) if earlier.digest == entry.digest => earlier.record.after(certain)
+    record = match (@files.get(entry.path), moves.get(entry.digest)) {
       (_, some(moved)) => moved.after(certain)
+      (some(earlier), none) if earlier.digest == entry.digest => earlier.record.after(certain)
       (some(replaced), none) => replaced.record.after(0)
       (none, none) => Record {}
     }
@@ -87,15 +121,19 @@ fn History.files_after(self, build: Build) -> Map<PiecePath, TrackedFile> {
 }
 
 // A folder's files tend to change together, so all of them make one comparison.
-fn History.folders_after(self, build: Build) -> Map<Text, Record> {
-  digests = Set.of(build.entries.map(entry => entry.digest))
+fn History.folders_after(
+  self,
+  next: Map<PiecePath, TrackedFile>,
+  moves: Map<Digest, Record>,
+) -> Map<Text, Record> {
   var outcomes = Map<Text, List<Bool>>()
   for path, file in @files {
-    outcomes.get_or_insert(folder_of(path), []).push(digests.has(file.digest))
+    has_survived = moves.has(file.digest) or next.get(path)?.digest == file.digest
+    outcomes.get_or_insert(folder_of(path), []).push(has_survived)
   }
 
   var folders = Map<Text, Record>()
-  for entry in build.entries { folders[folder_of(entry.path)] = Record {} }
+  for path, _ in next { folders[folder_of(path)] = Record {} }
   for folder, record in @folders {
     if not folders.has(folder) { continue }
     survivals = outcomes.get(folder) else panic("a folder is only tracked while it has files")
