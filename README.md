@@ -6,7 +6,9 @@ A TCP server that lets phones download most of a game before launch, while the s
     export TOKEN=$(od -An -N16 -tx1 /dev/urandom | tr -d ' ')
     STUDIO_TOKENS=builder:$TOKEN tmp/main --listen 127.0.0.1:9000 --data data &
 
-`STUDIO_TOKENS` is a comma-separated list of `name:token` pairs. The server doesn't speak TLS, so put a TLS proxy in front of it on any network that you don't trust. Back up the whole data folder, since the pieces are in data/pieces and not in the store.
+`STUDIO_TOKENS` is a comma-separated list of `name:token` pairs. The server doesn't speak TLS, so put a TLS proxy in front of it on any network that you don't trust.
+
+**Stop the server before you back it up,** and then copy the whole data folder, since the pieces are in data/pieces and not in the store. A copy of a running server's folder may not open, or may lack pieces. To check a restored folder, start the server on it and send the latest build again, and the final one if that's another. Each gets `OK`, or `MISSING` and the pieces to PUT.
 
 Data from any earlier version opens as it is, with its holdings, totals, time zones and histories. You can't go back to that version afterward, so take a backup first. The first version could lose track of a withheld file that was moved, and only its last candidate's marks are repaired, so check FORECAST after upgrading. A path that an earlier version marked for being empty stays marked. A build that one accepted with both `maps` and `maps/1` can still be released, though phones can't install it, so publish a corrected one.
 
@@ -168,7 +170,7 @@ These are only tested:
 - That phones which use no parts, or keep their zone, get the replies that they always did.
 - That an earlier version's data is converted correctly, and that what was acknowledged survives a crash or a bad disk.
 
-src/plans.tests compares random launches, with and without parts and changes of zone, against a plain model, and src/forecast.tests does so with the chances of files that share bytes, move and swap. src/catalog.tests compares random builds with and without their empty stubs. src/main.tests runs the server on a simulated machine, where it also compares a phone's replies with and without the withheld files, and the studio's with what's on a disk that's damaged at random. test/launch.stet runs the built server, slow/largest.stet does so at the largest sizes, and test/crowd.stet with one phone on 200 connections.
+src/plans.tests compares random launches, with and without parts and changes of zone, against a plain model, and src/forecast.tests does so with the chances of files that share bytes, move and swap. src/catalog.tests compares random builds with and without their empty stubs. src/main.tests runs the server on a simulated machine, where it also compares a phone's replies with and without the withheld files, and the studio's with what's on a disk that's damaged at random. test/launch.stet runs the built server, slow/largest.stet does so at the largest sizes, test/crowd.stet with one phone on 200 connections, and test/backup.stet on restored backups.
 
 ## Where things are
 - **main, talk, protocol, studio** and **phone** start the server and answer requests, and **piece_files** keeps the pieces' bytes.

@@ -72,9 +72,13 @@ pub fn launch(sizes: Sizes) {
   if exec.stop(server, :term, 10s) is not :exited(0) { panic("the server didn't stop cleanly") }
 }
 
-pub fn start_server(port: net.Port, memory_limit: Literal? = none) -> exec.Child {
+pub fn start_server(
+  port: net.Port,
+  memory_limit: Literal? = none,
+  data: Literal = "data",
+) -> exec.Child {
   program = Env.get("PROGRAM") else panic("PROGRAM isn't set")
-  command = exec.any_program(program, ["--listen", "127.0.0.1:{port}"])
+  command = exec.any_program(program, ["--listen", "127.0.0.1:{port}", "--data", data])
   var variables: List<exec.EnvVar> = [
     exec.EnvVar { name: "STUDIO_TOKENS", value: "ci:{studio_token}" },
   ]
