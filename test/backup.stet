@@ -1,4 +1,4 @@
-// Backs up and restores a launch as README.md says to, and mends a backup that lacks a piece.
+// Backs up and restores a launch as README.md says to, and mends a backup that lacks pieces.
 import exec
 import io
 import net
@@ -36,6 +36,10 @@ fn main() {
   io.remove("damaged/pieces/{id("trees")}")
   with_server(port, "damaged", studio => {
     mend(edit studio, ["trees"])
+    install(port)
+
+    io.remove_tree("damaged/pieces")
+    mend(edit studio, pieces)
     install(port)
   })
 }
