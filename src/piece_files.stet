@@ -35,6 +35,9 @@ pub fn PieceFiles.receive(
   digest: Digest,
   size: PieceSize,
 ) {
+  // A PUT mends a lost piece, even if the folder went with it.
+  if not io.exists(@folder) { io.make_folders(@folder) }
+
   io.save_with(@path_of(digest), add => {
     var hash = Sha256.new()
     while hash.size() < size {
