@@ -1491,6 +1491,30 @@ test "after release, sending the final build again finds its lost pieces" {
   })
 }
 
+test "a release that races with an upload and another build is whole, or can be sent again" {
+  with_server(() => {
+    publish("rc1", whole_game)
+    remove_file(file_of("trees"))
+    for it in ["builder", "releaser"] { expect send(it, "STUDIO {studio_token}") == "OK" }
+    requests = [
+      ("studio", "PUT {id("trees")} 5\ntrees"),
+      ("builder", "{build_request("rc2", ["code/main=v1"])}\n"),
+      ("releaser", "RELEASE rc1\n"),
+    ]
+
+    replies = simulate(only: [], () => tasks.map(requests, ((by, text)) => send_raw(by, text)))
+    _ = enroll("ann", 0)
+    if replies[2] == "OK" {
+      expect replies[1] == "OK" or replies[1] == "ERR released"
+      download("ann", "trees")
+    } else {
+      expect replies == ["OK", "OK", missing(["trees"])]
+      expect send("ann", "MANIFEST") == "ERR early"
+      release("rc1")
+    }
+  })
+}
+
 // With so few, steps often name the same piece or build.
 const studio_pieces = ["", "v1", "trees"]
 

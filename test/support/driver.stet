@@ -48,6 +48,9 @@ pub fn launch(sizes: Sizes) {
   if has_draft() { panic("an unfinished upload was left on the disk") }
   call(port, "STUDIO {studio_token}", studio => {
     publish(edit studio, "rc2", sizes, movie, first_piece: "patched")
+    io.remove("data/pieces/{id("patched")}")
+    if list(edit studio, "RELEASE rc2") != [id("patched")] { panic("a lost piece wasn't listed") }
+    upload(edit studio, "patched")
     expect_reply(edit studio, "RELEASE rc2", "OK")
     wasted = sizes.phones * "piece 0".size + "piece 0".size / 2
     confirmed = sizes.phones * preloaded + halfway.preloaded
