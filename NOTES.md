@@ -3,13 +3,11 @@
 ## Open questions
 SPEC.md is a brief, so these were decided without the owner.
 
-- **What becomes of the night in which a phone changes its zone?** It runs on, with what's left of its allowance, to the first noon in the new zone that doesn't cut it short. Going by the new zone at once would let a phone hop zones for one allowance after another, against rule 4. So no night is shorter than 24 hours, and this one may be nearly 48. The price is that a change can cost up to a day of preloading, even a change of one hour for summer time.
 - **What is a piece?** The bytes at one path of a build, known by their SHA-256. The studio cuts its own files into pieces. Phones hold pieces by content, so a file that's moved or repeated is downloaded once.
-- **Can a mark be lifted before release?** No. It sticks to the path and the bytes, and passes to every path at which a build has withheld bytes that aren't empty. So a file stays withheld when later builds forget the mark, move it, copy it or edit it. The exceptions are under "Settled by the owner".
 - **What if a piece is marked after phones have preloaded it?** It's withdrawn in their next plan before release, and those bytes count as wasted. If release comes first and the piece is in the final build, they keep it, and it's useful. The server can't make a phone forget it.
 - **When is a night?** From noon to noon in the phone's own time zone. The phone chooses its allowance.
 - **Should a piece that will probably change be preloaded?** Yes, if there's room once the steadier ones are in, since the spec says to fill the allowance.
-- **Who may preload?** Anyone who can reach the server, since the spec has no players' accounts. So whatever isn't withheld is public, and a dishonest phone can skew the studio's report by confirming what it didn't keep.
+- **Who may preload?** Anyone who can reach the server, since the spec has no players' accounts. So whatever isn't withheld is public.
 - **When may old data go?** Nothing is removed, since any candidate may be released and any phone may come back. One data folder serves one launch.
 
 ## Rules that must always hold
@@ -33,6 +31,7 @@ SPEC.md is a brief, so these were decided without the owner.
 18. A file that hasn't moved never takes on another file's history, and sharing bytes never makes a change count as survival.
 
 ## Other rules
+- A mark sticks to the path and the bytes, and passes to every path at which a build has withheld bytes that aren't empty. So a file stays withheld when later builds forget the mark, move it, copy it or edit it. The exceptions are under "Settled by the owner".
 - Empty bytes pass no mark to a path. Once any withheld file has been empty, every file is withheld for as long as it's empty. When an unmarked one gets bytes that aren't withheld, it's open, with the history of a new file.
 - Every FETCH or PART before release is charged to the allowance in full when it begins, even one that breaks off or is repeated. A piece whose file is missing or the wrong size gets `ERR down`, ahead of any refusal but `unavailable`. It isn't charged, and the studio mends it with another PUT.
 - If the server can't find out whether a piece's file is there, a BUILD or a RELEASE that needs it gets `ERR down`.
@@ -58,12 +57,16 @@ SPEC.md is a brief, so these were decided without the owner.
 ### Settled by the owner
 A byte has been sent once a FETCH or a PART that has it is granted. The server can't tell how much of a download arrived, so it takes the phone's word for any count up to that download's end, even if it broke off.
 
-These limits stay as they are. README.md says what the studio can do about each.
+These limits stay as they are. README.md says what the studio or its app can do about each.
 
 - A withheld file that's moved and edited in one build has to be marked again. So does one that's moved while it's empty.
 - A moved file that's empty or has a twin loses its history, and a placeholder that's handed from one file to another looks like a move.
 - A placeholder that isn't empty, and that a withheld file shares, withholds every path that has it until release.
 - Marks in a build that gets `MISSING` count only once it's accepted.
+- A mark that's made by mistake can't be lifted before release.
+- The night in which a phone changes its zone runs on, with what's left of its allowance, to the first noon in the new zone that doesn't cut it short. So a move east, even by a minute, can cost a phone one allowance.
+- A download that breaks off is charged in full.
+- Anyone can enroll, and skew the studio's report by confirming bytes that they never received.
 - A server clock that was wrongly ahead delays the next allowance of phones that enrolled, fetched or changed their zone then.
 - Behind a proxy, the proxy has to limit enrollments and connections.
 - Damage that keeps a piece's size is only found by phones, and another PUT mends it.

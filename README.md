@@ -134,6 +134,10 @@ A file has *moved* only when its bytes aren't empty, and exactly one path has th
 - **A history can't follow every move.** A moved file that's empty, or has a twin with the same bytes in either build, loses its history. A placeholder that's handed from one file to another looks like a move, so the second takes on the first's history. Leave placeholders empty, or give each file its own.
 - **A shared placeholder spreads a mark.** If a withheld file has a placeholder that isn't empty, every path that has the same bytes is withheld until release, whatever it holds later. Leave placeholders empty, or give withheld files their own. An empty file that isn't marked may show as withheld, but only until it has bytes.
 - **Marks in a build that gets `MISSING` count only once it's accepted.** Until then, phones can go on preloading a newly marked piece. Upload the pieces first, or to withhold one at once, publish the last candidate under a new name with the mark, leaving out any piece that's lost.
+- **A mark that's made by mistake can't be lifted before release.** Phones get that file at release. Check the marks before publishing a build. To preload the file anyway, give it both a new path and different bytes.
+- **A move east, even by a minute, can cost a phone one allowance,** since that night runs on to the new zone's next noon. An app can send its standard zone all year, and ignore summer time.
+- **A download that breaks off is charged in full.** On a poor link, an app can ask for smaller parts than its plan lists, and confirm the bytes that arrived.
+- **Anyone can enroll, and skew the studio's report** by confirming bytes that they never received. Other phones' plans and reports aren't affected. Treat the totals as the phones' word, or have a proxy let in only the studio's own players.
 - **A clock that was wrongly ahead delays allowances.** A phone that enrolled, fetched or changed its zone meanwhile gets no new allowance until the true date catches up. Keep the server's clock in sync, and check it before starting. Those phones still get everything at release.
 - **Behind a proxy, the server sees only one address.** A private one may enroll any number of phones, which are never removed, and a public one gets 600 a minute in all. Callers that keep talking can also fill every connection, and keep the studio out. Have the proxy limit enrollments and connections.
 - **Damage that keeps a piece's size is only found by phones,** when they check its digest. PUT the piece again to mend it.
