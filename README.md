@@ -133,7 +133,7 @@ A file has *moved* only when its bytes aren't empty, and exactly one path has th
 - **A mark can't follow every move.** A withheld file that's moved and edited in one build looks like a new file, and so does one that's moved while it's empty, once it has bytes. Mark it again in the build that moves it. It's safest to mark every secret in every build.
 - **A history can't follow every move.** A moved file that's empty, or has a twin with the same bytes in either build, loses its history. A placeholder that's handed from one file to another looks like a move, so the second takes on the first's history. Leave placeholders empty, or give each file its own.
 - **A shared placeholder spreads a mark.** If a withheld file has a placeholder that isn't empty, every path that has the same bytes is withheld until release, whatever it holds later. Leave placeholders empty, or give withheld files their own. An empty file that isn't marked may show as withheld, but only until it has bytes.
-- **Marks in a build that gets `MISSING` count only once it's accepted.** Until then, phones can go on preloading a newly marked piece. Upload the pieces first, or to withhold one at once, publish the last candidate under a new name with the mark, leaving out any piece that's lost.
+- **Marks in a build that gets `MISSING` count only once it's accepted.** Until then, phones can go on preloading a newly marked piece. Upload the pieces first, or to withhold one at once, publish the last candidate under a new name with the mark. That too gets `MISSING` if one of its pieces is lost.
 - **A mark that's made by mistake can't be lifted before release.** Phones get that file at release. Check the marks before publishing a build. To preload the file anyway, give it both a new path and different bytes.
 - **A move east, even by a minute, can cost a phone one allowance,** since that night runs on to the new zone's next noon. An app can send its standard zone all year, and ignore summer time.
 - **A download that breaks off is charged in full.** On a poor link, an app can ask for smaller parts than its plan lists, and confirm the bytes that arrived.
