@@ -139,6 +139,20 @@ test "a build can't be empty or too large, repeat a path, leave its folder or mi
   with_server(() => { expect send("studio", request) == "ERR bad" })
 }
 
+test "a build's name has at most 64 characters, all of them visible ASCII" {
+  (longest, refused) = ("n".repeat(64), each("n".repeat(65), "été"))
+  with_server(() => {
+    publish(longest, ["a=trees"])
+    for request in [build_request(refused, ["a=trees"]), "RELEASE {refused}"] {
+      expect_bad("studio", request)
+      close("studio")
+      sign_in_studio()
+    }
+
+    release(longest)
+  })
+}
+
 test "a build that has a file and a folder of one name is refused, and changes nothing" {
   with_server(() => {
     for contents in ["one", "two"] { expect put(contents) == "OK" }
@@ -174,6 +188,24 @@ test "the forecast learns from each build once, however often it's sent" {
     for _ in 0..2 { publish("rc2", ["code=v2", "art=trees"]) }
     publish("rc1", ["code=v1", "art=trees"])
     expect send("studio", "FORECAST") == "OK 2\n66.66 open art\n33.33 open code"
+  })
+}
+
+test "a file or a folder that comes back has lost its history" {
+  files = ["f/a=A", "f/b=B", "g/c=C"]
+  with_server(() => {
+    for name in ["rc1", "rc2"] { publish(name, files) }
+    publish("rc3", ["f/a=A"])
+    publish("rc4", files)
+    expect send("studio", "FORECAST") == "OK 3\n86.92 open f/a\n69.21 open f/b\n50.00 open g/c"
+  })
+}
+
+test "a file that becomes withheld counts as cut from its folder, and starts a new history" {
+  with_server(() => {
+    for name in ["rc1", "rc2"] { publish(name, ["f/a=A", "f/b=B"]) }
+    publish("rc3", ["f/a=A", "!f/b=B"])
+    expect send("studio", "FORECAST") == "OK 2\n80.27 open f/a\n50.00 withheld f/b"
   })
 }
 
@@ -284,6 +316,19 @@ test "a phone can't act as the studio" {
 test "an allowance or a time zone that's out of range is refused" {
   request = each("ENROLL -1 0", "ENROLL 1099511627777 0", "ENROLL 1 -721", "ENROLL 1 841")
   with_server(() => { expect send("ann", request) == "ERR bad" })
+}
+
+test "a connection is closed after five silent minutes, and its phone can sign in again" {
+  with_server(() => {
+    (_, bo) = (enroll("ann", 10), enroll("bo", 10))
+    wait(290s)
+    expect send("ann", "STATUS") == "OK preloading 10"
+    wait(20s)
+    reply = write_bytes("bo", "", 1s)
+    expect reply.bytes().is_empty() and reply.is_closed()
+    expect send("ann", "STATUS") == "OK preloading 10"
+    expect send("bo again", "PHONE {bo}\nSTATUS") == "OK\nOK preloading 10"
+  })
 }
 
 // Makes one request on a new connection from this address, and returns the reply's line.
@@ -526,6 +571,21 @@ test "a piece that's marked after it was sent is withdrawn" {
     if each(true, false) { expect have("ann", "twist") == "OK" }
     publish("rc2", ["!ending=twist"])
     expect plan("ann") == [drop_line("twist")]
+  })
+}
+
+test "a marked piece is kept, and is useful, if release comes before its withdrawal" {
+  with_server(() => {
+    publish("rc1", ["story/end=twist"])
+    _ = enroll("ann", 10)
+    download("ann", "twist")
+    publish("rc2", ["!story/end=twist"])
+    expect_report("ann", 5, useful: 0, wasted: 5)
+
+    release("rc2")
+    expect send("ann", "PLAN") == "OK released 0"
+    expect send("ann", "STATUS") == "OK ready"
+    expect_report("ann", 5, useful: 5, wasted: 0)
   })
 }
 
@@ -1475,6 +1535,39 @@ test "a build isn't released while it has a lost piece, even a withheld one" {
     expect put("twist") == "OK"
     release("rc1")
     expect send("ann", "STATUS") == "OK incomplete 3 12"
+  })
+}
+
+test "a mark counts only once its build is accepted" {
+  marked = ["art/map=trees", "!story/end=twist"]
+  with_server(() => {
+    publish("rc1", ["art/map=trees", "story/end=twist"])
+    remove_file(file_of("trees"))
+    expect send("studio", build_request("rc1", marked)) == "ERR exists"
+    expect send("studio", build_request("rc2", marked)) == missing(["trees"])
+    _ = enroll("ann", 10)
+    expect fetch("ann", "twist") == "OK 5\ntwist"
+
+    expect put("trees") == "OK"
+    expect send("studio", build_request("rc2", marked)) == "OK"
+    expect fetch("ann", "twist") == "ERR unavailable"
+  })
+}
+
+test "a lost piece gets ERR down ahead of any refusal but unavailable" {
+  with_server(() => {
+    publish("rc1", ["art/map=trees", "code/main=v1", "!story/end=twist"])
+    token = enroll("ann", 2)
+    download("ann", "v1")
+    for contents in ["trees", "v1", "twist"] { remove_file(file_of(contents)) }
+    expect fetch("ann", "twist") == "ERR unavailable"
+
+    // With their files, these would be refused as held, by the allowance and by their range.
+    for request in ["FETCH {id("v1")}", "FETCH {id("trees")}", part_line("trees", 3, 1)] {
+      reply = write_bytes("ann", "{request}\n", 1s)
+      expect reply.bytes() == "ERR down\n" and reply.is_closed()
+      reconnect(token)
+    }
   })
 }
 
