@@ -1,4 +1,6 @@
 // What the studio has published.
+part first_version/repair
+
 import server/store
 import ./builds { Build, BuildName, Entry }
 import ./forecast { Estimate, History }
@@ -47,6 +49,7 @@ pub fn Catalog.publish(edit self, name: BuildName, build: Build, file_sizes: Fil
   proved require build.has_distinct_paths() and build.leaves_room_for_folders()
 
   spec is_new = not (old self).has_build(name)
+  spec before = Repaired { saved: old self }  // Only the first version's data needs any repair.
 
   // No build is accepted while one of its pieces is lost, even if it's a repeat.
   claim if succeeds { @has_whole_pieces(build, file_sizes) }
@@ -55,7 +58,7 @@ pub fn Catalog.publish(edit self, name: BuildName, build: Build, file_sizes: Fil
   // its path was marked before.
   claim if succeeds and is_new {
     every entry in build.entries {
-      if entry.is_withheld or (old @withheld).has_path(entry.path) { @withheld.has(entry.digest) }
+      if entry.is_withheld or before.has_mark_at(entry.path) { @withheld.has(entry.digest) }
     }
   }
 
@@ -69,9 +72,8 @@ pub fn Catalog.publish(edit self, name: BuildName, build: Build, file_sizes: Fil
 
   // No other path is marked, so being empty never costs a file its later preloading.
   claim every path: Text {
-    if @withheld.has_path(path) and not (old @withheld).has_path(path) {
+    if @withheld.has_path(path) and not before.has_mark_at(path) {
       build.entries.any(it => it.path == path and (it.is_withheld or @is_secret(it.digest)))
-        or (old self).had_secret_at(path)
     }
   }
 
@@ -79,18 +81,8 @@ pub fn Catalog.publish(edit self, name: BuildName, build: Build, file_sizes: Fil
   claim every digest: Digest {
     if @withheld.has(digest) and not (old @withheld).has(digest) {
       any entry in build.entries {
-        entry.digest == digest
-          and (entry.is_withheld
-            or (old @withheld).has_path(entry.path)
-            or (old self).had_secret_at(entry.path))
+        entry.digest == digest and (entry.is_withheld or before.has_mark_at(entry.path))
       }
-    }
-  }
-
-  // A file that replaces a secret is withheld, even if the saved marks leave out its path.
-  claim if succeeds and is_new {
-    every entry in build.entries {
-      if (old self).had_secret_at(entry.path) { @withheld.has(entry.digest) }
     }
   }
 
@@ -101,10 +93,13 @@ pub fn Catalog.publish(edit self, name: BuildName, build: Build, file_sizes: Fil
 
   // What phones can see is worked out from the open files alone.
   claim if succeeds and is_new {
-    identical(
-      @open_history(),
-      (old self).open_history().after(Build { entries: @open_files(build) }),
-    )
+    identical(@open_history(), before.open_history().after(Build { entries: @open_files(build) }))
+  }
+
+  claim if succeeds and is_new {
+    every digest: Digest {
+      not (@open_history().has_piece(digest) and @withheld.has(digest))
+    }
   }
 
   claim if succeeds and is_new {
@@ -127,18 +122,14 @@ pub fn Catalog.publish(edit self, name: BuildName, build: Build, file_sizes: Fil
 
   if @is_released() { fail Refusal.released }
   sizes = @sizes_in(build, file_sizes)
-  @builds.insert(name, build)
 
-  // Data from the first version may have withheld files in the open history, at unmarked paths.
-  // Those that have a secret get marked, and stubs are forgotten, so that they open as new files.
-  var past = @history.get(only_row) else History()
-  @withheld.mark_paths(past.estimates())
-  if @withheld.has(empty_digest) { past = past.without(empty_digest) }
+  @repair_first_version()
+  @builds.insert(name, build)
   @withheld.add_marks(build)
 
   open = Build { entries: build.entries.filter(entry => not @withheld.has(entry.digest)) }
   hidden = Build { entries: build.entries.filter(entry => @withheld.has(entry.digest)) }
-  history = past.after(open)
+  history = @history.read(only_row, past => past.after(open)) else History().after(open)
   prove every digest: Digest {
     history.has_piece(digest) == (sizes.has(digest) and not @withheld.has(digest))
   }
@@ -227,11 +218,6 @@ spec fn Catalog.is_secret(self, digest: Digest) -> Bool {
   @withheld.has(digest) and digest != empty_digest
 }
 
-// Only the first version's data can have a secret in this history.
-spec fn Catalog.had_secret_at(self, path: Text) -> Bool {
-  any file in @saved_history().estimates() { file.path == path and @is_secret(file.digest) }
-}
-
 // Whether the piece has been uploaded, and isn't lost.
 spec fn Catalog.is_whole(self, digest: Digest, file_sizes: FileSizes) -> Bool {
   @uploaded_size(digest) is some(size) and file_sizes.get(digest) is some(found) and found == size
@@ -257,7 +243,7 @@ pub spec fn Catalog.is_valid(self) -> Bool {
 pub spec fn Catalog.looks_like(self, other: Catalog) -> Bool {
   not @is_released()
     and not other.is_released()
-    and identical(@open_history(), other.open_history())
+    and identical(Repaired { saved: self }.open_history(), Repaired { saved: other }.open_history())
     and identical(@target().ranking, other.target().ranking)
     and every digest: Digest { @open_size(digest) == other.open_size(digest) }
 }
@@ -270,13 +256,7 @@ pub spec fn Catalog.uploaded_size(self, digest: Digest) -> PieceSize? { @uploads
 
 pub spec fn Catalog.has_build(self, name: BuildName) -> Bool { @builds.row(name) is not none }
 
-spec fn Catalog.saved_history(self) -> History { @history.row(only_row) else History() }
-
-// This leaves out the withheld stubs that the first version saved with the open files.
-pub spec fn Catalog.open_history(self) -> History {
-  history = @saved_history()
-  if @withheld.has(empty_digest) { history.without(empty_digest) } else { history }
-}
+spec fn Catalog.open_history(self) -> History { @history.row(only_row) else History() }
 
 pub spec fn Catalog.open_size(self, digest: Digest) -> PieceSize? {
   if @withheld.has(digest) { none } else { @target().sizes.get(digest) }

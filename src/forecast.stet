@@ -1,4 +1,6 @@
 // Estimates each piece's chance of surviving the next build, from its own history and its folder's.
+part first_version/stubs
+
 import server/store
 import ./builds { Build, PiecePath }
 import ./pieces { Digest, empty_digest }
@@ -141,18 +143,6 @@ fn History.folders_after(
   }
 
   folders
-}
-
-// Forgets the files that have this piece, and any folder that has no others.
-pub fn History.without(self, digest: Digest) -> History {
-  claim if not @has_piece(digest) { identical(result, self) }
-
-  if not @files.any((_, file) => file.digest == digest) { return self }
-  var history = copy self
-  history.files.retain((_, file) => file.digest != digest)
-  folders = Set.of(history.files.map((path, _) => Text(folder_of(path))))
-  history.folders.retain((folder, _) => folders.has(folder))
-  history
 }
 
 fn folder_of(path: Str) -> Str { path[..path.find_last('/') else 0] }

@@ -78,15 +78,6 @@ test "a twin doesn't move" {
   expect chances(["f/a=A f/b=A", "f/a=A f/b=A", "f/a=A f/c=A"]).values() == [8_027, 6_153]
 }
 
-test "forgetting a piece leaves the other files' chances as they were" {
-  stub = Entry { path: "art/stub", digest: sha256.sha256(""), is_withheld: false }
-  map = Entry { ..stub, path: "art/map", digest: sha256.sha256("trees") }
-  build = Build { entries: [map, stub, Entry { ..stub, path: "ui/stub" }] }
-  history = History().after(build).after(build)
-  expect history.without(stub.digest).estimates() == history.estimates()[..1]
-  expect history.without(stub.digest).after(build).estimates()[2].chance == 5_000
-}
-
 test "a thousand builds leave no chance at 0 or 100 percent" {
   texts = List.filled_by(1_000, n => "art/a=a code/a={n}")
   found = chances(texts.map(text => text[..]))

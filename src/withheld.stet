@@ -3,7 +3,6 @@
 // to mark it. Empty bytes can be withheld too, but they're no secret, so they pass no mark on.
 import server/store
 import ./builds { Build }
-import ./forecast { Estimate }
 import ./pieces { Digest, empty_digest }
 
 data Mark {}
@@ -21,7 +20,9 @@ pub fn Withheld.has(self, digest: Digest) -> Bool { @digests.has(digest) }
 
 pub spec fn Withheld.has_path(self, path: Text) -> Bool { @paths.row(path) is not none }
 
-fn Withheld.passes_mark(self, digest: Digest) -> Bool { digest != empty_digest and @has(digest) }
+pub fn Withheld.passes_mark(self, digest: Digest) -> Bool {
+  digest != empty_digest and @has(digest)
+}
 
 pub fn Withheld.add_marks(edit self, build: Build) {
   // Whatever this build marks is withheld, and so are new bytes at a path that was marked before.
@@ -56,30 +57,12 @@ pub fn Withheld.add_marks(edit self, build: Build) {
   }
 
   for entry in build.entries {
-    is_marked = entry.is_withheld or @passes_mark(entry.digest)
-    if is_marked and not @paths.has(entry.path) { @paths.insert(entry.path, Mark {}) }
+    if entry.is_withheld or @passes_mark(entry.digest) { @mark_path(entry.path) }
   }
 }
 
-// Marks the paths of those files whose bytes are withheld, and aren't empty.
-pub fn Withheld.mark_paths(edit self, files: [Estimate]) {
-  claim every file in files {
-    if @passes_mark(file.digest) { @has_path(file.path) }
-  }
-
-  claim every path: Text {
-    if (old self).has_path(path) { @has_path(path) }
-  }
-
-  claim every path: Text {
-    if @has_path(path) and not (old self).has_path(path) {
-      files.any(file => file.path == path and @passes_mark(file.digest))
-    }
-  }
-
-  for file in files {
-    if @passes_mark(file.digest) and not @paths.has(file.path) { @paths.insert(file.path, Mark {}) }
-  }
+pub fn Withheld.mark_path(edit self, path: Text) {
+  if not @paths.has(path) { @paths.insert(path, Mark {}) }
 }
 
 pub fn Withheld.keeps_marks_of(self, before: Withheld) -> Bool {
