@@ -1,4 +1,4 @@
-// The phones, and what each of them holds.
+// The phones, and what each of them has of each piece.
 import sha256
 import server/store
 import ./allowance { Allowance, NightlyBytes, UtcOffset }
@@ -11,7 +11,7 @@ import ./refusal { Refusal }
 data Phone { allowance: Allowance, ledger: Ledger = Ledger {} }
 
 pub type Fleet {
-  // Only a token's hash is kept, so that a copy of the data lets nobody act as a phone.
+  // Only a token's hash is saved, so that a copy of the data lets nobody act as a phone.
   ids_by_token: store.Table<[u8; 32], PhoneId, store.OnDisk> = store.Table(),
   phones: store.Table<PhoneId, Phone, store.OnDisk> = store.Table(),
   holdings: store.Table<(PhoneId, Digest), Holding, store.OnDisk> = store.Table(),
@@ -123,7 +123,7 @@ pub fn Fleet.start_delivery(
   // there's no room for it.
   spec count_before = (old self).count_of(id, digest)
   claim if catalog.size_if_wanted(digest) is some(size) and (old @phones).row(id) is some(phone) {
-    if (old self).has_confirmed(id, digest) {
+    if (old self).holds(id, digest) {
       fails :held
     } else if span is some(it) and (it.offset != count_before or it.offset + it.length > size) {
       fails :range
@@ -139,7 +139,7 @@ pub fn Fleet.start_delivery(
 
   // Sending bytes doesn't confirm them. The phone can then confirm up to their end, and no further.
   claim if succeeds {
-    not @has_confirmed(id, digest) and @count_of(id, digest) == result.offset
+    not @holds(id, digest) and @count_of(id, digest) == result.offset
   }
 
   claim if succeeds {
@@ -201,7 +201,7 @@ pub fn Fleet.confirm(edit self, id: PhoneId, digest: Digest, count: PartSize?) {
   spec count_before = (old self).count_of(id, digest)
   claim if succeeds { @count_of(id, digest) == max(count_before, stored) }
   claim if succeeds {
-    @has_confirmed(id, digest) == (@count_of(id, digest) == earlier?.size)
+    @holds(id, digest) == (@count_of(id, digest) == earlier?.size)
   }
 
   // New bytes are counted once, if the last download was a preload.
@@ -249,7 +249,7 @@ spec fn withdrawn_if(is_due: Bool, holding: Holding?) -> Holding? {
 
 // The phone no longer has this piece, because it was withdrawn or because it was lost.
 pub fn Fleet.drop(edit self, id: PhoneId, digest: Digest) {
-  claim not @has_confirmed(id, digest) and @count_of(id, digest) == 0
+  claim not @holds(id, digest) and @count_of(id, digest) == 0
   claim @has_same_allowances(old self)
 
   @set_holding(id, digest, none)
@@ -268,7 +268,7 @@ pub spec fn Fleet.rows_repeat_keys(self) -> Bool {
 
 pub fn Fleet.holdings_of(self, id: PhoneId) -> List<Holding> {
   claim result == @rows_of(id)
-  claim result.sum(holding => holding.preloaded_bytes) == @held_by(id)
+  claim result.sum(holding => holding.preloaded_bytes) == @kept_by(id)
 
   rows = @holdings.all().under(id).to_list()
 
@@ -287,7 +287,8 @@ pub fn Fleet.holdings_of(self, id: PhoneId) -> List<Holding> {
   rows.map(row => row.1)
 }
 
-pub spec fn Fleet.has_confirmed(self, id: PhoneId, digest: Digest) -> Bool {
+// A piece is held once its last byte has been confirmed.
+pub spec fn Fleet.holds(self, id: PhoneId, digest: Digest) -> Bool {
   @holdings.row((id, digest)) is some(holding) and holding.stage is :held
 }
 
@@ -300,13 +301,13 @@ pub fn Fleet.missing(self, id: PhoneId, sizes: Map<Digest, PieceSize>) -> List<P
   claim every part in result {
     Piece { digest, size } = part.piece
     sizes.get(digest) == size
-      and not @has_confirmed(id, digest)
+      and not @holds(id, digest)
       and part.offset == @count_of(id, digest)
       and part.offset + part.length == size
   }
 
   claim every digest, size in sizes {
-    @has_confirmed(id, digest) or result.any(part => part.piece == Piece { digest, size })
+    @holds(id, digest) or result.any(part => part.piece == Piece { digest, size })
   }
 
   var missing = List<Part>()
@@ -321,7 +322,7 @@ pub fn Fleet.missing(self, id: PhoneId, sizes: Map<Digest, PieceSize>) -> List<P
 }
 
 // Whether each byte that has been confirmed was sent first, and not withdrawn in between.
-pub fn Fleet.holds_only_what_was_sent(self, before: Fleet) -> Bool {
+pub fn Fleet.confirms_only_what_was_sent(self, before: Fleet) -> Bool {
   @holdings.all_changes(before.holdings, (_, earlier, later) => {
     holding = later else return true
     if holding.count == 0 and holding.stage is not :held { return true }
@@ -366,21 +367,21 @@ pub proof fn Fleet.has_same_rows(self, other: Fleet, id: PhoneId) {
 // Whether each running total is the sum of what it stands for. state.stet proves that every change
 // keeps this true.
 pub spec fn Fleet.is_balanced(self) -> Bool {
-  (every id: PhoneId { (@phones.row(id)?.ledger.kept() else 0) == @held_by(id) })
-    and (every digest: Digest { (@kept_by_piece.row(digest) else 0) == @held_of(digest) })
+  (every id: PhoneId { (@phones.row(id)?.ledger.kept() else 0) == @kept_by(id) })
+    and (every digest: Digest { (@kept_by_piece.row(digest) else 0) == @kept_of(digest) })
     and @ledger.kept() == @kept_by_piece.entries().sum(row => row.1)
     and @ledger.confirmed == @phones.entries().sum(row => row.1.ledger.confirmed)
 }
 
 spec fn Fleet.confirmed_by(self, id: PhoneId) -> Int { @phones.row(id)?.ledger.confirmed else 0 }
 
-// The preloaded bytes that one phone holds.
-spec fn Fleet.held_by(self, id: PhoneId) -> Int {
+// The preloaded bytes that one phone has kept.
+spec fn Fleet.kept_by(self, id: PhoneId) -> Int {
   @holdings.entries().sum(row => if row.0.0 == id { row.1.preloaded_bytes } else { 0 })
 }
 
-// The preloaded bytes of one piece, over all the phones that hold it.
-spec fn Fleet.held_of(self, digest: Digest) -> Int {
+// The preloaded bytes of one piece that have been kept, over all phones.
+spec fn Fleet.kept_of(self, digest: Digest) -> Int {
   @holdings.entries().sum(row => if row.0.1 == digest { row.1.preloaded_bytes } else { 0 })
 }
 
@@ -394,9 +395,9 @@ fn Fleet.set_holding(edit self, id: PhoneId, digest: Digest, holding: Holding?) 
     other == id or @confirmed_by(other) == (old self).confirmed_by(other)
   }
 
-  spec was_held = (old @holdings).row((id, digest))?.preloaded_bytes else 0
+  spec kept_before = (old @holdings).row((id, digest))?.preloaded_bytes else 0
   claim @confirmed_by(id) - (old self).confirmed_by(id)
-    == max((holding?.preloaded_bytes else 0) - was_held, 0)
+    == max((holding?.preloaded_bytes else 0) - kept_before, 0)
 
   earlier = @holdings.get((id, digest))
   change = (holding?.preloaded_bytes else 0) - (earlier?.preloaded_bytes else 0)

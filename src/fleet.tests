@@ -61,7 +61,7 @@ test "a piece that was withdrawn or never sent can't become held, or begun" {
   if stage is some(earlier) { before.holdings.put(key, Holding { ..sent, stage: earlier }) }
   var after = copy before
   after.holdings.put(key, sent.confirmed_to(each(4, 10)))
-  expect after.holds_only_what_was_sent(before) == is_allowed
+  expect after.confirms_only_what_was_sent(before) == is_allowed
 }
 
 test "a phone's count can't pass the end of what it was sent" {
@@ -71,7 +71,7 @@ test "a phone's count can't pass the end of what it was sent" {
   before.holdings.put((sent.phone, trees), Holding { ..sent, sent_end: 4 })
   var after = copy before
   after.holdings.put((sent.phone, trees), sent.confirmed_to(count))
-  expect after.holds_only_what_was_sent(before) == is_allowed
+  expect after.confirms_only_what_was_sent(before) == is_allowed
 }
 
 test "a phone's record can't be reset or removed to get a second allowance" {

@@ -8,14 +8,15 @@ pub data Ledger {
   discarded: ByteCount = 0,  // Those that have since been withdrawn or dropped.
 }
 
+// The preloaded bytes that are still on record, whether their pieces are held or only begun.
 pub fn Ledger.kept(self) -> Int { @confirmed - @discarded }
 
-// Records a rise or a fall in the preloaded bytes that are held.
+// Records a rise or a fall in the preloaded bytes that are kept.
 pub fn Ledger.record(edit self, change: Int) {
   if change >= 0 { @confirmed += change } else { @discarded -= change }
 }
 
-// The preloaded bytes of one piece that are still held.
+// The preloaded bytes of one piece that are kept.
 pub data Kept { bytes: ByteCount, is_useful: Bool }
 
 // What a report is made from.

@@ -34,7 +34,7 @@ pub fn make(state: State, id: PhoneId, kind: PlanKind, now: Moment) -> Plan {
   claim if state.catalog.is_released() {
     every digest, size in state.catalog.target().sizes {
       offset = if kind is :parts { state.fleet.count_of(id, digest) } else { 0 }
-      state.fleet.has_confirmed(id, digest)
+      state.fleet.holds(id, digest)
         or result.to_fetch.any(
           it => it.piece == Piece { digest, size }
             and it.offset == offset
@@ -50,7 +50,7 @@ pub fn make(state: State, id: PhoneId, kind: PlanKind, now: Moment) -> Plan {
   // A plan in parts never has a byte that the phone has confirmed, and leaves no gap after them.
   claim if kind is :parts and state.fleet.rows_repeat_keys() {
     every part in result.to_fetch {
-      not state.fleet.has_confirmed(id, part.piece.digest)
+      not state.fleet.holds(id, part.piece.digest)
         and part.offset == state.fleet.count_of(id, part.piece.digest)
     }
   }
@@ -202,10 +202,10 @@ spec fn is_as_steady(ranking: Ranking, piece: Piece, other: Piece) -> Bool {
 pub type Status = preloading(bytes_left_tonight: Int) | incomplete(pieces: Int, bytes: Int) | ready
 
 pub fn status(state: State, id: PhoneId, now: Moment) -> Status {
-  // A phone is ready exactly when there's a final build, and it has confirmed every piece of it.
+  // A phone is ready exactly when there's a final build, and it holds every piece of it.
   claim (result is :ready)
     == (state.catalog.is_released()
-      and every digest, _ in state.catalog.target().sizes { state.fleet.has_confirmed(id, digest) })
+      and every digest, _ in state.catalog.target().sizes { state.fleet.holds(id, digest) })
 
   if not state.catalog.is_released() { return :preloading(state.fleet.allowance(id).left(now)) }
   missing = state.fleet.missing(id, state.catalog.target().sizes)

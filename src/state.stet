@@ -21,8 +21,8 @@ pub State is saved_state.Stored {
     kept_release = tx.keeps_rule("the final build never changes", keeps_release)
     proved require kept_release
 
-    was_sent = after.fleet.holds_only_what_was_sent(before.fleet)
-    kept_was_sent = tx.keeps_rule("a phone only holds what it was sent", was_sent)
+    was_sent = after.fleet.confirms_only_what_was_sent(before.fleet)
+    kept_was_sent = tx.keeps_rule("a phone only confirms what it was sent", was_sent)
     proved require kept_was_sent
 
     keeps_spending = after.fleet.keeps_spending_of(before.fleet, tx.now)
@@ -35,7 +35,7 @@ pub State is saved_state.Stored {
     proved require kept_was_due
 
     keeps_totals = after.fleet.keeps_totals_of(before.fleet)
-    tx.guard_rule("each confirmed preload byte is either held or discarded", keeps_totals)
+    tx.guard_rule("each confirmed preload byte is either kept or discarded", keeps_totals)
 
     // The tests that break a rule on purpose skip the proof. package.stet lets nothing else do so.
     if not tx.skips_proof {
