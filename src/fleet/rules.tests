@@ -1,5 +1,5 @@
-import ./builds { Build, Entry }
-import ./holdings { Stage }
+import ../builds { Build, Entry }
+import ../holdings { Stage }
 
 const trees = [u8(1); 32]
 
