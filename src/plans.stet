@@ -1,7 +1,6 @@
 // Works out what a phone should delete and download next, and whether it's ready.
-import ./holdings { Holding, PhoneId }
+import ./holdings { PhoneId }
 import ./pieces { Digest, Part, Piece }
-import ./ranking { Ranking }
 import ./state { State }
 
 pub type PlanKind = whole_pieces | parts
@@ -24,8 +23,8 @@ pub fn make(state: State, id: PhoneId, kind: PlanKind, now: Moment) -> Plan {
     left = state.fleet.allowance_of(id)?.left(now) else 0
     (ranking, holdings) = (state.catalog.target().ranking, state.fleet.rows_of(id))
     result.to_fetch == match kind {
-      :whole_pieces => choose(ranking, left, holdings).map(piece => piece.whole())
-      :parts => choose_parts(ranking, left, holdings)
+      :whole_pieces => ranking.choose_pieces(left, holdings)
+      :parts => ranking.choose_parts(left, holdings)
     }
   }
 
@@ -78,8 +77,8 @@ pub fn make(state: State, id: PhoneId, kind: PlanKind, now: Moment) -> Plan {
   } else {
     budget = state.fleet.allowance(id).left(now)
     match kind {
-      :whole_pieces => choose(target.ranking, budget, holdings).map(piece => piece.whole())
-      :parts => choose_parts(target.ranking, budget, holdings)
+      :whole_pieces => target.ranking.choose_pieces(budget, holdings)
+      :parts => target.ranking.choose_parts(budget, holdings)
     }
   }
 
@@ -88,114 +87,6 @@ pub fn make(state: State, id: PhoneId, kind: PlanKind, now: Moment) -> Plan {
     to_withdraw: unwanted.map(it => it.digest),
     to_drop: holdings.filter(it => it.stage is :withdrawn).map(it => it.digest),
     to_fetch,
-  }
-}
-
-fn choose(ranking: Ranking, budget: Size, holdings: [Holding]) -> List<Piece> {
-  claim result.sum(piece => piece.size) <= budget
-  claim every piece in result {
-    ranking.offers.any(offer => offer.digest == piece.digest and offer.size == piece.size)
-  }
-
-  // The steadiest pieces come first.
-  claim every later in 0..result.size {
-    every earlier in 0..later { is_as_steady(ranking, result[earlier], result[later]) }
-  }
-
-  // A ranked piece is left out only if the phone holds it, or if the chosen ones that are at least
-  // as steady leave it no room.
-  claim every offer in ranking.offers {
-    piece = Piece { digest: offer.digest, size: offer.size }
-    holdings.any(it => it.digest == piece.digest and it.stage is :held)
-      or result.has(piece)
-      or result.sum(it => if is_as_steady(ranking, it, piece) { it.size } else { 0 }) + piece.size
-        > budget
-  }
-
-  held = Set.of(holdings.filter(it => it.stage is :held).map(it => it.digest))
-  ranking.fill(budget, held).map(offer => Piece { digest: offer.digest, size: offer.size })
-}
-
-// Gives each piece in turn its remaining bytes, or as many as are left of the budget.
-fn choose_parts(ranking: Ranking, budget: Size, holdings: [Holding]) -> List<Part> {
-  claim result.sum(part => part.length) <= budget
-  claim every part in result {
-    ranking.offers.any(offer => offer.digest == part.piece.digest and offer.size == part.piece.size)
-  }
-
-  // A part carries on from what the phone has, and is only empty if nothing remains.
-  claim every part in result {
-    holdings.any(
-      it => it.digest == part.piece.digest and it.stage is not :held and it.count == part.offset
-    ) or (part.offset == 0 and holdings.all(it => it.digest != part.piece.digest))
-  }
-
-  claim every part in result {
-    part.offset + part.length <= part.piece.size
-      and (part.length > 0 or part.offset == part.piece.size)
-  }
-
-  // The steadiest pieces come first, whether or not they've been begun, and none comes twice.
-  claim every later in 0..result.size {
-    every earlier in 0..later {
-      is_as_steady(ranking, result[earlier].piece, result[later].piece)
-    }
-  }
-
-  claim if ranking.offers.all_distinct(offer => offer.digest) {
-    result.all_distinct(part => part.piece.digest)
-  }
-
-  // A ranked piece is left unfinished only if those that are at least as steady take the whole
-  // budget. So none is skipped for being too large.
-  claim every offer in ranking.offers {
-    piece = Piece { digest: offer.digest, size: offer.size }
-    holdings.any(it => it.digest == piece.digest and it.stage is :held)
-      or result.any(it => it.piece == piece and it.offset + it.length == piece.size)
-      or (piece.size > 0
-        and result.sum(it => if is_as_steady(ranking, it.piece, piece) { it.length } else { 0 })
-          == budget)
-  }
-
-  by_digest = Map.of(holdings, it => (it.digest, it))
-  var parts = List<Part>(), left = budget
-  for at, offer in ranking.offers {
-    invariant every part in parts {
-      any done in ranking.offers[..at] { done.digest == part.piece.digest }
-    }
-
-    invariant every part in parts {
-      every next in ranking.offers[at..] {
-        is_as_steady(ranking, part.piece, Piece { digest: next.digest, size: next.size })
-      }
-    }
-
-    invariant every later in 0..parts.size {
-      every earlier in 0..later {
-        is_as_steady(ranking, parts[earlier].piece, parts[later].piece)
-      }
-    }
-
-    holding = by_digest.get(offer.digest)
-    if holding?.stage == :held { continue }
-
-    rest = Piece { digest: offer.digest, size: offer.size }.after(holding?.count else 0)
-    length = min(rest.length, left)
-    if length > 0 or rest.length == 0 {
-      parts.push(Part { ..rest, length })
-      left -= length
-    }
-  }
-
-  parts
-}
-
-spec fn is_as_steady(ranking: Ranking, piece: Piece, other: Piece) -> Bool {
-  any first in ranking.offers {
-    first.digest == piece.digest
-      and ranking.offers.any(
-        second => second.digest == other.digest and first.chance >= second.chance
-      )
   }
 }
 

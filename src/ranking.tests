@@ -1,10 +1,25 @@
+import ./holdings { PhoneId }
+
 fn offer(number: u8, size: PieceSize, chance: Chance) -> Offer {
   Offer { digest: [number; 32], size, chance }
 }
 
+fn holding_all_of(offer: Offer) -> Holding {
+  Holding {
+    phone: PhoneId(1),
+    digest: offer.digest,
+    size: offer.size,
+    stage: :held,
+    is_preload: true,
+    sent_end: offer.size,
+    count: offer.size,
+    preloaded_bytes: offer.size,
+  }
+}
+
 fn chosen(offers: [Offer], budget: Size, held: [u8] = []) -> List<u8> {
-  digests = Set.of(held.map(number => [number; 32]))
-  Ranking.of(offers).fill(budget, digests).map(it => it.digest[0])
+  holdings = offers.filter(it => held.has(it.digest[0])).map(it => holding_all_of(it))
+  Ranking.of(offers).choose_pieces(budget, holdings).map(it => it.piece.digest[0])
 }
 
 test "the steadiest pieces come first, and smaller ones fill the gap" {
