@@ -11,7 +11,7 @@ No question about the spec is open.
 7. A night's allowance goes to the steadiest pieces first.
 8. Following `PLAN parts` never downloads or charges again a byte that the phone has confirmed and still has.
 9. Changing its zone costs a phone none of its pieces or counts, and changes no report.
-10. A file that hasn't moved never takes on another file's history, and sharing bytes never makes a change count as survival.
+10. A file that can't be traced by its bytes never takes on another file's history, and sharing bytes never makes a change count as survival.
 11. No newly accepted build has a file where another of its files needs a folder.
 12. No build is accepted, or newly named final, while one of its pieces is lost, which is while its file is missing or the wrong size.
 13. Once the final build is named, it never changes.

@@ -127,7 +127,7 @@ A chance is that of surviving the next build. Each comparison of two builds adds
 
 So a new piece starts with its folder's chance, and its own history gradually takes over. Open and withheld files are tracked apart, even in one folder, so that a plan says nothing about the withheld ones.
 
-A file has *moved* only when its bytes aren't empty, and exactly one path has them in each of the two builds. It keeps its history. Otherwise, a path that's in both builds keeps its own history, where different bytes count as a change, and a new path starts as a new file. For its folder, a file has survived only if it moved or its path has the same bytes.
+A file can be *traced* when its bytes aren't empty, and exactly one path has them in each of the two builds. It keeps its history, whether or not it has moved. Otherwise, a path that's in both builds keeps its own history, where different bytes count as a change, and a new path starts as a new file. For its folder, a file has survived only if it can be traced or its path has the same bytes.
 
 ## Limits, and what the studio can do
 - **A mark can't follow every move.** A withheld file that's moved and edited in one build looks like a new file, and so does one that's moved while it's empty, once it has bytes. Mark it again in the build that moves it. It's safest to mark every secret in every build.
@@ -153,7 +153,7 @@ A file has *moved* only when its bytes aren't empty, and exactly one path has th
 - **Allowance.** Before release, a FETCH or a PART is charged exactly its length, and the charge is saved before any byte is sent. One that's otherwise in order is granted exactly when it fits what's left of the night's allowance. A request gets at most one download, and isn't charged if the piece's file can't be opened. Confirming, dropping and withdrawing cost nothing, and nothing is refunded during a night. A night runs from noon to noon in the phone's zone, unless that zone changes. That ENROLL and ALLOWANCE set the allowance which the phone asked for is only tested.
 - **Zones.** ZONE changes no token, piece, count or total, and no other phone. The phone keeps its bytes a night and what's left of tonight's allowance, and the same zone changes nothing at all. Hopping zones earns nothing: in all, a phone gets at most its largest allowance for each night that has begun in the zone where it enrolled. It has its whole allowance again within 48 hours of its last download, if the server's clock doesn't go back. At which noon the night of a change ends is only tested.
 - **Steadiest first.** Before release, a plan fits what's left of the allowance, and lists the steadiest pieces first. Plain PLAN skips an open piece that the phone lacks only if pieces at least as steady leave it no room. A plan in parts leaves a piece unfinished only if that piece and those at least as steady use up the allowance. After release, a plan lists everything that the phone lacks. Here "steadiest" means the highest estimated chance. The estimate's formula, and the order of equal chances, are only tested.
-- **Histories.** An open file that has moved keeps its history, and counts as having survived. Any other carries on from the open file that was at its path, or starts afresh if there was none, and has survived only if that had the same bytes. What counts as survival for a folder, and that withheld files follow the same rule, are only tested.
+- **Histories.** An open file that can be traced keeps its history, and counts as having survived. Any other carries on from the open file that was at its path, or starts afresh if there was none, and has survived only if that had the same bytes. What counts as survival for a folder, and that withheld files follow the same rule, are only tested.
 - **Paths.** No newly published build repeats a path, or has a file where another of its files needs a folder. That check refuses no other build.
 - **Lost pieces.** A build is accepted, or newly named final, only if each of its pieces has been uploaded, and its file was measured at the right size during that request. Measuring the files, and which digests `MISSING` lists, are only tested. A file can still be lost afterward.
 - **Final.** Once the final build is named, neither its name nor its pieces can change, and no FETCH or PART of any other piece is granted.

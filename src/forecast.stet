@@ -36,8 +36,10 @@ pub spec fn History.has_piece(self, digest: Digest) -> Bool {
   any _, file in @files { file.digest == digest }
 }
 
-// Whether the file with these bytes has moved in this build, if only to the path that it had.
-spec fn History.has_moved(self, digest: Digest, build: Build) -> Bool {
+// Whether these bytes single out one file in the latest build and one in the next, so that those
+// are the same file, whether or not it has moved. Bytes that are empty, or that several paths
+// share, don't show which file is which.
+spec fn History.is_traceable(self, digest: Digest, build: Build) -> Bool {
   digest != empty_digest
     and @files.values().count(file => file.digest == digest) == 1
     and build.entries.count(entry => entry.digest == digest) == 1
@@ -51,9 +53,9 @@ pub fn History.after(self, build: Build) -> History {
     result.has_piece(digest) == build.entries.any(entry => entry.digest == digest)
   }
 
-  // A file that hasn't moved has no history but its path's, whatever else has or had its bytes.
+  // A file that can't be traced has no history but its path's, whatever else has or had its bytes.
   claim every entry in build.entries {
-    if not @has_moved(entry.digest, build) {
+    if not @is_traceable(entry.digest, build) {
       result.files.get(entry.path)?.record == match @files.get(entry.path) {
         some(earlier) if earlier.digest == entry.digest => earlier.record.after(certain)
         some(replaced) => replaced.record.after(0)
@@ -62,37 +64,38 @@ pub fn History.after(self, build: Build) -> History {
     }
   }
 
-  // One that has moved keeps its history, and has survived.
+  // One that can be traced keeps its history, wherever it is now, and has survived.
   claim every entry in build.entries {
     every _, earlier in @files {
-      if earlier.digest == entry.digest and @has_moved(entry.digest, build) {
+      if earlier.digest == entry.digest and @is_traceable(entry.digest, build) {
         result.files.get(entry.path)?.record == earlier.record.after(certain)
       }
     }
   }
 
-  moves = @moves_in(build)
-  files = @files_after(build, moves)
-  folders = @folders_after(files, moves)
+  traced = @trace(build)
+  files = @files_after(build, traced)
+  folders = @folders_after(files, traced)
   History { files, folders }
 }
 
-// The records of the files that have moved, by their bytes. Bytes that are empty, or that several
-// paths share, don't show which file is which.
-fn History.moves_in(self, build: Build) -> Map<Digest, Record> {
-  claim every digest: Digest { result.has(digest) == @has_moved(digest, build) }
+// The records of the files that can be traced into the next build, by their bytes.
+type Traced = Map<Digest, Record>
+
+fn History.trace(self, build: Build) -> Traced {
+  claim every digest: Digest { result.has(digest) == @is_traceable(digest, build) }
   claim every _, file in @files {
-    if @has_moved(file.digest, build) { result.get(file.digest) == file.record }
+    if @is_traceable(file.digest, build) { result.get(file.digest) == file.record }
   }
 
   earlier = @files.values()
   before = count_by_digest(earlier.map(file => file.digest))
   after = count_by_digest(build.entries.map(entry => entry.digest))
-  moved = earlier.filter(it => {
+  traceable = earlier.filter(it => {
     it.digest != empty_digest and before.get(it.digest) == 1 and after.get(it.digest) == 1
   })
 
-  Map.of(moved, file => (file.digest, file.record))
+  Map.of(traceable, file => (file.digest, file.record))
 }
 
 fn count_by_digest(digests: [Digest]) -> Map<Digest, Int> {
@@ -105,19 +108,17 @@ fn count_by_digest(digests: [Digest]) -> Map<Digest, Int> {
   counts
 }
 
-fn History.files_after(
-  self,
-  build: Build,
-  moves: Map<Digest, Record>,
-) -> Map<PiecePath, TrackedFile> {
-  Map.of(build.entries, entry => {
-    record = match (@files.get(entry.path), moves.get(entry.digest)) {
-      (_, some(moved)) => moved.after(certain)
-      (some(earlier), none) if earlier.digest == entry.digest => earlier.record.after(certain)
-      (some(replaced), none) => replaced.record.after(0)
-      (none, none) => Record {}
-    }
+// Whether a file of either build is also in the other, given what that has at the file's path.
+fn survives(digest: Digest, at_same_path: Digest?, traced: Traced) -> Bool {
+  traced.has(digest) or at_same_path == digest
+}
 
+fn History.files_after(self, build: Build, traced: Traced) -> Map<PiecePath, TrackedFile> {
+  Map.of(build.entries, entry => {
+    earlier = @files.get(entry.path)
+    outcome = if survives(entry.digest, earlier?.digest, traced) { certain } else { 0 }
+    past = traced.get(entry.digest) else earlier?.record
+    record = past.map(it => it.after(outcome)) else Record {}
     (entry.path, TrackedFile { digest: entry.digest, record })
   })
 }
@@ -126,11 +127,11 @@ fn History.files_after(
 fn History.folders_after(
   self,
   next: Map<PiecePath, TrackedFile>,
-  moves: Map<Digest, Record>,
+  traced: Traced,
 ) -> Map<Text, Record> {
   var outcomes = Map<Text, List<Bool>>()
   for path, file in @files {
-    has_survived = moves.has(file.digest) or next.get(path)?.digest == file.digest
+    has_survived = survives(file.digest, next.get(path)?.digest, traced)
     outcomes.get_or_insert(folder_of(path), []).push(has_survived)
   }
 

@@ -110,7 +110,7 @@ fn text_of(candidate: Candidate) -> Text {
   text
 }
 
-fn is_move(contents: Slot?, before: Candidate, after: Candidate) -> Bool {
+fn is_traceable(contents: Slot?, before: Candidate, after: Candidate) -> Bool {
   contents is some(it)
     and few_contents[it] != ""
     and [before, after].all(build => build.count(other => other == contents) == 1)
@@ -120,7 +120,10 @@ fn is_move(contents: Slot?, before: Candidate, after: Candidate) -> Bool {
 fn file_outcomes(builds: [Candidate], at: Int) -> List<Int> {
   [before, after] = builds.last_items(2) else return []
   var from = at
-  if is_move(after[at], before, after) { from = before.find(after[at]) else panic("it was there") }
+  if is_traceable(after[at], before, after) {
+    from = before.find(after[at]) else panic("it was there")
+  }
+
   if before[from] is none { return [] }
 
   outcome = if before[from] == after[at] { 10_000 } else { 0 }
@@ -132,7 +135,7 @@ fn folder_outcomes(builds: [Candidate], folder: Str) -> List<Int> {
   files = [0, 1, 2, 3, 4].filter(at => few_paths[at].starts_with(folder) and before[at] is not none)
   if files.is_empty() { return [] }
 
-  survivors = files.count(at => before[at] == after[at] or is_move(before[at], before, after))
+  survivors = files.count(at => before[at] == after[at] or is_traceable(before[at], before, after))
   folder_outcomes(builds[..builds.size - 1], folder) + [survivors * 10_000 / files.size]
 }
 
