@@ -57,24 +57,24 @@ test "replacing one copy of a placeholder is a change" {
   expect found["b"] < found["a"]
 }
 
-test "empty bytes never move" {
+test "empty bytes carry no history from one path to another" {
   found =
     chances(["art/map=m code/main=c1", "art/map=m code/main=", "art/map=m art/new= code/main=c3"])
   expect found.values() == [8_684, 7_435, 1_314]
 }
 
-test "a swap and a rename are moves" {
+test "files keep their histories through a swap and a rename" {
   found = chances(["f/a=A f/b=1 g/c=C", "f/a=A f/b=2 g/c=C", "f/a=2 f/b=A g/d=C"])
   expect found.values() == [5_785, 8_093, 8_684]
 }
 
-test "a copy is a new file" {
+test "a copy of a file has the history of a new one" {
   found =
     chances(["art/a=A code/main=c1", "art/a=A code/main=c2", "art/a=A code/copy=A code/main=c3"])
   expect found.values() == [8_684, 2_564, 1_314]
 }
 
-test "a twin doesn't move" {
+test "a file that has a twin loses its history when it moves" {
   expect chances(["f/a=A f/b=A", "f/a=A f/b=A", "f/a=A f/c=A"]).values() == [8_027, 6_153]
 }
 

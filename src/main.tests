@@ -69,6 +69,40 @@ fn enroll(phone: Str, per_night: Int) -> Text {
   send(phone, "ENROLL {per_night} 0").strip_prefix("OK ") else panic("it wasn't enrolled")
 }
 
+// Sends a request that should get just this reply, and then have its connection closed.
+fn expect_last_reply(connection: Str, request: Str, expected: Str) {
+  reply = write_bytes(connection, "{request}\n", 1s)
+  expect reply.bytes() == "{expected}\n" and reply.is_closed()
+}
+
+fn expect_bad(connection: Str, request: Str) { expect_last_reply(connection, request, "ERR bad") }
+
+// Lends a connection of its own to a test that has to control how a reply is read.
+fn with_connection<T: Owned, E>(talk: fn(edit listener.Connection) -> T fails E) -> T {
+  socket = net.connect("127.0.0.1", 8090)
+  var connection = listener.wrap_outgoing(socket.id(), 10s)
+  talk(edit connection)
+}
+
+fn reconnect_studio() {
+  close("studio")
+  sign_in_studio()
+}
+
+// Signs the studio and the phone "ann" in again, since their connections may have been cut.
+fn reconnect(token: Str) {
+  close("ann")
+  reconnect_studio()
+  expect send("ann", "PHONE {token}") == "OK"
+}
+
+// Stops the server in this way, starts it on the same disk, and signs the studio in again.
+fn restart_after(stop: fn()) {
+  stop()
+  start([])
+  reconnect_studio()
+}
+
 // ## Signing in and uploading
 
 test "an upload is accepted only if its bytes match its digest" {
@@ -82,16 +116,15 @@ test "an upload is accepted only if its bytes match its digest" {
 
 test "a stranger can't upload, and nothing after a bad first line is run" {
   with_server(() => {
-    for (first_line, refusal) in [("STUDIO guess", "ERR denied\n"), ("", "ERR bad\n")] {
-      reply = write_bytes(refusal, "{first_line}\nPUT {id("a")} 1\na", 1s)
-      expect reply.bytes() == refusal and reply.is_closed()
+    for (first_line, refusal) in [("STUDIO guess", "ERR denied"), ("", "ERR bad")] {
+      expect_last_reply(refusal, "{first_line}\nPUT {id("a")} 1\na", refusal)
     }
 
     expect send_raw("stranger", "PUT {id("a")} 1\na") == "ERR bad"
   })
 }
 
-test "a malformed request closes the connection" {
+test "a malformed request from the studio closes the connection" {
   request = each(
     "PLAN",
     "PUT abc 1",
@@ -100,10 +133,7 @@ test "a malformed request closes the connection" {
     "PUT {id("a")} 1073741825",
     "x".repeat(2_000),
   )
-  with_server(() => {
-    reply = write_bytes("studio", "{request}\n", 1s)
-    expect reply.bytes() == "ERR bad\n" and reply.is_closed()
-  })
+  with_server(() => expect_bad("studio", request))
 }
 
 // ## Publishing
@@ -145,8 +175,7 @@ test "a build's name has at most 64 characters, all of them visible ASCII" {
     publish(longest, ["a=trees"])
     for request in [build_request(refused, ["a=trees"]), "RELEASE {refused}"] {
       expect_bad("studio", request)
-      close("studio")
-      sign_in_studio()
+      reconnect_studio()
     }
 
     release(longest)
@@ -157,11 +186,9 @@ test "a build that has a file and a folder of one name is refused, and changes n
   with_server(() => {
     for contents in ["one", "two"] { expect put(contents) == "OK" }
     request = build_request("rc1", ["maps/forest/1=one", "maps.txt=two", "maps=one"])
-    reply = write_bytes("studio", "{request}\n", 1s)
-    expect reply.bytes() == "ERR bad\n" and reply.is_closed()
+    expect_bad("studio", request)
 
-    close("studio")
-    sign_in_studio()
+    reconnect_studio()
     expect send("studio", "RELEASE rc1") == "ERR unknown"
     expect send("studio", "FORECAST") == "OK 0"
   })
@@ -261,10 +288,7 @@ test "a stub isn't marked by a withheld file that used to be empty, even after a
     for name in ["rc2", "rc3"] { publish(name, ["story/end=twist", "art/map="]) }
     expect withheld_paths() == ["art/map", "story/end"]
 
-    kill()
-    start([])
-    close("studio")
-    sign_in_studio()
+    restart_after(kill)
     publish("rc4", ["story/end=twist", "art/map=trees"])
     expect send("studio", "FORECAST").lines()[1] == "50.00 open art/map"
     expect withheld_paths() == ["story/end"]
@@ -334,10 +358,10 @@ test "a connection is closed after five silent minutes, and its phone can sign i
 // Makes one request on a new connection from this address, and returns the reply's line.
 fn send_from(address: Str, request: Str) -> Text {
   fake_net.at(address)
-  socket = net.connect("127.0.0.1", 8090)
-  var connection = listener.wrap_outgoing(socket.id(), 10s)
-  connection.send("{request}\n")
-  connection.read_line(100).utf8_lossy()
+  with_connection(connection => {
+    connection.send("{request}\n")
+    Text(connection.read_line(100).utf8_lossy())
+  })
 }
 
 // Enrolls this many phones from one address, eight at a time, and returns how many were refused.
@@ -431,8 +455,7 @@ test "a server that's full of phones at work turns a newcomer away, and keeps th
     for attempt in 0..10 {
       wait(2s)
       for phone in phones { expect send(phone, "STATUS") == "OK preloading 100" }
-      reply = write_bytes("newcomer {attempt}", "ENROLL 100 0\n", 1s)
-      expect reply.bytes() == "ERR busy\n" and reply.is_closed()
+      expect_last_reply("newcomer {attempt}", "ENROLL 100 0", "ERR busy")
     }
   })
 }
@@ -616,20 +639,20 @@ fn movie_bytes_received(meanwhile: fn()) -> Int {
 
 // The same for any phone and download, which should bring the expected bytes.
 fn bytes_received(token: Str, request: Str, expected: Str, meanwhile: fn()) -> Int {
-  socket = net.connect("127.0.0.1", 8090)
-  var phone = listener.wrap_outgoing(socket.id(), 10s)
-  phone.send("PHONE {token}\n{request}\n")
-  expect phone.read_line(100) == "OK"
-  expect phone.read_line(100) == "OK {expected.size}"
-  meanwhile()
+  with_connection(phone => {
+    phone.send("PHONE {token}\n{request}\n")
+    expect phone.read_line(100) == "OK"
+    expect phone.read_line(100) == "OK {expected.size}"
+    meanwhile()
 
-  var received = List<u8>()
-  while received.size < expected.size {
-    received.append(phone.read_some(movie.size) catch :aborted { break })
-  }
+    var received = List<u8>()
+    while received.size < expected.size {
+      received.append(phone.read_some(movie.size) catch :aborted { break })
+    }
 
-  expect expected.bytes.starts_with(received)
-  received.size
+    expect expected.bytes.starts_with(received)
+    received.size
+  })
 }
 
 test "a download stops when its piece is marked" {
@@ -694,9 +717,7 @@ test "a withdrawal that takes several changes loses no piece and no byte" {
     expect plan("ann").sorted() == pieces.map(it => drop_line(it)).sorted() + [fetch_line("v2")]
     release("rc1")
     expect send("ann", "STATUS") == "OK incomplete 2001 8004"
-    for connection in ["ann", "studio"] {
-      expect_report(connection, 8_004, useful: 0, wasted: 8_004)
-    }
+    expect_both_reports(8_004, useful: 0, wasted: 8_004)
   })
 }
 
@@ -832,6 +853,11 @@ fn expect_report(connection: Str, confirmed: Int, useful: Int, wasted: Int) {
   expect send(connection, "REPORT") == "OK confirmed {confirmed} useful {useful} wasted {wasted}"
 }
 
+// Checks the report of the phone "ann" and the studio's, when no other phone has preloaded.
+fn expect_both_reports(confirmed: Int, useful: Int, wasted: Int) {
+  for connection in ["ann", "studio"] { expect_report(connection, confirmed, useful, wasted) }
+}
+
 test "a report counts an obsolete piece as wasted, whether or not it has been withdrawn" {
   with_server(() => {
     expect_report("studio", 0, useful: 0, wasted: 0)
@@ -859,7 +885,7 @@ test "a piece that was preloaded twice is useful once" {
     expect send("ann", drop_line("trees")) == "OK"
     download("ann", "trees")
     release("rc1")
-    for connection in ["ann", "studio"] { expect_report(connection, 10, useful: 5, wasted: 5) }
+    expect_both_reports(10, useful: 5, wasted: 5)
   })
 }
 
@@ -929,12 +955,12 @@ test "bytes enter the reports as they're confirmed, once, and the last one makes
     expect fetch("ann", video) == "OK 10\n{video}"
     for count in [6, 6, 2] { expect have_first("ann", video, count) == "OK" }
     expect have_first("ann", video, 11) == "ERR unsent"
-    for connection in ["ann", "studio"] { expect_report(connection, 6, useful: 6, wasted: 0) }
+    expect_both_reports(6, useful: 6, wasted: 0)
     expect plan("ann") == [fetch_line(video), fetch_line("map")]
 
     for count in [10, 2] { expect have_first("ann", video, count) == "OK" }
     expect have_first("ann", video, 1 << 30) == "ERR unsent"
-    for connection in ["ann", "studio"] { expect_report(connection, 10, useful: 10, wasted: 0) }
+    expect_both_reports(10, useful: 10, wasted: 0)
     expect fetch("ann", video) == "ERR held"
   })
 }
@@ -954,7 +980,7 @@ test "a begun piece is wasted once it's dropped, withdrawn or started over" {
       else => expect fetch("ann", video) == "OK 10\n{video}"
     }
 
-    for connection in ["ann", "studio"] { expect_report(connection, 4, useful: 0, wasted: 4) }
+    expect_both_reports(4, useful: 0, wasted: 4)
     expect have_first("ann", video, 4) == if ending == "started over" { "OK" } else { "ERR unsent" }
   })
 }
@@ -979,7 +1005,7 @@ test "starting over wastes the bytes that were confirmed" {
     expect_report("ann", 4, useful: 0, wasted: 4)
     expect part("ann", video, 4, 6) == "ERR range"
     expect have("ann", video) == "OK"
-    for connection in ["ann", "studio"] { expect_report(connection, 14, useful: 10, wasted: 4) }
+    expect_both_reports(14, useful: 10, wasted: 4)
     expect send("ann", "STATUS") == "OK preloading 86"
   })
 }
@@ -1035,7 +1061,7 @@ test "of a phone's parts that are asked for at once, each that's granted is char
     expect 1 <= granted <= 2
     expect replies.count(it => it == "ERR range\nOK" or it == "ERR allowance\nOK") == 3 - granted
     expect send("ann", "STATUS") == "OK preloading {10 - 4 * granted}"
-    for connection in ["ann", "studio"] { expect_report(connection, 6, useful: 6, wasted: 0) }
+    expect_both_reports(6, useful: 6, wasted: 0)
   })
 }
 
@@ -1072,8 +1098,7 @@ test "a piece that's larger than the allowance is preloaded over three nights, d
     expect have_first("ann", video, 5) == "ERR unsent"
     for count in [4, 4, 2] { expect have_first("ann", video, count) == "OK" }
 
-    kill()
-    start([])
+    restart_after(kill)
     reconnect(token)
     expect send("ann", "STATUS") == "OK preloading 0"
     expect_report("ann", 4, useful: 4, wasted: 0)
@@ -1108,11 +1133,11 @@ test "a piece that's begun before release is finished after it" {
 
 // Asks for the video on a new connection, and hangs up after six of its bytes.
 fn break_off_fetch(token: Str) {
-  socket = net.connect("127.0.0.1", 8090)
-  var phone = listener.wrap_outgoing(socket.id(), 10s)
-  phone.send("PHONE {token}\nFETCH {id(video)}\n")
-  expect phone.read_line(100) == "OK" and phone.read_line(100) == "OK 10"
-  expect phone.read_exact(6) == "abcdef"
+  with_connection(phone => {
+    phone.send("PHONE {token}\nFETCH {id(video)}\n")
+    expect phone.read_line(100) == "OK" and phone.read_line(100) == "OK 10"
+    expect phone.read_exact(6) == "abcdef"
+  })
 }
 
 test "a download that broke off is resumed" {
@@ -1190,10 +1215,7 @@ test "a malformed request about parts closes the connection" {
     "PLAN part",
     "PLAN parts 1",
   )
-  with_video(100, _ => {
-    reply = write_bytes("ann", "{request}\n", 1s)
-    expect reply.bytes() == "ERR bad\n" and reply.is_closed()
-  })
+  with_video(100, _ => expect_bad("ann", request))
 }
 
 // ## Time zones
@@ -1236,7 +1258,7 @@ test "a phone that moves east has its nights there" {
   })
 }
 
-test "so does one that moves west, and the last zone counts" {
+test "a phone that moves west has its nights there, and the last zone that it sent counts" {
   with_zone(0, _ => {
     for offset in [120, -480] { set_zone("ann", offset) }
     set_clock("Thu 08:00")
@@ -1269,7 +1291,7 @@ test "a phone that changes its zone keeps its token, its pieces and its counts" 
     set_clock("Thu 15:00")
     reconnect(token)
     set_zone("ann", 330)
-    for connection in ["ann", "studio"] { expect_report(connection, 7, useful: 7, wasted: 0) }
+    expect_both_reports(7, useful: 7, wasted: 0)
     expect_parts("ann", "preloading", [part_line(video, 4, 6)])
     expect fetch("ann", "map") == "ERR held"
   })
@@ -1279,8 +1301,7 @@ test "a new zone survives a crash, and is only that phone's" {
   with_zone(0, ann => {
     bo = enroll("bo", 10)
     set_zone("ann", 345)
-    kill()
-    start([])
+    restart_after(kill)
     reconnect(ann)
     expect send("bo again", "PHONE {bo}") == "OK"
 
@@ -1291,11 +1312,6 @@ test "a new zone survives a crash, and is only that phone's" {
     expect_left("bo again", "Thu 06:15", 0)
     expect_left("bo again", "Thu 12:00", 10)
   })
-}
-
-fn expect_bad(connection: Str, request: Str) {
-  reply = write_bytes(connection, "{request}\n", 1s)
-  expect reply.bytes() == "ERR bad\n" and reply.is_closed()
 }
 
 test "a zone that's malformed, or isn't a phone's, closes the connection and changes nothing" {
@@ -1351,7 +1367,7 @@ test "a phone that keeps naming a zone where it's nearly noon gets one allowance
   })
 }
 
-test "so does a phone that always leaves a zone before noon comes there" {
+test "a phone that always leaves a zone before noon comes there gets one allowance a day" {
   with_zone(0, _ => {
     for weekday in ["Tue", "Wed", "Thu"] {
       fetch_video("ann")
@@ -1392,7 +1408,7 @@ test "how a withheld file changes doesn't show in the order of a plan" {
   })
 }
 
-test "the studio still gets a forecast for withheld files, in the order of paths" {
+test "the forecast has the withheld files too, in the order of paths" {
   with_server(() => {
     publish("rc1", ["!a=twist", "b=hello", "!c=teaser"])
     publish("rc2", ["a=new twist", "b=hello", "c=teaser"])
@@ -1407,7 +1423,7 @@ test "a report doesn't show whether a piece was withheld or cut" {
     _ = enroll("ann", 100)
     download("ann", "twist")
     publish("rc2", files)
-    for connection in ["ann", "studio"] { expect_report(connection, 5, useful: 0, wasted: 5) }
+    expect_both_reports(5, useful: 0, wasted: 5)
   })
 }
 
@@ -1520,10 +1536,7 @@ test "a build isn't released while it has a lost piece, even a withheld one" {
   with_server(() => {
     publish("rc1", whole_game)
     write_file(file_of("twist"), "twist!")
-    kill()
-    start([])
-    close("studio")
-    sign_in_studio()
+    restart_after(kill)
     reply = write_bytes("studio", "RELEASE rc1\n", 1s)
     expect reply.bytes() == "{missing(["twist"])}\n" and not reply.is_closed()
 
@@ -1564,8 +1577,7 @@ test "a lost piece gets ERR down ahead of any refusal but unavailable" {
 
     // With their files, these would be refused as held, by the allowance and by their range.
     for request in ["FETCH {id("v1")}", "FETCH {id("trees")}", part_line("trees", 3, 1)] {
-      reply = write_bytes("ann", "{request}\n", 1s)
-      expect reply.bytes() == "ERR down\n" and reply.is_closed()
+      expect_last_reply("ann", request, "ERR down")
       reconnect(token)
     }
   })
@@ -1704,13 +1716,6 @@ test "whatever happens to the files, the studio is told OK just when a build's p
 
 // ## Failures
 
-// Signs the studio and the phone "ann" in again, since their connections may have been cut.
-fn reconnect(token: Str) {
-  for connection in ["studio", "ann"] { close(connection) }
-  sign_in_studio()
-  expect send("ann", "PHONE {token}") == "OK"
-}
-
 test "builds, marks, holdings and allowances survive a power failure" {
   with_server(() => {
     publish("rc1", ["art=trees", "code=v1", "!ending=twist"])
@@ -1719,8 +1724,7 @@ test "builds, marks, holdings and allowances survive a power failure" {
     publish("rc2", ["art=trees", "code=v2", "ending=twist"])
     forecast = send("studio", "FORECAST")
 
-    power_loss()
-    start([])
+    restart_after(power_loss)
     reconnect(token)
     expect send("studio", "FORECAST") == forecast
     expect send("ann", "STATUS") == "OK preloading 93"
@@ -1728,8 +1732,7 @@ test "builds, marks, holdings and allowances survive a power failure" {
     expect fetch("ann", "twist") == "ERR unavailable"
     release("rc2")
 
-    power_loss()
-    start([])
+    restart_after(power_loss)
     reconnect(token)
     for contents in ["v2", "twist"] { download("ann", contents) }
     expect send("ann", "STATUS") == "OK ready"
@@ -1817,7 +1820,7 @@ test "whatever fails, an acknowledged confirmation is kept, and a retry counts o
     reconnect(token)
     if reply == "OK" { expect_report("ann", 5, useful: 5, wasted: 0) }
     expect have("ann", "trees") == "OK"
-    for connection in ["ann", "studio"] { expect_report(connection, 5, useful: 5, wasted: 0) }
+    expect_both_reports(5, useful: 5, wasted: 0)
   })
 }
 
@@ -1843,7 +1846,7 @@ test "whatever fails, an acknowledged count is kept, and a part that was sent ha
     if confirmed == "OK" { expect part("ann", video, 0, 1) == "ERR range" }
     if sent.starts_with("OK 3") { expect send("ann", "STATUS") == "OK preloading 93" }
     expect have_first("ann", video, 4) == "OK"
-    for connection in ["ann", "studio"] { expect_report(connection, 4, useful: 4, wasted: 0) }
+    expect_both_reports(4, useful: 4, wasted: 0)
   })
 }
 

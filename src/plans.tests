@@ -406,7 +406,7 @@ test "a launch agrees with the model, and ends with every phone ready" (
   }
 }
 
-test "so does a launch in which phones also download in parts" (
+test "a launch in which phones also download in parts agrees with the model, and they end ready" (
   first: [Number; 2],
   before_release: List<(Step, PartStep)>,
   builds_back: Number,
@@ -432,7 +432,7 @@ test "so does a launch in which phones also download in parts" (
   }
 }
 
-test "and one in which they change their zones" (
+test "a launch in which phones change their zones agrees with the model" (
   before_release: List<(Trip, Step, PartStep)>,
   after_release: List<(Trip, Step)>,
 ) {
