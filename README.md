@@ -174,7 +174,7 @@ These are only tested:
 - That phones which use no parts, or keep their zone, get the replies that they always did.
 - That an earlier version's data is converted correctly, and that what was acknowledged survives a crash or a bad disk.
 
-src/plans.tests compares random launches, with and without parts and changes of zone, against a plain model, and src/forecast.tests does so with the chances of files that share bytes, move and swap. src/catalog.tests compares random builds with and without their empty stubs. src/main.tests runs the server on a simulated machine, where it also compares a phone's replies with and without the withheld files, and the studio's with what's on a disk that's damaged at random. test/launch.stet runs the built server, slow/largest.stet does so at the largest sizes, test/crowd.stet with one phone on 200 connections, and test/backup.stet on restored backups.
+src/plans.tests compares random launches, with and without parts and changes of zone, against a plain model, and src/forecast.tests does so with the chances of files that share bytes, move and swap. src/catalog.tests compares random builds with and without their empty stubs. src/scenes/ runs the server on a simulated machine, where it also compares a phone's replies with and without the withheld files, and the studio's with what's on a disk that's damaged at random. test/launch.stet runs the built server, slow/largest.stet does so at the largest sizes, test/crowd.stet with one phone on 200 connections, and test/backup.stet on restored backups.
 
 ## Where things are
 - **main, talk, protocol, studio** and **phone** start the server and answer requests, and **piece_files** keeps the pieces' bytes.
