@@ -1,10 +1,9 @@
 // Backs up and restores a launch as README.md says to, and mends a backup that lacks pieces.
-import exec
 import io
 import net
 import settings
 import server/listener { Connection }
-import ./support/driver { ask, call, expect_reply, id, next_line, studio_token }
+import ./support/driver { call, expect_reply, id, next_line, studio_token }
 
 const pieces = ["trees", "v1", "twist"]
 
@@ -48,7 +47,7 @@ fn main() {
 fn with_server<E>(port: net.Port, data: Literal, talk: fn(edit Connection) fails E) {
   server = driver.start_server(port, data: data)
   call(port, "STUDIO {studio_token}", studio => talk(edit studio))
-  if exec.stop(server, :term, 10s) is not :exited(0) { panic("the server didn't stop cleanly") }
+  driver.stop_server(server)
 }
 
 fn copy_folder(from: Path, to: Path) {
@@ -76,9 +75,8 @@ fn mend(edit studio: Connection, lost: [Str]) {
 
 // A new phone downloads the whole game.
 fn install(port: net.Port) {
-  socket = net.connect("127.0.0.1", port)
-  var phone = listener.wrap_outgoing(socket.id(), 60s)
-  if not ask(edit phone, "ENROLL 10 0").starts_with("OK ") { panic("the phone wasn't enrolled") }
-  for contents in pieces { _ = driver.download(edit phone, id(contents), contents.size) }
-  expect_reply(edit phone, "STATUS", "OK ready")
+  driver.with_new_phone(port, 10, (phone, _) => {
+    for contents in pieces { _ = driver.download(edit phone, id(contents), contents.size) }
+    expect_reply(edit phone, "STATUS", "OK ready")
+  })
 }

@@ -1,16 +1,15 @@
 // One phone asks about a large game on many connections at once. Each has to be answered within
 // the server's memory, and another phone mustn't have to wait for them.
-import exec
 import net
 import settings
 import tasks
 import server/listener { Connection }
-import ./support/driver { ask, call, expect_reply, id, studio_token }
+import ./support/driver { call, expect_reply, id, studio_token }
 
 const piece_count = 12_000
 const crowd_size = 200
 
-type Caller { socket: net.Conn, connection: Connection, last_reply: MonotonicTime }
+type Caller { link: driver.Link, last_reply: MonotonicTime }
 
 fn main() {
   port = settings.port("PORT") else panic("PORT isn't set")
@@ -21,19 +20,19 @@ fn main() {
   for request in ["REPORT", "STATUS", "PLAN", "MANIFEST"] {
     // Everyone signs in before anyone asks, and the other phone asks last.
     var callers = List<Caller>()
-    for _ in 0..crowd_size { callers.push(sign_in(port, greedy)) }
-    callers.push(sign_in(port, patient))
+    for _ in 0..crowd_size { callers.push(new_caller(port, greedy)) }
+    callers.push(new_caller(port, patient))
     for at in 0..=crowd_size {
-      callers[at].connection.send(if at < crowd_size { "{request}\n" } else { "PLAN\n" })
-      callers[at].connection.flush()
+      callers[at].link.connection.send(if at < crowd_size { "{request}\n" } else { "PLAN\n" })
+      callers[at].link.connection.flush()
     }
 
     tasks.each(edit callers, (at, caller) => {
-      reply = driver.next_line(edit caller.connection)
+      reply = driver.next_line(edit caller.link.connection)
       if not reply.starts_with("OK ") { panic("{request} gave {reply}") }
       caller.last_reply = Clock.monotonic()
       if at == crowd_size or request == "MANIFEST" {
-        for _ in 0..piece_count { _ = driver.next_line(edit caller.connection) }
+        for _ in 0..piece_count { _ = driver.next_line(edit caller.link.connection) }
       }
     })
 
@@ -43,20 +42,15 @@ fn main() {
     }
   }
 
-  if exec.stop(server, :term, 10s) is not :exited(0) { panic("the server didn't stop cleanly") }
+  driver.stop_server(server)
 }
 
 fn enroll(port: net.Port) -> Text {
-  socket = net.connect("127.0.0.1", port)
-  var phone = listener.wrap_outgoing(socket.id(), 60s)
-  ask(edit phone, "ENROLL {1 << 40} 0").trim_prefix("OK ")
+  driver.with_new_phone(port, driver.largest_allowance, (_, token) => Text(token))
 }
 
-fn sign_in(port: net.Port, token: Str) -> Caller {
-  socket = net.connect("127.0.0.1", port)
-  var connection = listener.wrap_outgoing(socket.id(), 60s)
-  expect_reply(edit connection, "PHONE {token}", "OK")
-  Caller { socket, connection, last_reply: Clock.monotonic() }
+fn new_caller(port: net.Port, token: Str) -> Caller {
+  Caller { link: driver.sign_in(port, "PHONE {token}"), last_reply: Clock.monotonic() }
 }
 
 fn preload_and_release(port: net.Port, token: Str) {

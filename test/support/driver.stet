@@ -9,6 +9,7 @@ import tasks
 import server/listener { Connection }
 
 pub const studio_token: Literal = "0123456789abcdef0123456789abcdef"
+pub const largest_allowance = 1 << 40
 const build_entries = 50_000
 const movie_chunk_size = 1 << 20
 const secret = "the butler did it"
@@ -27,15 +28,15 @@ pub fn launch(sizes: Sizes) {
   })
 
   preloaded = sizes.largest_piece + List.filled_by(sizes.pieces, n => "piece {n}".size).sum()
-  tokens = tasks.map_index(sizes.phones, _ => {
-    socket = net.connect("127.0.0.1", port)
-    var phone = listener.wrap_outgoing(socket.id(), 60s)
-    token = ask(edit phone, "ENROLL {1 << 40} 0").trim_prefix("OK ")
-    if follow_plan(edit phone) != preloaded { panic("the wrong pieces were preloaded") }
-    for zone in [840, -720] { expect_reply(edit phone, "ZONE {zone}", "OK") }
-    expect_reply(edit phone, "FETCH {id(secret)}", "ERR unavailable")
-    Text(token)
-  })
+  tokens = tasks.map_index(
+    sizes.phones,
+    _ => with_new_phone(port, largest_allowance, (phone, token) => {
+      if follow_plan(edit phone) != preloaded { panic("the wrong pieces were preloaded") }
+      for zone in [840, -720] { expect_reply(edit phone, "ZONE {zone}", "OK") }
+      expect_reply(edit phone, "FETCH {id(secret)}", "ERR unavailable")
+      Text(token)
+    }),
+  )
 
   var halfway = preload_halves(port, movie, sizes.largest_piece)
   call(port, "STUDIO {studio_token}", studio => {
@@ -72,7 +73,7 @@ pub fn launch(sizes: Sizes) {
     expect_reply(edit phone, "STATUS", "OK ready")
   })
 
-  if exec.stop(server, :term, 10s) is not :exited(0) { panic("the server didn't stop cleanly") }
+  stop_server(server)
 }
 
 pub fn start_server(
@@ -95,20 +96,51 @@ pub fn start_server(
   server
 }
 
+pub fn stop_server(server: exec.Child) {
+  if exec.stop(server, :term, 10s) is not :exited(0) { panic("the server didn't stop cleanly") }
+}
+
 fn has_draft() -> Bool { io.list_names("data/pieces").any(name => name.size != 64) }
 
-// ## Requests
+// ## Connections
 
+// The connection only works while its socket is open.
+pub data Link { socket: net.Conn, connection: Connection }
+
+fn connect(port: net.Port) -> Link {
+  socket = net.connect("127.0.0.1", port)
+  connection = listener.wrap_outgoing(socket.id(), 60s)
+  Link { socket, connection }
+}
+
+pub fn sign_in(port: net.Port, greeting: Str) -> Link {
+  var link = connect(port)
+  expect_reply(edit link.connection, greeting, "OK")
+  link
+}
+
+// Signs in on a new connection, which is closed afterward.
 pub fn call<T: Owned, E>(
   port: net.Port,
   greeting: Str,
   talk: fn(edit Connection) -> T fails E,
 ) -> T {
-  socket = net.connect("127.0.0.1", port)
-  var connection = listener.wrap_outgoing(socket.id(), 60s)
-  expect_reply(edit connection, greeting, "OK")
-  talk(edit connection)
+  var link = sign_in(port, greeting)
+  talk(edit link.connection)
 }
+
+// Enrolls a phone on a new connection, which is closed afterward. `talk` also gets its token.
+pub fn with_new_phone<T: Owned, E>(
+  port: net.Port,
+  per_night: Int,
+  talk: fn(edit Connection, Str) -> T fails E,
+) -> T {
+  var link = connect(port)
+  reply = ask(edit link.connection, "ENROLL {per_night} 0")
+  talk(edit link.connection, reply.strip_prefix("OK ") else panic("the phone wasn't enrolled"))
+}
+
+// ## Requests
 
 pub fn next_line(edit connection: Connection) -> Text { connection.read_line(1_024).utf8_lossy() }
 
@@ -203,27 +235,25 @@ data Halfway { token: Text, preloaded: Int, hashes: Map<Text, Sha256> }
 
 // A new phone confirms the first half of every piece in its plan.
 fn preload_halves(port: net.Port, movie: Str, movie_size: Int) -> Halfway {
-  socket = net.connect("127.0.0.1", port)
-  var phone = listener.wrap_outgoing(socket.id(), 60s)
-  token = ask(edit phone, "ENROLL {1 << 40} 0").trim_prefix("OK ")
+  with_new_phone(port, largest_allowance, (phone, token) => {
+    // A part may be as long as the largest piece. This one is never confirmed.
+    var whole = Sha256.new()
+    download_part(edit phone, movie, movie_size, edit whole)
+    if codec.hex(whole.digest()) != movie { panic("a part arrived damaged") }
 
-  // A part may be as long as the largest piece. This one is never confirmed.
-  var whole = Sha256.new()
-  download_part(edit phone, movie, movie_size, edit whole)
-  if codec.hex(whole.digest()) != movie { panic("a part arrived damaged") }
+    var hashes = Map<Text, Sha256>(), preloaded = 0
+    for line in list(edit phone, "PLAN parts") {
+      ["FETCH", digest, size] = line.words().list() else panic("a plan had the line {line}")
+      half = (size.to_int() else panic("no size in {line}")) / 2
+      download_part(edit phone, digest, half, edit hashes.get_or_insert(digest, Sha256.new()))
+      expect_reply(edit phone, "HAVE {digest} {half}", "OK")
+      preloaded += half
+    }
 
-  var hashes = Map<Text, Sha256>(), preloaded = 0
-  for line in list(edit phone, "PLAN parts") {
-    ["FETCH", digest, size] = line.words().list() else panic("a plan had the line {line}")
-    half = (size.to_int() else panic("no size in {line}")) / 2
-    download_part(edit phone, digest, half, edit hashes.get_or_insert(digest, Sha256.new()))
-    expect_reply(edit phone, "HAVE {digest} {half}", "OK")
-    preloaded += half
-  }
-
-  resumed = list(edit phone, "PLAN parts").count(line => line.starts_with("PART "))
-  if resumed != hashes.size { panic("a begun piece wasn't resumed") }
-  Halfway { token, preloaded, hashes }
+    resumed = list(edit phone, "PLAN parts").count(line => line.starts_with("PART "))
+    if resumed != hashes.size { panic("a begun piece wasn't resumed") }
+    Halfway { token, preloaded, hashes }
+  })
 }
 
 // Does what the plan says after release, and returns the number of bytes that it downloaded.
