@@ -3,7 +3,7 @@ import io
 import net
 import settings
 import server/listener { Connection }
-import ./support/driver { call, expect_reply, id, next_line, studio_token }
+import ./support/driver { expect_reply, id, next_line }
 
 const pieces = ["trees", "v1", "twist"]
 
@@ -46,7 +46,7 @@ fn main() {
 // Starts the server on this folder, signs in as the studio, and stops the server afterward.
 fn with_server<E>(port: net.Port, data: Literal, talk: fn(edit Connection) fails E) {
   server = driver.start_server(port, data: data)
-  call(port, "STUDIO {studio_token}", studio => talk(edit studio))
+  driver.as_studio(port, studio => talk(edit studio))
   driver.stop_server(server)
 }
 

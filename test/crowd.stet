@@ -61,7 +61,7 @@ fn preload_and_release(port: net.Port, token: Str) {
     pieces,
     (studio, piece) => driver.upload(edit studio, piece),
   )
-  call(port, "STUDIO {studio_token}", studio => {
+  driver.as_studio(port, studio => {
     entries = pieces.map(piece => "\n{id(piece)} open {piece}")
     expect_reply(edit studio, "BUILD rc1 {piece_count}{entries.join("")}", "OK")
     for_each(port, "PHONE {token}", pieces, (phone, piece) => {

@@ -1,7 +1,7 @@
 // Takes the built server through a whole launch, over real sockets and with a kill in the middle.
 // It runs in an empty folder, with the program's path in PROGRAM and a free port in PORT.
-import ./support/driver
+import ./support/whole_launch
 
 fn main() {
-  driver.launch(driver.Sizes { pieces: 500, largest_piece: 32 << 20, phones: 8 })
+  whole_launch.run(whole_launch.Sizes { pieces: 500, largest_piece: 32 << 20, phones: 8 })
 }
