@@ -21,8 +21,6 @@ No question about the spec is open.
 These are the rules that neither SPEC.md nor README.md gives.
 
 ### Builds
-- The studio cuts its own files into pieces. Phones hold pieces by content, so a file that's moved or repeated is downloaded once.
-- Nothing is removed, since any candidate may be released and any phone may come back. One data folder serves one launch.
 - A build's name is 1 to 64 visible ASCII characters. A path is relative, and has no backslash, control character, empty name, `.` or `..`. Paths are compared as exact bytes, so a build may have both `a` and `A`.
 - Sending a build again under the same name changes nothing, even if it gets `MISSING`, but the same files under a new name count as a build that everything survived.
 - A file may become a folder in a later build. A saved build that has a file and a folder of one name gets `ERR bad` if it's sent again.
@@ -31,12 +29,12 @@ These are the rules that neither SPEC.md nor README.md gives.
 ### Marks and histories
 - Once any withheld file has been empty, every file is withheld for as long as it's empty. When an unmarked one gets bytes that aren't withheld, it's open.
 - A file that becomes withheld counts as cut from its folder, and starts a new history, even at the same path.
-- If a file moves and its old path gets new bytes in the same build, both carry on from its history, the first as having survived and the second as changed.
+- If a file is traced to a new path and its old one gets new bytes in the same build, both carry on from its history, the first as having survived and the second as changed.
 - A file or a folder that's absent from a build loses its history. A file's folder is the one that it's directly in.
-- A piece at several paths has the best of their chances, and equal chances go in the order of paths.
+- A piece at several paths has the best of their chances.
 
 ### Downloads
-- Anyone who can reach the server may preload, so whatever isn't withheld is public. Before release, a phone isn't told any path, and can't tell a withheld piece from one that doesn't exist.
+- Before release, a phone isn't told any path.
 - A byte has been *sent* once a FETCH or a PART that has it is granted, since the server can't tell how much of a download arrived.
 - A FETCH or a PART of a lost piece gets `ERR down` ahead of any refusal but `unavailable`, and isn't charged.
 - A withdrawn piece, whole or begun, has a count of 0 before the phone is told. It stays in its plans until it's dropped, or a FETCH or a PART of it is granted. If a later build restores it, the phone has to download it from the start.
@@ -44,7 +42,7 @@ These are the rules that neither SPEC.md nor README.md gives.
 - A phone that drops a piece of the final build is no longer ready.
 
 ### Allowances
-- A download that's repeated before release is charged again. After release there's no allowance.
+- A download that's repeated before release is charged again.
 - Plain PLAN leaves a piece that's larger than a phone's allowance for release.
 - Unused allowance isn't carried over. Changing the allowance, or setting the server's clock back, doesn't reset what was spent tonight.
 - A night ends at the first noon, in the phone's latest zone, that's at least 24 hours after it began and later than its last download. So changes of zone don't pile up delays, and changing straight back undoes one. If that noon has already passed when a ZONE comes, the phone has its next allowance at once.

@@ -1,4 +1,4 @@
-// Why a request was refused. The client gets "ERR" and the case's name.
+// Why a request was refused. The client gets "ERR" and the case's name, which README.md explains.
 pub type Refusal =
   | bad          // The request is malformed, or a number is out of range.
   | denied       // The token is wrong.
